@@ -1,0 +1,82 @@
+// Mount Vesper, an invented ski area: its junctions, its lifts and its runs.
+import json { Json }
+
+pub const name = "Mount Vesper"
+
+// The places where runs meet, from the highest to the lowest. Heights are in meters.
+pub table Junction | label: Str     | height: Int {
+  summit           | "Summit"       | 2480
+  saddle           | "The Saddle"   | 2310
+  raven_knob       | "Raven Knob"   | 2270
+  bowl_floor       | "Bowl Floor"   | 2140
+  larch_top        | "Larch Top"    | 2060
+  old_mine         | "Old Mine"     | 1930
+  midway_hut       | "Midway Hut"   | 1880
+  beaver_pond      | "Beaver Pond"  | 1720
+  creek_bridge     | "Creek Bridge" | 1690
+  base             | "Base"         | 1520
+}
+
+// A patroller rides one of these to the start of a route.
+pub table Lift | label: Str     | top: Junction {
+  summit_chair | "Summit Chair" | :summit
+  raven_chair  | "Raven Chair"  | :raven_knob
+  larch_tow    | "Larch T-bar"  | :larch_top
+}
+
+pub table Grade | label: Str     | symbol: Str {
+  green         | "Easy"         | "●"
+  blue          | "Intermediate" | "■"
+  black         | "Expert"       | "◆"
+}
+
+// `minutes` is how long a run takes at sweeping pace.
+pub table Run | label: Str    | top: Junction | bottom: Junction | grade: Grade | minutes: Int {
+  skyline     | "Skyline"     | :summit       | :saddle          | :blue        | 4
+  headwall    | "Headwall"    | :summit       | :bowl_floor      | :black       | 6
+  cornice     | "Cornice"     | :summit       | :raven_knob      | :blue        | 5
+  high_road   | "High Road"   | :saddle       | :larch_top       | :green       | 5
+  sundog      | "Sundog"      | :saddle       | :midway_hut      | :blue        | 8
+  keyhole     | "Keyhole"     | :saddle       | :bowl_floor      | :black       | 7
+  wingtip     | "Wingtip"     | :raven_knob   | :bowl_floor      | :blue        | 4
+  ore_chute   | "Ore Chute"   | :raven_knob   | :old_mine        | :black       | 6
+  lantern     | "Lantern"     | :bowl_floor   | :midway_hut      | :green       | 4
+  the_gully   | "The Gully"   | :bowl_floor   | :creek_bridge    | :black       | 9
+  larch_glade | "Larch Glade" | :larch_top    | :beaver_pond     | :black       | 9
+  tea_road    | "Tea Road"    | :larch_top    | :midway_hut      | :green       | 6
+  prospector  | "Prospector"  | :old_mine     | :creek_bridge    | :blue        | 5
+  last_light  | "Last Light"  | :old_mine     | :base            | :black       | 12
+  snowshoe    | "Snowshoe"    | :midway_hut   | :beaver_pond     | :green       | 5
+  main_street | "Main Street" | :midway_hut   | :base            | :blue        | 7
+  cutoff      | "Cutoff"      | :midway_hut   | :creek_bridge    | :blue        | 5
+  meadow      | "Meadow"      | :beaver_pond  | :base            | :green       | 6
+  home_run    | "Home Run"    | :creek_bridge | :base            | :green       | 4
+}
+
+pub Lift is Json
+pub Run is Json
+
+// The proofs about routes rest on the mountain having this shape.
+claim every run: Run { run.top.height > run.bottom.height and run.minutes > 0 }
+
+claim every a: Junction {
+  every b: Junction { (Int(a) < Int(b)) == (a.height > b.height) }
+}
+
+// Every chain of runs that leads from one junction down to another, whether open or not.
+pub fn ways(from: Junction, to: Junction) -> List<List<Run>> {
+  if from == to { return [[]] }
+
+  var found = List<List<Run>>()
+  for run in Run.all {
+    if run.top != from { continue }
+    for rest in ways(run.bottom, to) { found.push([run] + rest) }
+  }
+
+  found
+}
+
+// Whether someone here could get there without a lift.
+pub fn Junction.leads_to(self, other: Junction) -> Bool {
+  self == other or (@height > other.height and not ways(self, other).is_empty())
+}
