@@ -12,8 +12,8 @@ pub type Route { pub readonly lift: Lift, pub readonly runs: List<Run> }
 
 pub Route is Json
 
-// A stretch of a route for which no run has been chosen.
-pub data Gap { from: Junction, to: Junction }
+// A stretch of a route between two junctions. One that has no run is a gap.
+pub data Leg { from: Junction, to: Junction, run: Run? = none }
 
 pub fn Route.new(lift: Lift, runs: [Run] = []) -> Route {
   var route = Route { lift, runs: [] }
@@ -22,12 +22,56 @@ pub fn Route.new(lift: Lift, runs: [Run] = []) -> Route {
 }
 
 // The gap above the run at this index. The index after the last run stands for the base.
-pub fn Route.gap_before(self, index: Size) -> Gap? {
+pub fn Route.gap_before(self, index: Size) -> Leg? {
   require index <= @runs.size
 
   from = if index == 0 { @lift.top } else { @runs[index - 1].bottom }
   to = if index == @runs.size { Junction.base } else { @runs[index].top }
-  if from == to { none } else { Gap { from, to } }
+  if from == to { none } else { Leg { from, to } }
+}
+
+// The runs with the gaps between them, which make an unbroken line from the lift to the base.
+pub fn Route.legs(self) -> List<Leg> {
+  claim is_descent(result, @lift.top, :base)
+  claim every run: Run { result.any(leg => leg.run == run) == @runs.has(run) }
+  claim every index in 0..=@runs.size {
+    if @gap_before(index) is some(gap) { result.has(gap) }
+  }
+
+  var legs = List<Leg>()
+  for index, run in @runs {
+    invariant is_descent(
+      legs,
+      @lift.top,
+      if index == 0 { @lift.top } else { @runs[index - 1].bottom },
+    )
+    invariant every other: Run {
+      legs.any(leg => leg.run == other) == @runs[..index].has(other)
+    }
+
+    invariant every done in 0..index {
+      if @gap_before(done) is some(gap) { legs.has(gap) }
+    }
+
+    if @gap_before(index) is some(gap) { legs.push(gap) }
+    legs.push(Leg { from: run.top, to: run.bottom, run })
+  }
+
+  if @gap_before(@runs.size) is some(gap) { legs.push(gap) }
+  legs
+}
+
+// Each leg goes downhill, and begins where the one before it ended.
+pub spec fn is_descent(legs: [Leg], from: Junction, to: Junction) -> Bool {
+  if legs.is_empty() { return from == to }
+
+  legs[0].from == from
+    and legs[legs.size - 1].to == to
+    and (every at in 1..legs.size { legs[at - 1].to == legs[at].from })
+    and (every leg in legs { leg.from.height > leg.to.height })
+    and every leg in legs {
+      if leg.run is some(run) { leg.from == run.top and leg.to == run.bottom }
+    }
 }
 
 pub fn Route.remove(edit self, run: Run) {

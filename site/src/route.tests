@@ -10,13 +10,13 @@ test "removing the first, a middle or the last run leaves a gap of just that run
   run = route.runs[index]
   route.remove(run)
   expect route.runs == west_side().runs.filter(other => other != run)
-  expect route.gap_before(index) == Gap { from: run.top, to: run.bottom }
+  expect route.gap_before(index) == Leg { from: run.top, to: run.bottom }
 }
 
 test "a route that's left beginning at another lift's top still has a gap" {
   var route = Route(:summit_chair, [:cornice, :ore_chute, :last_light])
   route.remove(:cornice)
-  expect route.gap_before(0) == Gap { from: :summit, to: :raven_knob }
+  expect route.gap_before(0) == Leg { from: :summit, to: :raven_knob }
 }
 
 test "runs fall into place in whatever order they're added, and only once" {

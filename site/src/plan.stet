@@ -1,0 +1,62 @@
+// What the patrol leader decides: which runs are open, who skis where, and when they set off.
+import json { Json }
+import time { TimeOfDay }
+import ./mountain { Run }
+import ./route { Route }
+
+pub data Patroller { name: Text, route: Route }
+
+// A patroller is known by their place in `crew`, since names may be blank or the same.
+pub data Plan { crew: List<Patroller>, closed: List<Run>, start: TimeOfDay }
+
+pub Plan is Json
+
+// The plan that stands for yesterday's on a first visit. It sweeps every open run.
+pub fn Plan.sample() -> Plan {
+  Plan {
+    crew: [
+      Patroller {
+        name: "Anouk",
+        route: Route(:summit_chair, [:skyline, :high_road, :larch_glade, :meadow]),
+      },
+      Patroller { name: "Bashir", route: Route(:summit_chair, [:skyline, :sundog, :main_street]) },
+      Patroller { name: "Cleo", route: Route(:summit_chair, [:headwall, :the_gully, :home_run]) },
+      Patroller {
+        name: "Dmitri",
+        route: Route(:summit_chair, [:cornice, :ore_chute, :prospector, :home_run]),
+      },
+      Patroller { name: "Esme", route: Route(:raven_chair, [:wingtip, :lantern, :main_street]) },
+      Patroller { name: "Finn", route: Route(:larch_tow, [:tea_road, :snowshoe, :meadow]) },
+    ],
+    closed: [:keyhole, :last_light, :cutoff],
+    start: TimeOfDay { hour: 16, minute: 0, second: 0, ms: 0 },
+  }
+}
+
+pub fn Plan.is_open(self, run: Run) -> Bool { not @closed.has(run) }
+
+// Closing a run takes it off nobody's route. The sheet flags it there, and the leader decides.
+pub fn Plan.set_open(edit self, run: Run, is_open: Bool) {
+  claim every other: Run {
+    @is_open(other) == if other == run { is_open } else { old @is_open(other) }
+  }
+
+  claim identical(@crew, old @crew)
+
+  @closed = Run.all.filter(other => if other == run { not is_open } else { @closed.has(other) })
+}
+
+// Who has this run on their route.
+pub fn Plan.sweepers(self, run: Run) -> List<Size> {
+  var found = List<Size>()
+  for who, patroller in @crew {
+    if patroller.route.runs.has(run) { found.push(who) }
+  }
+
+  found
+}
+
+pub fn Plan.name_of(self, who: Size) -> Text {
+  name = @crew[who].name.trim()
+  if name.is_empty() { "Patroller {who + 1}" } else { name }
+}

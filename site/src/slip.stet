@@ -1,0 +1,61 @@
+// A patroller's slip: their route from the lift to the base, with the waits worked in.
+import ./mountain { Junction, Run }
+import ./plan { Patroller }
+import ./route { Leg, is_descent }
+
+// A colleague, by their place in the crew, and the run that they come down.
+pub data Arrival { who: Size, run: Run }
+
+// The patroller stays here until everyone in `waits_for` has come down to it.
+pub data Stop { junction: Junction, waits_for: List<Arrival> }
+
+// There's a stop at the top of each leg, and a last one at the base.
+pub data Slip { legs: List<Leg>, stops: List<Stop> }
+
+// The brief's rule: wait exactly when a colleague's route comes down into the junction.
+pub spec fn has_right_waits(stop: Stop, crew: [Patroller], owner: Int) -> Bool {
+  every arrival: Arrival {
+    stop.waits_for.has(arrival)
+      == (arrival.who != owner
+        and arrival.who < crew.size
+        and crew[arrival.who].route.runs.has(arrival.run)
+        and arrival.run.bottom == stop.junction)
+  }
+}
+
+fn Stop.new(crew: [Patroller], owner: Size, junction: Junction) -> Stop {
+  claim result.junction == junction and has_right_waits(result, crew, owner)
+
+  var waits_for = List<Arrival>()
+  for who, colleague in crew {
+    invariant has_right_waits(Stop { junction, waits_for }, crew[..who], owner)
+
+    if who == owner { continue }
+    if colleague.route.runs.first_where(run => run.bottom == junction) is some(run) {
+      waits_for.push(Arrival { who, run })
+    }
+  }
+
+  Stop { junction, waits_for }
+}
+
+// The slip has just its owner's runs, and the right waits at every junction down to the base.
+pub spec fn is_right_slip(slip: Slip, crew: [Patroller], owner: Int) -> Bool {
+  (legs, stops, route) = (slip.legs, slip.stops, crew[owner].route)
+  is_descent(legs, route.lift.top, :base)
+    and (every run: Run { legs.any(leg => leg.run == run) == route.runs.has(run) })
+    and stops.size == legs.size + 1
+    and (every at, leg in legs {
+      stops[at].junction == leg.from and stops[at + 1].junction == leg.to
+    })
+    and every stop in stops { has_right_waits(stop, crew, owner) }
+}
+
+pub fn Slip.new(crew: [Patroller], owner: Size) -> Slip {
+  require owner < crew.size
+  claim is_right_slip(result, crew, owner)
+
+  legs = crew[owner].route.legs()
+  junctions = legs.map(leg => leg.from) + [Junction.base]
+  Slip { legs, stops: junctions.map(junction => Stop(crew, owner, junction)) }
+}
