@@ -1,0 +1,103 @@
+// What must never happen on the hill if everyone obeys their slip. `Sheet.new` is proved to meet
+// the first `require` of each of these, so they hold for every sheet that the page can make.
+import ./mountain { Junction, Run }
+import ./plan { Plan }
+import ./route { Leg, is_descent }
+import ./sheet { Sheet, is_right_sheet }
+import ./slip { Arrival, Slip, has_right_waits, is_right_slip }
+
+// No guest comes down behind the patrol. Whenever someone leaves a junction, each open run that
+// feeds it has just been swept by them, or by someone they waited for, or is in the unswept box.
+pub proof fn nobody_drifts_in_behind(plan: Plan, sheet: Sheet, who: Size, at: Size, run: Run) {
+  require is_right_sheet(sheet, plan)
+  require who < sheet.slips.size and at < sheet.slips[who].stops.size
+  require not plan.closed.has(run) and run.bottom == sheet.slips[who].stops[at].junction
+  claim sheet.unswept.has(run)
+    or (at > 0 and sheet.slips[who].legs[at - 1].run == run)
+    or sheet.slips[who].stops[at].waits_for.any(
+      it => it.run == run and sheet.slips[it.who].legs.any(leg => leg.run == run)
+    )
+
+  sweeper = sheet.slips.find_where(slip => slip.legs.any(leg => leg.run == run)) else return
+  slip = sheet.slips[who]
+  if sweeper != who {
+    prove slip.stops[at].waits_for.has(Arrival { who: sweeper, run })
+  } else if slip.legs.find_where(leg => leg.run == run) is some(own) {
+    stops_descend(slip, min(own + 1, at), max(own + 1, at))
+  }
+}
+
+// Nobody waits forever. Wherever the patrollers are standing, with `reached` the index of each
+// one's stop, someone who isn't yet at the base is free to go on.
+pub proof fn someone_can_always_go(plan: Plan, sheet: Sheet, reached: [Size], straggler: Size) {
+  require is_right_sheet(sheet, plan) and reached.size == sheet.slips.size
+  require every who, slip in sheet.slips { reached[who] < slip.stops.size }
+  require straggler < reached.size and reached[straggler] < sheet.slips[straggler].legs.size
+  claim any who, slip in sheet.slips {
+    reached[who] < slip.legs.size and is_free_to_go(sheet, reached, who)
+  }
+
+  // The highest patroller is free, since anyone who was still to come would be higher yet.
+  highest = highest_of(sheet, reached, reached.size - 1)
+  prove height_of(sheet, reached, highest) >= height_of(sheet, reached, straggler)
+  prove reached[highest] < sheet.slips[highest].legs.size
+  stop = sheet.slips[highest].stops[reached[highest]]
+  prove has_right_waits(stop, plan.crew, highest)
+  prove every arrival in stop.waits_for { has_come_down(sheet, reached, arrival) } by {
+    prove stop.waits_for.has(arrival)
+    has_come_down_unless_higher(plan, sheet, reached, arrival)
+  }
+
+  prove is_free_to_go(sheet, reached, highest)
+}
+
+proof fn has_come_down_unless_higher(plan: Plan, sheet: Sheet, reached: [Size], arrival: Arrival) {
+  require arrival.who < min(reached.size, min(sheet.slips.size, plan.crew.size))
+  require is_right_slip(sheet.slips[arrival.who], plan.crew, arrival.who)
+  require plan.crew[arrival.who].route.runs.has(arrival.run)
+  require reached[arrival.who] < sheet.slips[arrival.who].stops.size
+  require height_of(sheet, reached, arrival.who) <= arrival.run.bottom.height
+  claim has_come_down(sheet, reached, arrival)
+
+  slip = sheet.slips[arrival.who]
+  at = slip.legs.find_where(leg => leg.run == arrival.run) else return
+  if at >= reached[arrival.who] { stops_descend(slip, reached[arrival.who], at + 1) }
+}
+
+spec fn highest_of(sheet: Sheet, reached: [Size], last: Int) -> Int {
+  claim 0 <= result <= max(last, 0)
+  claim every who in 0..=last {
+    height_of(sheet, reached, who) <= height_of(sheet, reached, result)
+  }
+
+  if last <= 0 { return 0 }
+  rival = highest_of(sheet, reached, last - 1)
+  if height_of(sheet, reached, last) > height_of(sheet, reached, rival) { last } else { rival }
+}
+
+spec fn height_of(sheet: Sheet, reached: [Size], who: Int) -> Int {
+  slip = sheet.slips.get(who) else return 0
+  stop = slip.stops.get(reached.get(who) else 0) else return 0
+  stop.junction.height
+}
+
+spec fn is_free_to_go(sheet: Sheet, reached: [Size], who: Int) -> Bool {
+  sheet.slips[who].stops[reached[who]].waits_for.all(it => has_come_down(sheet, reached, it))
+}
+
+spec fn has_come_down(sheet: Sheet, reached: [Size], arrival: Arrival) -> Bool {
+  slip = sheet.slips.get(arrival.who) else return false
+  legs_done = reached.get(arrival.who) else return false
+  any at, leg in slip.legs { at < legs_done and leg.run == arrival.run }
+}
+
+proof fn stops_descend(slip: Slip, upper: Int, lower: Int) {
+  require 0 <= upper <= lower < slip.stops.size
+  require every at in 1..slip.stops.size {
+    slip.stops[at - 1].junction.height > slip.stops[at].junction.height
+  }
+
+  claim upper == lower or slip.stops[upper].junction.height > slip.stops[lower].junction.height
+
+  if upper < lower { stops_descend(slip, upper, lower - 1) }
+}
