@@ -1,6 +1,7 @@
 // What the patrol leader decides: which runs are open, who skis where, and when they set off.
 import json { Json }
 import time { TimeOfDay }
+import unicode
 import ./mountain { Run }
 import ./route { Route }
 
@@ -56,7 +57,11 @@ pub fn Plan.sweepers(self, run: Run) -> List<Size> {
   found
 }
 
+// "Wait for Sam" has to mean one person, so a name that's blank or shared gets its slip's number.
 pub fn Plan.name_of(self, who: Size) -> Text {
-  name = @crew[who].name.trim()
-  if name.is_empty() { "Patroller {who + 1}" } else { name }
+  name = unicode.trim(@crew[who].name)
+  if name.is_empty() { return "Patroller {who + 1}" }
+
+  namesakes = @crew.count(it => unicode.name_key(it.name) == unicode.name_key(name))
+  if namesakes > 1 { "{name} ({who + 1})" } else { name }
 }

@@ -1,0 +1,82 @@
+// The ruled form: the leader's part on top, and the tear-off slips below it.
+import locale
+import time { Date }
+import ../mountain { Run }
+import ../plan { Plan }
+import ../sheet { Fault, Sheet }
+import ../words { run_names }
+import ./tear_off { TearOff }
+
+pub view Form(plan: Plan, sheet: Sheet, day: Date) {
+  live faults = sheet.faults(plan)
+
+  <article class="form" aria-label="Sweep sheet">
+    <header>
+      <h2>"Closing sweep"</h2>
+      <p>"{mountain.name} Ski Patrol" <br/> "Leader keeps this part"</p>
+    </header>
+    <dl class="facts">
+      <div><dt>"Date"</dt><dd>{locale.date(day)}</dd></div>
+      <div class="closed-runs">
+        <dt>"Closed runs"</dt>
+        <dd>
+          if plan.closed.is_empty() { "None" } else { {run_names(plan.closed)} }
+        </dd>
+      </div>
+      <div class="signature"><dt>"Hill clear, signed"</dt><dd></dd></div>
+    </dl>
+    <UnsweptBox plan={plan} unswept={sheet.unswept}/>
+    if not @faults.is_empty() { <Faults plan={plan} faults={@faults}/> }
+    if not plan.crew.is_empty() { <Roll plan={plan}/> }
+    <div class="slips">
+      for who, slip in sheet.slips key who {
+        <TearOff plan={plan} who={who} slip={slip} day={day}/>
+      }
+    </div>
+  </article>
+}
+
+view UnsweptBox(plan: Plan, unswept: [Run]) {
+  live open_count = Run.all.count(run => plan.is_open(run))
+
+  <section class="unswept" class.has-runs={not unswept.is_empty()}>
+    if unswept.is_empty() {
+      <h3>"Unswept: none"</h3>
+      <p>"Every open run is on a slip ({@open_count} of {Run.all.size} are open)."</p>
+    } else {
+      <h3>"Unswept: {unswept.size.with_noun("open run", "open runs")} on nobody’s slip"</h3>
+      <ul>
+        for run in unswept {
+          <li><b>{run.label}</b> " " <span>"{run.top.label} to {run.bottom.label}"</span></li>
+        }
+      </ul>
+    }
+  </section>
+}
+
+view Faults(plan: Plan, faults: [Fault]) {
+  <section class="faults">
+    <h3>"Mend before the sweep"</h3>
+    <ul>
+      for at, fault in faults key at {
+        name = plan.name_of(fault.who)
+        <li>
+          if fault.leg.run is some(run) {
+            "{name} is sent down {run.label}, which is closed."
+          } else {
+            "{name} has a gap from {fault.leg.from.label} to {fault.leg.to.label}."
+          }
+        </li>
+      }
+    </ul>
+  </section>
+}
+
+view Roll(plan: Plan) {
+  <section class="roll">
+    <h3>"Back at base: initial here"</h3>
+    <ul>
+      for who in 0..plan.crew.size { <li>"{who + 1} {plan.name_of(who)}"</li> }
+    </ul>
+  </section>
+}

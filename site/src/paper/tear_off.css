@@ -1,0 +1,28 @@
+/* Neighboring slips overlap by a pixel, so that they share one line to cut along. */
+.slip { position: relative; display: flex; flex-direction: column; margin: -1px 0 0 -1px; padding: 11px 10px 7px; border: 1px dashed #000; background: #fff; break-inside: avoid }
+.scissors { position: absolute; top: -7px; right: 12px; display: flex; background: #fff; font-size: 11px }
+h3, p, ol, li { margin: 0; padding: 0; color: inherit; font-family: inherit }
+
+header { display: flex; align-items: center; gap: 6px }
+h3 { font-size: 17px; font-weight: 800; line-height: 1.1 }
+.slip-number { flex: none; display: grid; place-items: center; width: 21px; height: 21px; border: 2px solid #000; border-radius: 50%; font-weight: 800 }
+.ride { display: flex; justify-content: space-between; align-items: baseline; margin: 4px 0 3px }
+.ride small { color: inherit; font-size: 9px }
+
+ol { margin-bottom: 6px; border-top: 2px solid #000; list-style: none }
+li { border-bottom: var(--rule) }
+
+.stop { padding: 3px 0 }
+.place { font-size: 10.5px; letter-spacing: .04em; text-transform: uppercase }
+.wait .place { font-size: 11.5px; font-weight: 800 }
+.place strong { padding: 1px 4px; background: #000; color: #fff; font-weight: 800 }
+.awaited { padding-top: 1px }
+
+.leg { display: flex; align-items: center; gap: 5px; min-height: 24px; padding-left: 12px; font-size: 13px }
+.grade { width: 12px; font-size: 11px; text-align: center }
+.initials { align-self: stretch; width: 38px; margin-left: auto; border-inline: var(--rule) }
+.broken { padding: 4px 12px; background: repeating-linear-gradient(135deg, #000 0 2px, #fff 2px 6px) }
+.broken p { flex: 1; padding: 1px 4px; background: #fff; font-size: 11.5px }
+.broken b { text-transform: uppercase }
+
+footer { display: flex; justify-content: space-between; gap: 6px; margin-top: auto; font-size: 9px }

@@ -1,0 +1,57 @@
+// One patroller's slip, which has to make sense once it's torn off and in a pocket.
+import icons { Icon }
+import locale
+import time { Date }
+import ../plan { Plan }
+import ../route { Leg }
+import ../slip { Slip, Stop }
+import ../words { crew_names }
+
+pub view TearOff(plan: Plan, who: Size, slip: Slip, day: Date) {
+  <section class="slip" id="slip-{who + 1}">
+    <span class="scissors"><Icon name={icons.scissors}/></span>
+    <header>
+      <span class="slip-number">"{who + 1}"</span>
+      <h3>{plan.name_of(who)}</h3>
+    </header>
+    <p class="ride">
+      <span>"Ride " <b>{plan.crew[who].route.lift.label}</b></span> <small>"Initials"</small>
+    </p>
+    <ol>
+      for at, stop in slip.stops key at {
+        <StopLine plan={plan} stop={stop}/>
+        if slip.legs.get(at) is some(leg) { <LegLine plan={plan} leg={leg}/> }
+      }
+    </ol>
+    <footer><span>"Wait until you see them."</span> <span>{locale.date(day)}</span></footer>
+  </section>
+}
+
+view StopLine(plan: Plan, stop: Stop) {
+  <li class="stop" class.wait={not stop.waits_for.is_empty()}>
+    <p class="place">
+      if not stop.waits_for.is_empty() { <strong>"Wait"</strong> " " }
+      {stop.junction.label}
+    </p>
+    // The whole crew meets at the base, where the runs that they come by no longer matter.
+    if stop.junction == :base and not stop.waits_for.is_empty() {
+      <p class="awaited">"for " <b>{crew_names(plan, stop.waits_for.map(it => it.who))}</b></p>
+    } else {
+      for arrival in stop.waits_for key arrival.who {
+        <p class="awaited">"for " <b>{plan.name_of(arrival.who)}</b> " off {arrival.run.label}"</p>
+      }
+    }
+  </li>
+}
+
+view LegLine(plan: Plan, leg: Leg) {
+  match leg.run {
+    some(run) if plan.is_open(run) => <li class="leg">
+      <span class="grade" role="img" aria-label={run.grade.label}>{run.grade.symbol}</span>
+      <p>{run.label}</p>
+      <span class="initials"></span>
+    </li>
+    some(run) => <li class="leg broken"><p><b>"Closed:"</b> " " <s>{run.label}</s></p></li>
+    none => <li class="leg broken"><p><b>"Gap:"</b> " no run to {leg.to.label}"</p></li>
+  }
+}

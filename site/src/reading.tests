@@ -1,0 +1,17 @@
+// Helpers that read the page back, for the page tests.
+import test_tabs { BrowserTab, css }
+
+// Each line of the slip that has this number.
+pub fn slip_lines(tab: BrowserTab, number: Int) -> List<Text> {
+  tab.texts(css("#slip-{number} li p"))
+}
+
+pub fn slip_legs(tab: BrowserTab, number: Int) -> List<Text> {
+  tab.texts(css("#slip-{number} .leg p"))
+}
+
+pub fn slip_names(tab: BrowserTab) -> List<Text> { tab.texts(css(".slip h3")) }
+
+pub fn unswept(tab: BrowserTab) -> List<Text> { tab.texts(css(".form .unswept li b")) }
+
+pub fn faults(tab: BrowserTab) -> List<Text> { tab.texts(css(".faults li")) }

@@ -1,0 +1,18 @@
+// Phrases that the editor and the form share.
+import ./mountain { Run }
+import ./plan { Plan }
+
+pub fn in_a_list(words: [Text]) -> Text {
+  last = words.last() else return ""
+  if words.size == 1 { last } else { "{words[..words.size - 1].join(", ")} and {last}" }
+}
+
+pub fn run_names(runs: [Run]) -> Text { in_a_list(runs.map(run => "{run.label}")) }
+
+pub fn crew_names(plan: Plan, people: [Size]) -> Text {
+  in_a_list(people.map(who => plan.name_of(who)))
+}
+
+expect run_names([]) == ""
+expect run_names([:meadow]) == "Meadow"
+expect run_names([:skyline, :sundog, :cutoff]) == "Skyline, Sundog and Cutoff"
