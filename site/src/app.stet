@@ -1,11 +1,16 @@
-import locale
-import time
+import ./desk
+import ./editor/runs_panel { RunsPanel }
+import ./editor/top_bar { TopBar }
 import ./paper/form { Form }
-import ./plan { Plan }
-import ./sheet { Sheet }
-
-var today = locale.local_date(Clock.now()) else time.date(Clock.now())
 
 view Page() {
-  <main><Form plan={Plan.sample()} sheet={Sheet(Plan.sample())} day={@today}/></main>
+  <main class="desk">
+    <div class="editor">
+      <TopBar/>
+      <div class="panel"><RunsPanel/></div>
+    </div>
+    <div class="tray" role="region" aria-label="Print preview" tabindex="0">
+      <Form plan={desk.plan} sheet={desk.sheet} day={desk.today}/>
+    </div>
+  </main>
 }

@@ -15,3 +15,5 @@ pub fn slip_names(tab: BrowserTab) -> List<Text> { tab.texts(css(".slip h3")) }
 pub fn unswept(tab: BrowserTab) -> List<Text> { tab.texts(css(".form .unswept li b")) }
 
 pub fn faults(tab: BrowserTab) -> List<Text> { tab.texts(css(".faults li")) }
+
+pub fn verdict(tab: BrowserTab) -> Text { tab.texts(css(".verdict")).join("") }

@@ -1,0 +1,38 @@
+// A switch for each run, to open or close it.
+import ../desk
+import ../mountain { Run }
+import ../words { crew_names }
+import ./grade_mark { GradeMark }
+
+pub view RunsPanel() {
+  <ul class="run-switches">
+    for run in Run.all.sorted_by(it => it.label) { <RunSwitch run={run}/> }
+  </ul>
+}
+
+view RunSwitch(run: Run) {
+  live is_open = desk.plan.is_open(run)
+  live sweepers = desk.plan.sweepers(run)
+  live names = crew_names(desk.plan, @sweepers)
+
+  <li>
+    <label>
+      <input
+        type="checkbox"
+        role="switch"
+        aria-label="{run.label} is open"
+        checked={@is_open}
+        on.change={desk.change(it => it.set_open(run, checked))}
+      />
+      <span>
+        <b><GradeMark grade={run.grade}/>{run.label}</b>
+        match (@is_open, @sweepers.is_empty()) {
+          (true, false) => <small>{@names}</small>
+          (true, true) => <small class="trouble">"Unswept"</small>
+          (false, true) => <small>"Closed"</small>
+          (false, false) => <small class="trouble">"Closed: reroute {@names}"</small>
+        }
+      </span>
+    </label>
+  </li>
+}
