@@ -19,7 +19,12 @@
 .grade-blue { color: #2678e0 }
 .grade-mark { margin-right: 4px; font-size: .85em }
 
-.panel { padding: 10px 16px 16px }
+/* A patroller's number, on their own color. */
+.bib { display: grid; place-items: center; width: 24px; height: 24px; border-radius: 50%; background: var(--own); color: #fff; font-size: 12px; font-weight: 700 }
+
+.steps { flex: none; padding-inline: 16px }
+.panel { padding: 8px 10px 12px }
+.hint { margin: 0 6px 8px; color: var(--muted-foreground); font-size: 13px }
 
 @media screen {
   .tray { padding: clamp(8px, 1.3vw, 28px); background: var(--tray) }

@@ -17,3 +17,12 @@ pub fn unswept(tab: BrowserTab) -> List<Text> { tab.texts(css(".form .unswept li
 pub fn faults(tab: BrowserTab) -> List<Text> { tab.texts(css(".faults li")) }
 
 pub fn verdict(tab: BrowserTab) -> Text { tab.texts(css(".verdict")).join("") }
+
+pub fn chain(tab: BrowserTab, number: Int) -> List<Text> { tab.texts(css("#chain-{number} > li")) }
+
+// Opens a closed run or closes an open one, and goes back to the routes.
+pub fn flip_run(tab: BrowserTab, run: Str) {
+  tab.click("Open or close runs")
+  tab.click("{run} is open")
+  tab.click("Edit routes")
+}

@@ -5,6 +5,7 @@ with test_tabs
 
 test "a run that's opened goes into the unswept box, and leaves it when it's closed again" {
   tab = open_tab("/")
+  tab.click("Open or close runs")
   tab.click("Keyhole is open")
   expect tab.texts(css(".form .unswept li")) == ["Keyhole The Saddle to Bowl Floor"]
   expect tab.texts(css(".run-switches .trouble")) == ["Unswept"]
@@ -16,6 +17,7 @@ test "a run that's opened goes into the unswept box, and leaves it when it's clo
 
 test "a run that's closed stays on its routes, and is flagged there" {
   tab = open_tab("/")
+  tab.click("Open or close runs")
   tab.click("Skyline is open")
   expect slip_legs(tab, 2) == ["Closed: Skyline", "Sundog", "Main Street"]
   expect faults(tab) == [

@@ -1,0 +1,66 @@
+// Whose route is being edited, and the edits that the list of routes and the map share.
+import widgets/toasts
+import ../desk
+import ../mountain { Lift, Run }
+import ../plan { Patroller }
+import ../route { Route }
+import ../words { run_names }
+
+const colors: [Literal; 8] = [
+  "#1f63c6", "#b85c00", "#7a3fc4", "#0b7f76", "#b82f82", "#567d0e", "#6b4a32", "#44546a",
+]
+
+var last_chosen: Size = 0
+
+// The crew can shrink under the choice, which then falls to the last of them.
+pub live chosen: Size? = if desk.plan.crew.is_empty() {
+  none
+} else {
+  min(@last_chosen, desk.plan.crew.size - 1)
+}
+
+pub fn color(who: Size) -> Literal { colors[who % colors.size] }
+
+pub fn choose(who: Size) { @last_chosen = who }
+
+pub fn add_patroller() {
+  desk.change(it => it.crew.push(Patroller { name: "", route: Route(:summit_chair) }))
+  choose(desk.plan.crew.size - 1)
+  Window.focus("name-{@last_chosen}")
+}
+
+pub fn remove_patroller(who: Size) {
+  toasts.show("{desk.plan.name_of(who)} is off the sweep.")
+  if who < @last_chosen { @last_chosen -= 1 }
+  desk.change(it => _ = it.crew.remove(who))
+}
+
+pub fn remove_run(who: Size, run: Run) { desk.change(it => it.crew[who].route.remove(run)) }
+
+pub fn add_runs(who: Size, runs: [Run]) {
+  before = copy desk.plan.crew[who].route
+  desk.change(it => {
+    for run in runs { it.crew[who].route.add(run) }
+  })
+
+  tell_of_dropped_runs(who, before)
+
+  lift = desk.plan.crew[who].route.lift
+  if lift != before.lift {
+    toasts.show("{desk.plan.name_of(who)} now rides the {lift.label}.")
+  }
+}
+
+pub fn ride(who: Size, lift: Lift) {
+  before = copy desk.plan.crew[who].route
+  desk.change(it => it.crew[who].route.ride(lift))
+  tell_of_dropped_runs(who, before)
+}
+
+fn tell_of_dropped_runs(who: Size, before: Route) {
+  kept = desk.plan.crew[who].route.runs
+  dropped = before.runs.filter(run => not kept.has(run))
+  if not dropped.is_empty() {
+    toasts.show("{run_names(dropped)} came off {desk.plan.name_of(who)}’s route.")
+  }
+}

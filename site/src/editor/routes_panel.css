@@ -1,0 +1,28 @@
+ol, li { margin: 0; padding: 0; list-style: none; outline: none }
+.routes { margin-bottom: 4px; container-type: inline-size }
+
+.route { display: grid; grid-template-columns: auto 78px 122px minmax(0, 1fr) auto; align-items: center; gap: 4px; padding: 3px 2px 3px 6px; border: 1.5px solid transparent; border-radius: 9px }
+.route.chosen { border-color: var(--own); background: var(--muted) }
+input, select { width: 100%; min-width: 0; height: 28px; min-height: 0; padding-block: 0; padding-left: 6px }
+input { font-weight: 600 }
+select { font-size: 12px }
+.route:not(.chosen, :hover) :is(input, select) { border-color: transparent; background-color: transparent; box-shadow: none }
+
+.chain { display: flex; flex-wrap: wrap; gap: 4px 11px; padding-left: 2px }
+.chain-link { position: relative; display: flex; border: 1px solid var(--border); border-radius: 6px; background: var(--background); font-size: 12.5px }
+.chain-link:not(:last-child)::after { content: "›"; position: absolute; right: -9px; align-self: center; color: var(--muted-foreground) }
+.chain-link > button { display: flex; align-items: center; gap: 4px; min-height: 26px; padding: 0 6px; border-radius: 5px }
+.chain-link > button:hover { background: var(--muted) }
+.chain-link > .remove { margin-left: -4px; padding: 0 4px; color: var(--muted-foreground) }
+.chain-link > .remove:hover { color: var(--alarm) }
+.broken { border: 1px dashed var(--alarm); background: var(--alarm-wash); color: var(--alarm); font-weight: 600 }
+
+.menu-note { margin: 0; padding: 5px 8px; color: var(--muted-foreground); font-size: 12px; font-weight: 400 }
+.offer { padding-block: 3px; color: var(--foreground); font-size: 14px; font-weight: 400; line-height: 1.3 }
+.offer small { display: block; color: var(--muted-foreground) }
+.offer em { color: var(--alarm); font-size: 12px; font-style: normal; font-weight: 600 }
+
+@container (max-width: 560px) {
+  .route { grid-template-columns: auto minmax(0, 1fr) 140px auto; padding-block: 6px }
+  .chain { grid-area: 2 / 1 / 3 / -1 }
+}

@@ -1,0 +1,137 @@
+// Each patroller's route, as a chain of runs that can be removed, swapped or filled in.
+import icons { Icon }
+import widgets/menus { Menu, MenuItem }
+import ../advice
+import ../desk
+import ../mountain { Lift, Run }
+import ../plan { Patroller }
+import ../route { Leg, Route }
+import ../words { run_names }
+import ./crew
+import ./grade_mark { GradeMark }
+
+pub view RoutesPanel() {
+  <ol class="routes" tabindex="-1">
+    for who, patroller in desk.plan.crew key who {
+      <RouteRow who={who} patroller={patroller} name={desk.plan.name_of(who)}/>
+    }
+  </ol>
+  <button class="ghost small" on.click={crew.add_patroller()}>
+    <Icon name={icons.plus}/>"Add a patroller"
+  </button>
+}
+
+view RouteRow(who: Size, patroller: Patroller, name: Text) {
+  <li
+    class="route"
+    class.chosen={crew.chosen == who}
+    style.--own={crew.color(who)}
+    tabindex="-1"
+    on.focusin={crew.choose(who)}
+  >
+    <button
+      class="plain bib"
+      aria-label="Edit {name}’s route"
+      aria-pressed={crew.chosen == who}
+      on.click={crew.choose(who)}
+    >
+      "{who + 1}"
+    </button>
+    <input
+      id="name-{who}"
+      aria-label="Name of patroller {who + 1}"
+      placeholder="Name"
+      maxlength="30"
+      autocomplete="off"
+      value={patroller.name}
+      on.input={desk.change(it => it.crew[who].name = copy value)}
+    />
+    <select
+      aria-label="{name}’s lift"
+      value={patroller.route.lift}
+      on.change={crew.ride(who, value)}
+    >
+      for lift in Lift.all { <option value={lift.name}>{lift.label}</option> }
+    </select>
+    <ol class="chain" id="chain-{who + 1}" aria-label="{name}’s route" tabindex="-1">
+      for leg in patroller.route.legs() key leg.from {
+        <Link who={who} name={name} route={patroller.route} leg={leg}/>
+      }
+    </ol>
+    <button
+      class="ghost icon small"
+      aria-label="Take {name} off the sweep"
+      data-tip="Take off the sweep"
+      on.click={crew.remove_patroller(who)}
+    >
+      <Icon name={icons.user_minus}/>
+    </button>
+  </li>
+}
+
+view Link(who: Size, name: Text, route: Route, leg: Leg) {
+  if leg.run is some(run) {
+    is_open = desk.plan.is_open(run)
+    <li class="chain-link" class.broken={not is_open}>
+      <Menu class="plain" aria-label="Swap {run.label} on {name}’s route">
+        view label() {
+          if is_open { {run.label} } else { "Closed: " <s>{run.label}</s> }
+        }
+        <NextRuns who={who} route={route} leg={leg}/>
+      </Menu>
+      <button
+        class="plain remove"
+        aria-label="Remove {run.label} from {name}’s route"
+        on.click={crew.remove_run(who, run)}
+      >
+        <Icon name={icons.x}/>
+      </button>
+    </li>
+  } else {
+    <li class="chain-link broken">
+      <Menu class="plain" aria-label="Fill {name}’s gap from {leg.from.label}">
+        view label() {
+          "Gap: {leg.from.label} to {leg.to.label}" <Icon name={icons.chevron_down}/>
+        }
+        <NextRuns who={who} route={route} leg={leg}/>
+        <WholeWay who={who} gap={leg}/>
+      </Menu>
+    </li>
+  }
+}
+
+// The open runs that could take a leg's place, each with what choosing it would cost.
+view NextRuns(who: Size, route: Route, leg: Leg) {
+  live runs =
+    Run.all.filter(run => run.top == leg.from and leg.run != run and desk.plan.is_open(run))
+
+  if @runs.is_empty() {
+    <p class="menu-note">"No other way down from {leg.from.label} is open."</p>
+  } else {
+    <p class="menu-note">"From {leg.from.label}, take"</p>
+  }
+  for run in @runs {
+    displaced = advice.displaced(route, run)
+    <MenuItem on.click={crew.add_runs(who, [run])}>
+      <span class="offer">
+        <GradeMark grade={run.grade}/><b>{run.label}</b>
+        if desk.sheet.unswept.has(run) { " " <em>"unswept"</em> }
+        <small>
+          "to {run.bottom.label}"
+          if not displaced.is_empty() { ", in place of {run_names(displaced)}" }
+        </small>
+      </span>
+    </MenuItem>
+  }
+}
+
+view WholeWay(who: Size, gap: Leg) {
+  match advice.best_way(desk.plan, gap) {
+    none => <p class="menu-note">"No open runs lead on to {gap.to.label}."</p>
+    some(way) => if way.size > 1 {
+      <MenuItem on.click={crew.add_runs(who, way)}>
+        <span class="offer"><b>"Fill the whole gap"</b><small>{run_names(way)}</small></span>
+      </MenuItem>
+    }
+  }
+}

@@ -1,0 +1,68 @@
+import test_tabs { css, open_tab }
+import ../reading { chain, faults, flip_run, slip_legs, slip_lines, slip_names, unswept, verdict }
+
+with test_tabs
+
+test "removing a run flags the gap, and leaves the other runs as they were" {
+  tab = open_tab("/")
+  tab.click("Remove High Road from Anouk’s route")
+  expect chain(tab, 1) == ["Skyline", "Gap: The Saddle to Larch Top", "Larch Glade", "Meadow"]
+  expect slip_legs(tab, 1) == ["Skyline", "Gap: no run to Larch Top", "Larch Glade", "Meadow"]
+  expect faults(tab) == ["Anouk has a gap from The Saddle to Larch Top."]
+  expect unswept(tab) == ["High Road"] and verdict(tab) == "1 run unswept, 1 gap"
+  expect slip_lines(tab, 6)[..2] == ["Larch Top", "Tea Road"]
+
+  tab.click("Fill Anouk’s gap from The Saddle")
+  expect tab.texts(css(".offer b")) == ["High Road", "Sundog"]
+  expect tab.texts(css(".offer small"))
+    == ["to Larch Top", "to Midway Hut, in place of Larch Glade"]
+  tab.click(css(".offer b", text: "High Road"))
+  expect slip_lines(tab, 6)[..2] == ["Wait Larch Top", "for Anouk off High Road"]
+  expect verdict(tab) == "Ready to print"
+}
+
+test "swapping a run says what came off the route" {
+  tab = open_tab("/")
+  tab.click("Swap High Road on Anouk’s route")
+  tab.click(css(".offer b", text: "Sundog"))
+  expect chain(tab, 1) == ["Skyline", "Sundog", "Gap: Midway Hut to Beaver Pond", "Meadow"]
+  expect tab.is_visible("High Road and Larch Glade came off Anouk’s route.")
+}
+
+test "a new patroller can be sent down the unswept runs in one step" {
+  tab = open_tab("/")
+  flip_run(tab, "Keyhole")
+  flip_run(tab, "Cutoff")
+  tab.click("Add a patroller")
+  expect tab.is_focused("Name of patroller 7") and slip_names(tab)[6] == "Patroller 7"
+  tab.type("Name of patroller 7", "Greta")
+  tab.click("Fill Greta’s gap from Summit")
+  tab.click(css(".offer b", text: "Fill the whole gap"))
+  expect slip_legs(tab, 7) == ["Skyline", "Keyhole", "Lantern", "Cutoff", "Home Run"]
+  expect slip_lines(tab, 3).has("for Greta off Keyhole") and verdict(tab) == "Ready to print"
+}
+
+test "a gap that no open run crosses says so" {
+  tab = open_tab("/")
+  flip_run(tab, "Prospector")
+  tab.click("Remove Prospector from Dmitri’s route")
+  tab.click("Fill Dmitri’s gap from Old Mine")
+  expect tab.is_visible("No open runs lead on to Creek Bridge.") and tab.count(css(".offer")) == 0
+}
+
+test "a lower lift drops the runs above it, and a higher one leaves a gap" {
+  tab = open_tab("/")
+  tab.type("Dmitri’s lift", "Raven Chair")
+  expect chain(tab, 4) == ["Ore Chute", "Prospector", "Home Run"] and unswept(tab) == ["Cornice"]
+  expect tab.is_visible("Cornice came off Dmitri’s route.")
+  tab.type("Dmitri’s lift", "Summit Chair")
+  expect faults(tab) == ["Dmitri has a gap from Summit to Raven Knob."]
+}
+
+test "the runs of patrollers who are taken off go into the unswept box" {
+  tab = open_tab("/")
+  tab.click("Take Cleo off the sweep")
+  expect unswept(tab) == ["Headwall", "The Gully"] and not tab.has_text(css(".form"), "Cleo")
+  for name in slip_names(tab) { tab.click("Take {name} off the sweep") }
+  expect unswept(tab).size == 16 and slip_names(tab).is_empty()
+}
