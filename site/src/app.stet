@@ -4,13 +4,10 @@ import widgets/tooltips
 import ./desk
 import ./editor/routes_panel { RoutesPanel }
 import ./editor/runs_panel { RunsPanel }
+import ./editor/step { Step }
 import ./editor/top_bar { TopBar }
+import ./editor/trail_map { TrailMap }
 import ./paper/form { Form }
-
-table Step | label: Str {
-  runs     | "Open or close runs"
-  routes   | "Edit routes"
-}
 
 view Page() {
   <main class="desk">
@@ -26,6 +23,7 @@ view Editor() {
 
   <div class="editor">
     <TopBar/>
+    <TrailMap step={@step}/>
     <tabs.Tabs
       id="steps"
       class="steps"

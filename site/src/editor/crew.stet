@@ -35,6 +35,18 @@ pub fn remove_patroller(who: Size) {
   desk.change(it => _ = it.crew.remove(who))
 }
 
+// Puts a run on the chosen patroller's route, or takes it off if it's there already.
+pub fn toggle_run(run: Run) {
+  who = @chosen else return toasts.show("Add a patroller first.")
+  if desk.plan.crew[who].route.runs.has(run) {
+    remove_run(who, run)
+  } else if desk.plan.is_open(run) {
+    add_runs(who, [run])
+  } else {
+    toasts.show("{run.label} is closed. Open it first.")
+  }
+}
+
 pub fn remove_run(who: Size, run: Run) { desk.change(it => it.crew[who].route.remove(run)) }
 
 pub fn add_runs(who: Size, runs: [Run]) {

@@ -11,6 +11,15 @@ import ./crew
 import ./grade_mark { GradeMark }
 
 pub view RoutesPanel() {
+  <p class="hint">
+    if crew.chosen is some(who) {
+      "Click a run on the map to put it on "
+      <b>"{desk.plan.name_of(who)}’s"</b>
+      " route, or take it off. Pick a number to edit another."
+    } else {
+      "Nobody is on the sweep yet."
+    }
+  </p>
   <ol class="routes" tabindex="-1">
     for who, patroller in desk.plan.crew key who {
       <RouteRow who={who} patroller={patroller} name={desk.plan.name_of(who)}/>
@@ -62,6 +71,7 @@ view RouteRow(who: Size, patroller: Patroller, name: Text) {
       class="ghost icon small"
       aria-label="Take {name} off the sweep"
       data-tip="Take off the sweep"
+      on.focusin={event.stop_propagation()}
       on.click={crew.remove_patroller(who)}
     >
       <Icon name={icons.user_minus}/>

@@ -5,6 +5,7 @@ import ../words { crew_names }
 import ./grade_mark { GradeMark }
 
 pub view RunsPanel() {
+  <p class="hint">"Switch on each run that guests could be on, here or by a click on the map."</p>
   <ul class="run-switches">
     for run in Run.all.sorted_by(it => it.label) { <RunSwitch run={run}/> }
   </ul>

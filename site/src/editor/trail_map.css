@@ -1,0 +1,37 @@
+/* The map is a picture of snow, so it keeps its colors in the dark theme. */
+.map { flex: none; display: block; width: 100%; max-height: 50dvh; color: #151b26; user-select: none }
+path { fill: none; stroke-linecap: round }
+text { fill: #1f2a3d; font-size: 15px; text-anchor: middle; paint-order: stroke; stroke: #f1f1f8; stroke-width: 3px; stroke-linejoin: round }
+
+.piste { cursor: pointer; outline: none }
+.reach { stroke: transparent; stroke-width: 40px }
+.snow { stroke: #fff; stroke-width: 18px; transition: stroke .15s }
+.line { stroke: currentColor; stroke-width: 4px }
+.symbol { fill: currentColor }
+.map:not(.step-runs) .piste:not(.closed, .unswept) .line { stroke: none }
+
+.piste.closed .snow { stroke: #cfd5e1 }
+.piste.closed .line { stroke: #778196; stroke-width: 3px; stroke-dasharray: 0 9 }
+.piste.closed tspan { fill: #5d677a }
+.piste.unswept .snow { stroke: #ffc9c2 }
+.piste.unswept .line { stroke: #d21f14; stroke-dasharray: 8 10 }
+.piste.unswept .run-name { fill: #b91c13; font-weight: 700 }
+.map .piste:focus-visible .snow { stroke: #ffc933 }
+@media (hover: hover) {
+  .map .piste:hover .snow { stroke: #ffe9a3 }
+}
+
+.track { stroke-width: 2.5px; opacity: .75; pointer-events: none; transition: stroke-width .15s }
+.track.chosen { stroke-width: 7px; opacity: 1 }
+.track.closed { stroke-dasharray: 2 13 }
+
+.signpost { pointer-events: none }
+.signpost circle { fill: #fff; stroke: #1f2a3d; stroke-width: 3px }
+.signpost rect { fill: #151b26; stroke: #fff; stroke-width: 1.5px }
+.place { font-size: 13px; font-weight: 700; letter-spacing: .03em; text-transform: uppercase }
+.wait-word { fill: #fff; stroke: none; font-size: 13px; font-weight: 700 }
+
+@media (max-width: 560px) {
+  .piste text { font-size: 21px }
+  .place { font-size: 16px; letter-spacing: 0 }
+}

@@ -1,0 +1,109 @@
+// The trail map, on which a click opens or closes a run, or puts it on or off a route.
+import ../desk
+import ../mountain { Junction, Run }
+import ./crew
+import ./scenery { Scenery }
+import ./step { Step }
+import ./terrain { Curve, spot }
+
+pub view TrailMap(step: Step) {
+  <svg class="map step-{step.name}" viewBox="0 0 900 560" role="group" aria-label="Trail map">
+    <Scenery/>
+    for run in Run.all { <Piste run={run} step={step}/> }
+    if step == :routes {
+      for run in Run.all { <Tracks run={run}/> }
+    }
+    for junction in Junction.all { <Signpost junction={junction} step={step}/> }
+  </svg>
+}
+
+view Piste(run: Run, step: Step) {
+  live is_open = desk.plan.is_open(run)
+  live is_on_route = crew.chosen is some(who) and desk.plan.crew[who].route.runs.has(run)
+  live path = Curve(run).path()
+
+  fn toggle() {
+    if step == :runs {
+      return desk.change(it => it.set_open(run, not it.is_open(run)))
+    }
+
+    crew.toggle_run(run)
+  }
+
+  <g
+    class="piste"
+    class.closed={not @is_open}
+    class.unswept={desk.sheet.unswept.has(run)}
+    role="button"
+    tabindex="0"
+    aria-label="{run.label} on the map"
+    aria-pressed={if step == :runs { @is_open } else { @is_on_route }}
+    on.click={toggle()}
+    on.keydown.enter={toggle()}
+    on.keydown.space.prevent={toggle()}
+  >
+    <path class="reach" d={@path}/>
+    <path class="snow" d={@path}/>
+    <path class="line grade-{run.grade.name}" d={@path}/>
+    <path id="along-{run.name}" d={Curve(run).left_to_right().path()}/>
+    <text dy="-12">
+      <textPath href="#along-{run.name}" startOffset="50%">
+        <tspan class="symbol grade-{run.grade.name}">
+          if @is_open { "{run.grade.symbol} " } else { "✕ " }
+        </tspan>
+        <tspan class="run-name">{run.label}</tspan>
+      </textPath>
+    </text>
+  </g>
+}
+
+// A line down the run for each patroller who skis it, side by side.
+view Tracks(run: Run) {
+  live sweepers = desk.plan.sweepers(run)
+
+  for lane, who in @sweepers key who {
+    lanes = F64(@sweepers.size)
+    aside = (F64(lane) - (lanes - 1.0) / 2.0) * min(6.0, 18.0 / lanes)
+    <path
+      class="track"
+      class.chosen={crew.chosen == who}
+      class.closed={not desk.plan.is_open(run)}
+      style.stroke={crew.color(who)}
+      d={Curve(run, aside: aside).path()}
+    />
+  }
+}
+
+view Signpost(junction: Junction, step: Step) {
+  live has_wait = step == :routes
+    and crew.chosen is some(who)
+    and desk.sheet.slips[who].stops.any(
+      it => it.junction == junction and not it.waits_for.is_empty()
+    )
+
+  (x, y) = label_offset(junction)
+
+  <g class="signpost" class.has-wait={@has_wait} transform="translate({spot(junction).pair()})">
+    if @has_wait {
+      <rect x="-23" y="-11" width="46" height="22" rx="4"/>
+      <text class="wait-word" y="5">"WAIT"</text>
+    } else {
+      <circle r="9"/>
+    }
+    <text class="place" x={x} y={y}>{junction.label}</text>
+  </g>
+}
+
+// Each name goes where no run leaves its junction.
+table label_offset(junction: Junction) -> (Int, Int) {
+  :summit       => (0, -18)
+  :saddle       => (-58, -18)
+  :raven_knob   => (54, -18)
+  :bowl_floor   => (78, 12)
+  :larch_top    => (-54, -18)
+  :old_mine     => (66, 4)
+  :midway_hut   => (84, 0)
+  :beaver_pond  => (-64, 28)
+  :creek_bridge => (80, 16)
+  :base         => (0, 30)
+}
