@@ -22,7 +22,9 @@
 /* A patroller's number, on their own color. */
 .bib { display: grid; place-items: center; width: 24px; height: 24px; border-radius: 50%; background: var(--own); color: #fff; font-size: 12px; font-weight: 700 }
 
-.steps { flex: none; padding-inline: 16px }
+.steps { display: flex; flex-wrap: wrap; align-items: center; justify-content: space-between; gap: 0 12px; padding-inline: 16px; border-bottom: 1px solid var(--border) }
+.steps [role=tablist] { border: 0; box-shadow: none }
+.steps small { padding-block: 5px }
 .panel { padding: 8px 10px 12px }
 .hint { margin: 0 6px 8px; color: var(--muted-foreground); font-size: 13px }
 

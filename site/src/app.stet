@@ -1,3 +1,4 @@
+import widgets/shortcuts { Command }
 import widgets/tabs
 import widgets/toasts
 import widgets/tooltips
@@ -9,11 +10,29 @@ import ./editor/top_bar { TopBar }
 import ./editor/trail_map { TrailMap }
 import ./paper/form { Form }
 
+type Shortcut = undo | redo
+
+const commands = [
+  Command { id: Shortcut.undo, label: "Undo", keys: "mod+z" },
+  Command { id: Shortcut.redo, label: "Redo", keys: "mod+shift+z" },
+]
+
 view Page() {
-  <main class="desk">
+  var listener = shortcuts.Listener()
+
+  <main
+    class="desk"
+    on.keydown={
+      shortcut = @listener.press(event, commands) else return
+      match shortcut {
+        :undo => desk.undo_edit()
+        :redo => desk.redo_edit()
+      }
+    }
+  >
     <Editor/>
     <div class="tray" role="region" aria-label="Print preview" tabindex="0">
-      <Form plan={desk.plan} sheet={desk.sheet} day={desk.today}/>
+      <Form plan={desk.plan} yesterday={desk.yesterday} sheet={desk.sheet} day={desk.today}/>
     </div>
   </main>
 }
@@ -23,17 +42,24 @@ view Editor() {
 
   <div class="editor">
     <TopBar/>
+    if desk.is_unreadable {
+      <p class="alert warning" role="alert">
+        "The saved plan couldn’t be read, so this is the sample one."
+      </p>
+    }
     <TrailMap step={@step}/>
-    <tabs.Tabs
-      id="steps"
-      class="steps"
-      aria-label="Steps"
-      items={Step.all}
-      selected={@step}
-      on.select={@step = value}
-    >
-      view label(tab) { {tab.label} }
-    </tabs.Tabs>
+    <div class="steps">
+      <tabs.Tabs
+        id="steps"
+        aria-label="Steps"
+        items={Step.all}
+        selected={@step}
+        on.select={@step = value}
+      >
+        view label(tab) { {tab.label} }
+      </tabs.Tabs>
+      <Yesterday/>
+    </div>
     <tabs.Panel id="steps" class="panel">
       match @step {
         :runs => <RunsPanel/>
@@ -43,4 +69,14 @@ view Editor() {
     <toasts.ToastList/>
     <tooltips.Tooltips/>
   </div>
+}
+
+view Yesterday() {
+  if desk.plan == desk.yesterday {
+    <small class="muted">"This is yesterday’s plan"</small>
+  } else {
+    <button class="ghost small" on.click={desk.back_to_yesterday()}>
+      "Back to yesterday’s plan"
+    </button>
+  }
 }

@@ -1,12 +1,74 @@
-// The plan that's being edited, and all that follows from it.
+// The plan that's being edited, its history, and all that follows from it.
 import locale
-import time
+import storage
+import time { Date }
+import extra/undo { History }
+import ./logbook { Logbook }
 import ./plan { Plan }
 import ./sheet { Sheet }
 
-pub var today = locale.local_date(Clock.now()) else time.date(Clock.now())
-pub var plan = Plan.sample()
+pub var today = local_date()
+pub var history = History<Plan>.new()
+
+// Whose name the last edit typed in. The next key there joins that step of the history.
+var renaming: Size? = none
+
+// Undo would erase what another tab has done, so that tab's edits end the history here.
+live logbook = storage.slot("logbook", Logbook(), on.outside_change: forget_history())
+
+pub live plan = @logbook.value.plan
+pub live yesterday = @logbook.value.yesterday(@today)
+pub live is_unreadable = @logbook.is_unreadable
 pub live sheet = Sheet(@plan)
 pub live faults = @sheet.faults(@plan)
 
-pub fn change(make_change: fn(edit Plan)) { make_change(edit @plan) }
+// The patrol hut's computer may have this page open all season.
+task follow_the_date {
+  loop {
+    await sleep(1m)
+    @today = local_date()
+  }
+}
+
+pub fn change(make_change: fn(edit Plan)) {
+  var changed = copy @plan
+  @history.change(edit changed, make_change)
+  save(changed)
+}
+
+pub fn rename(who: Size, name: Str) {
+  var changed = copy @plan
+  changed.crew[who].name = name
+  if @renaming != who { @history.record(@plan) }
+  save(changed)
+  @renaming = who
+}
+
+pub fn back_to_yesterday() {
+  earlier = copy @yesterday
+  change(it => it = earlier)
+}
+
+pub fn undo_edit() {
+  var changed = copy @plan
+  if @history.undo(edit changed) { save(changed) }
+}
+
+pub fn redo_edit() {
+  var changed = copy @plan
+  if @history.redo(edit changed) { save(changed) }
+}
+
+fn save(changed: Plan) {
+  day = local_date()
+  @today = day
+  @renaming = none
+  @logbook.change(it => it.write(changed, day))
+}
+
+fn forget_history() {
+  @history.clear()
+  @renaming = none
+}
+
+fn local_date() -> Date { locale.local_date(Clock.now()) else time.date(Clock.now()) }

@@ -53,7 +53,7 @@ view RouteRow(who: Size, patroller: Patroller, name: Text) {
       maxlength="30"
       autocomplete="off"
       value={patroller.name}
-      on.input={desk.change(it => it.crew[who].name = copy value)}
+      on.input={desk.rename(who, value)}
     />
     <select
       aria-label="{name}’s lift"

@@ -8,6 +8,24 @@ pub view TopBar() {
     <h1><span class="badge-cross"><Icon name={icons.cross}/></span>"{mountain.name} sweep"</h1>
     <Verdict/>
     <div class="buttons">
+      <button
+        class="ghost icon"
+        aria-label="Undo"
+        data-tip="Undo"
+        disabled={not desk.history.can_undo()}
+        on.click={desk.undo_edit()}
+      >
+        <Icon name={icons.undo_2}/>
+      </button>
+      <button
+        class="ghost icon"
+        aria-label="Redo"
+        data-tip="Redo"
+        disabled={not desk.history.can_redo()}
+        on.click={desk.redo_edit()}
+      >
+        <Icon name={icons.redo_2}/>
+      </button>
       <button class="primary" on.click={Window.print()}><Icon name={icons.printer}/>"Print"</button>
     </div>
   </header>

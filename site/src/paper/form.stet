@@ -7,7 +7,7 @@ import ../sheet { Fault, Sheet }
 import ../words { run_names }
 import ./tear_off { TearOff }
 
-pub view Form(plan: Plan, sheet: Sheet, day: Date) {
+pub view Form(plan: Plan, yesterday: Plan, sheet: Sheet, day: Date) {
   live faults = sheet.faults(plan)
 
   <article class="form" aria-label="Sweep sheet">
@@ -30,7 +30,13 @@ pub view Form(plan: Plan, sheet: Sheet, day: Date) {
     if not plan.crew.is_empty() { <Roll plan={plan}/> }
     <div class="slips">
       for who, slip in sheet.slips key who {
-        <TearOff plan={plan} who={who} slip={slip} day={day}/>
+        <TearOff
+          plan={plan}
+          who={who}
+          slip={slip}
+          day={day}
+          is_new={not yesterday.crew.has(plan.crew[who])}
+        />
       }
     </div>
   </article>

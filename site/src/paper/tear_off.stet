@@ -7,12 +7,14 @@ import ../route { Leg }
 import ../slip { Slip, Stop }
 import ../words { crew_names }
 
-pub view TearOff(plan: Plan, who: Size, slip: Slip, day: Date) {
+// People ski their route from habit, so one that `is_new` since yesterday gets a stamp.
+pub view TearOff(plan: Plan, who: Size, slip: Slip, day: Date, is_new: Bool) {
   <section class="slip" id="slip-{who + 1}">
     <span class="scissors"><Icon name={icons.scissors}/></span>
     <header>
       <span class="slip-number">"{who + 1}"</span>
       <h3>{plan.name_of(who)}</h3>
+      if is_new { <span class="stamp">"New route"</span> }
     </header>
     <p class="ride">
       <span>"Ride " <b>{plan.crew[who].route.lift.label}</b></span> <small>"Initials"</small>

@@ -1,0 +1,65 @@
+import test_tabs { css, open_tab, wait }
+import ./reading { chain, flip_run, slip_names, unswept }
+
+with test_tabs
+
+test "undo takes back one edit at a time, and a typed name all at once" {
+  tab = open_tab("/")
+  tab.click("Remove Sundog from Bashir’s route")
+  for name in ["Z", "Zo", "Zoe"] { tab.type("Name of patroller 1", name) }
+  tab.click("Undo")
+  expect slip_names(tab)[0] == "Anouk" and unswept(tab) == ["Sundog"]
+  tab.press("ctrl+z")
+  expect unswept(tab).is_empty() and tab.is_disabled("Undo")
+  tab.press("ctrl+shift+z")
+  tab.click("Redo")
+  expect slip_names(tab)[0] == "Zoe" and unswept(tab) == ["Sundog"]
+}
+
+test "a plan outlasts a reload, gaps and all, and yesterday's is still there to go back to" {
+  tab = open_tab("/")
+  tab.click("Remove Sundog from Bashir’s route")
+  tab.reload()
+  expect chain(tab, 2) == ["Skyline", "Gap: The Saddle to Midway Hut", "Main Street"]
+  expect tab.count(css(".stamp")) == 1 and tab.is_visible(css("#slip-2 .stamp"))
+  tab.click("Back to yesterday’s plan")
+  expect unswept(tab).is_empty() and tab.is_visible("This is yesterday’s plan")
+  tab.click("Undo")
+  expect unswept(tab) == ["Sundog"]
+}
+
+test "overnight, today's plan becomes yesterday's" {
+  tab = open_tab("/")
+  flip_run(tab, "Keyhole")
+  expect tab.texts(css(".facts dd"))[0] == "Mar 1, 2027"
+  wait(24h)
+  expect tab.texts(css(".facts dd"))[0] == "Mar 2, 2027"
+  flip_run(tab, "Cutoff")
+  tab.click("Back to yesterday’s plan")
+  expect unswept(tab) == ["Keyhole"]
+}
+
+test "two tabs edit one plan, and neither can undo the other's work" {
+  (first, second) = (open_tab("/"), open_tab("/"))
+  flip_run(first, "Keyhole")
+  flip_run(second, "Cutoff")
+  expect unswept(first) == ["Keyhole", "Cutoff"] and first.is_disabled("Undo")
+}
+
+test "a saved route that climbs is refused, and the page says so" {
+  tab = open_tab("/")
+  flip_run(tab, "Keyhole")
+  saved = tab.stored(:local, "logbook") else panic("the edit was saved")
+  tab.store(:local, "logbook", saved.replace(`"skyline","sundog"`, `"sundog","skyline"`))
+  tab.reload()
+  expect tab.is_visible("The saved plan couldn’t be read, so this is the sample one.")
+  expect chain(tab, 2) == ["Skyline", "Sundog", "Main Street"]
+}
+
+test "the sheet can still be edited when nothing can be saved" {
+  tab = open_tab("/")
+  tab.set_storage_full(true)
+  flip_run(tab, "Keyhole")
+  flip_run(tab, "Cutoff")
+  expect unswept(tab) == ["Keyhole", "Cutoff"]
+}
