@@ -33,3 +33,14 @@ test "a slip says where to stop and whom to wait for, with a box to initial for 
   expect tab.count(css("#slip-5 .initials")) == 3
   expect slip_lines(tab, 4)[..5] == ["Summit", "Cornice", "Raven Knob", "Ore Chute", "Old Mine"]
 }
+
+test "the times follow the start, past midnight too, and go while a route has a gap" {
+  tab = open_tab("/")
+  expect tab.texts(css("#slip-5 time")) == ["16:05", "16:09", "16:15", "16:26"]
+  tab.type("Sweep starts", "23:50")
+  tab.press("enter")
+  expect tab.texts(css("#slip-5 time")) == ["23:55", "23:59", "00:05", "00:16"]
+  expect tab.texts(css(".facts dd"))[1..3] == ["23:50", "00:16"]
+  tab.click("Remove Meadow from Finn’s route")
+  expect tab.count(css(".slip time")) == 0 and tab.texts(css(".facts dd"))[2] == "–"
+}

@@ -6,6 +6,7 @@ import extra/undo { History }
 import ./logbook { Logbook }
 import ./plan { Plan }
 import ./sheet { Sheet }
+import ./timetable { Timetable }
 
 pub var today = local_date()
 pub var history = History<Plan>.new()
@@ -20,6 +21,7 @@ pub live plan = @logbook.value.plan
 pub live yesterday = @logbook.value.yesterday(@today)
 pub live is_unreadable = @logbook.is_unreadable
 pub live sheet = Sheet(@plan)
+pub live times = Timetable.of(@plan)
 pub live faults = @sheet.faults(@plan)
 
 // The patrol hut's computer may have this page open all season.

@@ -13,6 +13,12 @@ pub fn crew_names(plan: Plan, people: [Size]) -> Text {
   in_a_list(people.map(who => plan.name_of(who)))
 }
 
+// The time of day, this many minutes into the sweep.
+pub fn clock_time(plan: Plan, minutes: Int) -> Text {
+  at = plan.start.plus(1m * minutes)
+  "{at.hour.zero_pad(2)}:{at.minute.zero_pad(2)}"
+}
+
 expect run_names([]) == ""
 expect run_names([:meadow]) == "Meadow"
 expect run_names([:skyline, :sundog, :cutoff]) == "Skyline, Sundog and Cutoff"

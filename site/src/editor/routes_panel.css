@@ -17,6 +17,10 @@ select { font-size: 12px }
 .chain-link > .remove:hover { color: var(--alarm) }
 .broken { border: 1px dashed var(--alarm); background: var(--alarm-wash); color: var(--alarm); font-weight: 600 }
 
+footer, footer label { display: flex; align-items: center; justify-content: space-between; gap: 8px }
+footer label { margin-right: 6px; font-size: 13px }
+footer input { width: auto; font-weight: 400 }
+
 .menu-note { margin: 0; padding: 5px 8px; color: var(--muted-foreground); font-size: 12px; font-weight: 400 }
 .offer { padding-block: 3px; color: var(--foreground); font-size: 14px; font-weight: 400; line-height: 1.3 }
 .offer small { display: block; color: var(--muted-foreground) }

@@ -25,9 +25,15 @@ pub view RoutesPanel() {
       <RouteRow who={who} patroller={patroller} name={desk.plan.name_of(who)}/>
     }
   </ol>
-  <button class="ghost small" on.click={crew.add_patroller()}>
-    <Icon name={icons.plus}/>"Add a patroller"
-  </button>
+  <footer>
+    <button class="ghost small" on.click={crew.add_patroller()}>
+      <Icon name={icons.plus}/>"Add a patroller"
+    </button>
+    <label>
+      "Sweep starts"
+      <input type="time" value={desk.plan.start} on.change={desk.change(it => it.start = value)}/>
+    </label>
+  </footer>
 }
 
 view RouteRow(who: Size, patroller: Patroller, name: Text) {

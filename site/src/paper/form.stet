@@ -4,11 +4,13 @@ import time { Date }
 import ../mountain { Run }
 import ../plan { Plan }
 import ../sheet { Fault, Sheet }
-import ../words { run_names }
+import ../timetable { Timetable }
+import ../words { clock_time, run_names }
 import ./tear_off { TearOff }
 
 pub view Form(plan: Plan, yesterday: Plan, sheet: Sheet, day: Date) {
   live faults = sheet.faults(plan)
+  live times = Timetable.of(plan)
 
   <article class="form" aria-label="Sweep sheet">
     <header>
@@ -17,6 +19,10 @@ pub view Form(plan: Plan, yesterday: Plan, sheet: Sheet, day: Date) {
     </header>
     <dl class="facts">
       <div><dt>"Date"</dt><dd>{locale.date(day)}</dd></div>
+      <div><dt>"Start"</dt><dd>{clock_time(plan, 0)}</dd></div>
+      <div>
+        <dt>"Due down"</dt><dd>{@times.map(it => clock_time(plan, it.all_in(:base))) else "–"}</dd>
+      </div>
       <div class="closed-runs">
         <dt>"Closed runs"</dt>
         <dd>
@@ -34,6 +40,7 @@ pub view Form(plan: Plan, yesterday: Plan, sheet: Sheet, day: Date) {
           plan={plan}
           who={who}
           slip={slip}
+          times={@times}
           day={day}
           is_new={not yesterday.crew.has(plan.crew[who])}
         />

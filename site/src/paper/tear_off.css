@@ -14,6 +14,7 @@ ol { margin-bottom: 6px; border-top: 2px solid #000; list-style: none }
 li { border-bottom: var(--rule) }
 
 .stop { padding: 3px 0 }
+time { float: right; font-size: 10.5px }
 .place { font-size: 10.5px; letter-spacing: .04em; text-transform: uppercase }
 .wait .place { font-size: 11.5px; font-weight: 800 }
 .place strong { padding: 1px 4px; background: #000; color: #fff; font-weight: 800 }

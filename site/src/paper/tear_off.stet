@@ -5,10 +5,11 @@ import time { Date }
 import ../plan { Plan }
 import ../route { Leg }
 import ../slip { Slip, Stop }
-import ../words { crew_names }
+import ../timetable { Timetable }
+import ../words { clock_time, crew_names }
 
 // People ski their route from habit, so one that `is_new` since yesterday gets a stamp.
-pub view TearOff(plan: Plan, who: Size, slip: Slip, day: Date, is_new: Bool) {
+pub view TearOff(plan: Plan, who: Size, slip: Slip, times: Timetable?, day: Date, is_new: Bool) {
   <section class="slip" id="slip-{who + 1}">
     <span class="scissors"><Icon name={icons.scissors}/></span>
     <header>
@@ -21,16 +22,17 @@ pub view TearOff(plan: Plan, who: Size, slip: Slip, day: Date, is_new: Bool) {
     </p>
     <ol>
       for at, stop in slip.stops key at {
-        <StopLine plan={plan} stop={stop}/>
+        <StopLine plan={plan} stop={stop} minute={times?.all_in(stop.junction)}/>
         if slip.legs.get(at) is some(leg) { <LegLine plan={plan} leg={leg}/> }
       }
     </ol>
-    <footer><span>"Wait until you see them."</span> <span>{locale.date(day)}</span></footer>
+    <footer><span>"Go by sight, not by the clock."</span> <span>{locale.date(day)}</span></footer>
   </section>
 }
 
-view StopLine(plan: Plan, stop: Stop) {
+view StopLine(plan: Plan, stop: Stop, minute: Int?) {
   <li class="stop" class.wait={not stop.waits_for.is_empty()}>
+    if minute is some(due) { <time>{clock_time(plan, due)}</time> }
     <p class="place">
       if not stop.waits_for.is_empty() { <strong>"Wait"</strong> " " }
       {stop.junction.label}
