@@ -3,6 +3,8 @@ import widgets/tabs
 import widgets/toasts
 import widgets/tooltips
 import ./desk
+import ./editor/playback
+import ./editor/rehearsal_panel { RehearsalPanel }
 import ./editor/routes_panel { RoutesPanel }
 import ./editor/runs_panel { RunsPanel }
 import ./editor/step { Step }
@@ -40,6 +42,11 @@ view Page() {
 view Editor() {
   var step = Step.routes
 
+  fn show(chosen: Step) {
+    @step = chosen
+    playback.stop_at(0.0)
+  }
+
   <div class="editor">
     <TopBar/>
     if desk.is_unreadable {
@@ -54,7 +61,7 @@ view Editor() {
         aria-label="Steps"
         items={Step.all}
         selected={@step}
-        on.select={@step = value}
+        on.select={show(value)}
       >
         view label(tab) { {tab.label} }
       </tabs.Tabs>
@@ -64,6 +71,7 @@ view Editor() {
       match @step {
         :runs => <RunsPanel/>
         :routes => <RoutesPanel/>
+        :rehearsal => <RehearsalPanel/>
       }
     </tabs.Panel>
     <toasts.ToastList/>

@@ -2,4 +2,5 @@
 pub table Step | label: Str {
   runs         | "Open or close runs"
   routes       | "Edit routes"
+  rehearsal    | "Rehearse"
 }

@@ -4,6 +4,8 @@ path { fill: none; stroke-linecap: round }
 text { fill: #1f2a3d; font-size: 15px; text-anchor: middle; paint-order: stroke; stroke: #f1f1f8; stroke-width: 3px; stroke-linejoin: round }
 
 .piste { cursor: pointer; outline: none }
+.step-rehearsal .piste { pointer-events: none }
+.step-rehearsal .unswept .line { display: none }
 .reach { stroke: transparent; stroke-width: 40px }
 .snow { stroke: #fff; stroke-width: 18px; transition: stroke .15s }
 .line { stroke: currentColor; stroke-width: 4px }

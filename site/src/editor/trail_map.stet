@@ -3,17 +3,22 @@ import ../desk
 import ../mountain { Junction, Run }
 import ./crew
 import ./scenery { Scenery }
+import ./skiers { Patrol, Progress }
 import ./step { Step }
 import ./terrain { Curve, spot }
 
 pub view TrailMap(step: Step) {
+  live rehearsed = if step == :rehearsal { desk.times } else { none }
+
   <svg class="map step-{step.name}" viewBox="0 0 900 560" role="group" aria-label="Trail map">
     <Scenery/>
     for run in Run.all { <Piste run={run} step={step}/> }
     if step == :routes {
       for run in Run.all { <Tracks run={run}/> }
     }
+    if @rehearsed is some(times) { <Progress times={times}/> }
     for junction in Junction.all { <Signpost junction={junction} step={step}/> }
+    if @rehearsed is some(times) { <Patrol times={times}/> }
   </svg>
 }
 
@@ -23,11 +28,11 @@ view Piste(run: Run, step: Step) {
   live path = Curve(run).path()
 
   fn toggle() {
-    if step == :runs {
-      return desk.change(it => it.set_open(run, not it.is_open(run)))
+    match step {
+      :runs => desk.change(it => it.set_open(run, not it.is_open(run)))
+      :routes => crew.toggle_run(run)
+      :rehearsal => {}
     }
-
-    crew.toggle_run(run)
   }
 
   <g
@@ -35,7 +40,8 @@ view Piste(run: Run, step: Step) {
     class.closed={not @is_open}
     class.unswept={desk.sheet.unswept.has(run)}
     role="button"
-    tabindex="0"
+    tabindex={if step == :rehearsal { -1 } else { 0 }}
+    aria-disabled={step == :rehearsal}
     aria-label="{run.label} on the map"
     aria-pressed={if step == :runs { @is_open } else { @is_on_route }}
     on.click={toggle()}

@@ -1,0 +1,64 @@
+import test_tabs { css, open_tab, wait }
+import ../reading { flip_run }
+
+with test_tabs
+
+test "thirteen minutes in, everyone is where the slips put them" {
+  tab = open_tab("/")
+  tab.click("Rehearse")
+  tab.type("Minutes into the sweep", "13")
+  expect tab.texts(css(".now")) == ["16:13"]
+  expect tab.texts(css(".doing")) == [
+    "Sweeping Larch Glade", "Waiting at Midway Hut for Finn", "Sweeping The Gully",
+    "Sweeping Prospector", "Waiting at Midway Hut for Finn", "Sweeping Tea Road",
+  ]
+
+  // Bashir and Esme stand on either side of Midway Hut, which is at 385, 345.
+  expect tab.attribute(css("#patroller-2"), "transform") == "translate(373.0,345.0)"
+  expect tab.attribute(css("#patroller-5"), "transform") == "translate(397.0,345.0)"
+
+  // Finn is on Tea Road from minute 9 to minute 15, out of 26.
+  bar = tab.attribute(css(`#bars-6 [title="Tea Road"]`), "style") else ""
+  expect bar.contains("left: 34.6") and bar.contains("width: 23.0")
+}
+
+test "it plays to the end with no guest left, plays again, and stops when its tab is left" {
+  tab = open_tab("/")
+  tab.set_frame_rate(4)
+  tab.click("Rehearse")
+  expect tab.count(css(".guest")) > 0
+  tab.click("Play")
+  wait(20s)
+  expect tab.texts(css(".now")) == ["16:26"] and tab.count(css(".guest")) == 0
+  expect tab.count(css(".doing", text: "Down")) == 6
+  tab.click("Play")
+  wait(2s)
+  expect tab.texts(css(".now")) == ["16:02"]
+  tab.click("Edit routes")
+  tab.click("Rehearse")
+  wait(2s)
+  expect tab.texts(css(".now")) == ["16:00"]
+}
+
+test "guests from an unswept run come down the open runs below it" {
+  tab = open_tab("/")
+  flip_run(tab, "Keyhole")
+  flip_run(tab, "Lantern")
+  tab.click("Rehearse")
+  expect tab.texts(css(".hint"))
+    == ["Guests could be left on Keyhole, and drift onto The Gully and Home Run behind the patrol."]
+  tab.type("Minutes into the sweep", "26")
+  expect tab.count(css(".guest.missed")) == 9 and tab.count(css(".guest")) == 9
+}
+
+test "an undo that opens a gap ends the rehearsal" {
+  tab = open_tab("/")
+  tab.click("Remove Sundog from Bashir’s route")
+  tab.click("Back to yesterday’s plan")
+  tab.click("Rehearse")
+  tab.click("Play")
+  expect tab.count(css(".patroller")) == 6
+  tab.click("Undo")
+  wait(1s)
+  expect tab.has_text(css(".hint"), "no gap in any route") and tab.count(css(".patroller")) == 0
+}
