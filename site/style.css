@@ -26,7 +26,7 @@
 .steps [role=tablist] { border: 0; box-shadow: none }
 .steps small { padding-block: 5px }
 .panel { padding: 8px 10px 12px }
-.hint { margin: 0 6px 8px; color: var(--muted-foreground); font-size: 13px }
+.hint { margin: 0 6px 8px; color: var(--muted-foreground); font-size: 13px; overflow-wrap: anywhere }
 
 @media screen {
   .tray { padding: clamp(8px, 1.3vw, 28px); background: var(--tray) }
@@ -36,11 +36,12 @@
 @media screen and (min-width: 1000px) {
   .desk { display: grid; grid-template-columns: minmax(0, 1fr) min(50%, 880px); height: 100dvh }
   .editor { display: flex; flex-direction: column; overflow-y: auto }
-  .panel { flex: 1 0 200px; overflow-y: auto }
+  .panel { flex: 1 0 200px; overflow-y: auto; scroll-padding-bottom: 48px }
   .tray { overflow-y: auto }
 }
 
 @media print {
+  :root, body { color-scheme: light; background: #fff }
   .editor { display: none }
 }
 

@@ -44,3 +44,23 @@ test "the times follow the start, past midnight too, and go while a route has a 
   tab.click("Remove Meadow from Finn’s route")
   expect tab.count(css(".slip time")) == 0 and tab.texts(css(".facts dd"))[2] == "–"
 }
+
+test "only the form is printed, and the sample's fits on one sheet" {
+  tab = open_tab("/")
+
+  // Inside the margins, A4 is 703 pixels wide and US Letter is 965 high.
+  tab.resize(703, 965)
+  tab.set_printing(true)
+  expect not tab.is_visible(css(".editor")) and tab.is_visible(css(".form"))
+  expect tab.bounding_box(css(".form")).height <= 965.0
+}
+
+test "the page fits a phone, even with a long name" {
+  tab = open_tab("/")
+  tab.resize(360, 740)
+  tab.type("Name of patroller 1", "W".repeat(30))
+  for step in ["Open or close runs", "Rehearse", "Edit routes"] {
+    tab.click(step)
+    expect not tab.overflows_horizontally(css("html"))
+  }
+}

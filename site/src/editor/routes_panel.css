@@ -1,5 +1,5 @@
 ol, li { margin: 0; padding: 0; list-style: none; outline: none }
-.routes { margin-bottom: 4px; container-type: inline-size }
+.routes { container-type: inline-size }
 
 .route { display: grid; grid-template-columns: auto 78px 122px minmax(0, 1fr) auto; align-items: center; gap: 4px; padding: 3px 2px 3px 6px; border: 1.5px solid transparent; border-radius: 9px }
 .route.chosen { border-color: var(--own); background: var(--muted) }
@@ -18,6 +18,7 @@ select { font-size: 12px }
 .broken { border: 1px dashed var(--alarm); background: var(--alarm-wash); color: var(--alarm); font-weight: 600 }
 
 footer, footer label { display: flex; align-items: center; justify-content: space-between; gap: 8px }
+footer { padding-block: 5px }
 footer label { margin-right: 6px; font-size: 13px }
 footer input { width: auto; font-weight: 400 }
 
@@ -25,6 +26,10 @@ footer input { width: auto; font-weight: 400 }
 .offer { padding-block: 3px; color: var(--foreground); font-size: 14px; font-weight: 400; line-height: 1.3 }
 .offer small { display: block; color: var(--muted-foreground) }
 .offer em { color: var(--alarm); font-size: 12px; font-style: normal; font-weight: 600 }
+
+@media (min-width: 1000px) {
+  footer { position: sticky; bottom: -12px; background: var(--background) }
+}
 
 @container (max-width: 560px) {
   .route { grid-template-columns: auto minmax(0, 1fr) 140px auto; padding-block: 6px }

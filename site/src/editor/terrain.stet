@@ -95,9 +95,9 @@ fn distance(a: Point, b: Point) -> F64 {
 pub fn forest() -> Text {
   pistes = Run.all.flat_map(run => List.filled_by(21, step => Curve(run).at(F64(step) / 20.0)))
   var dice = random.new(7), path = ""
-  for _ in 0..1100 {
-    tree = Point { x: dice.float() * 900.0, y: 215.0 + dice.float().sqrt() * 350.0 }
-    is_on_hill = (tree.x - 450.0).abs() < tree.y + 90.0
+  for _ in 0..1600 {
+    tree = Point { x: dice.float() * 1500.0 - 300.0, y: 215.0 + dice.float().sqrt() * 350.0 }
+    is_on_hill = (tree.x - 450.0).abs() < tree.y * 1.45 - 30.0
     if is_on_hill and pistes.all(point => distance(point, tree) > 31.0) {
       path.add("M{tree.pair()} m0,-9 l4,8 h-2 l4,7 h-12 l4,-7 h-2z")
     }

@@ -1,10 +1,10 @@
 /* The map is a picture of snow, so it keeps its colors in the dark theme. */
 .map { flex: none; display: block; width: 100%; max-height: 50dvh; color: #151b26; user-select: none }
 path { fill: none; stroke-linecap: round }
-text { fill: #1f2a3d; font-size: 15px; text-anchor: middle; paint-order: stroke; stroke: #f1f1f8; stroke-width: 3px; stroke-linejoin: round }
+text { fill: #1f2a3d; font-size: 17px; text-anchor: middle; paint-order: stroke; stroke: #f1f1f8; stroke-width: 3px; stroke-linejoin: round }
 
 .piste { cursor: pointer; outline: none }
-.step-rehearsal .piste { pointer-events: none }
+.step-rehearsal .piste { opacity: 1; pointer-events: none }
 .step-rehearsal .unswept .line { display: none }
 .reach { stroke: transparent; stroke-width: 40px }
 .snow { stroke: #fff; stroke-width: 18px; transition: stroke .15s }
@@ -30,7 +30,7 @@ text { fill: #1f2a3d; font-size: 15px; text-anchor: middle; paint-order: stroke;
 .signpost { pointer-events: none }
 .signpost circle { fill: #fff; stroke: #1f2a3d; stroke-width: 3px }
 .signpost rect { fill: #151b26; stroke: #fff; stroke-width: 1.5px }
-.place { font-size: 13px; font-weight: 700; letter-spacing: .03em; text-transform: uppercase }
+.place { font-size: 14px; font-weight: 700; letter-spacing: .03em; text-transform: uppercase }
 .wait-word { fill: #fff; stroke: none; font-size: 13px; font-weight: 700 }
 
 @media (max-width: 560px) {

@@ -36,7 +36,7 @@ header p::first-line { font-weight: 700 }
 .roll ul { display: grid; grid-template-columns: repeat(auto-fit, minmax(96px, 1fr)); margin-top: 3px; padding: 1px 0 0 1px }
 .roll li { min-height: 38px; margin: -1px 0 0 -1px; padding: 2px 5px; border: var(--rule); font-size: 10.5px }
 
-.form > .slips { display: grid; grid-template-columns: repeat(auto-fill, minmax(205px, 1fr)); margin-top: 16px; padding: 1px 0 0 1px }
+.form > .slips { display: grid; grid-template-columns: repeat(auto-fill, minmax(194px, 1fr)); margin-top: 16px; padding: 1px 0 0 1px }
 
 @media screen {
   .form { max-width: 800px; margin-inline: auto; padding: clamp(14px, 3.4%, 32px); box-shadow: 0 1px 3px #0003, 0 10px 30px #0002 }

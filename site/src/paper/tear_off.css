@@ -3,8 +3,8 @@
 .scissors { position: absolute; top: -7px; right: 12px; display: flex; background: #fff; font-size: 11px }
 h3, p, ol, li { margin: 0; padding: 0; color: inherit; font-family: inherit }
 
-header { display: flex; align-items: center; gap: 6px }
-h3 { font-size: 17px; font-weight: 800; line-height: 1.1 }
+header { display: flex; flex-wrap: wrap; align-items: center; gap: 6px }
+h3 { max-width: calc(100% - 27px); font-size: 17px; font-weight: 800; line-height: 1.1 }
 .slip-number { flex: none; display: grid; place-items: center; width: 21px; height: 21px; border: 2px solid #000; border-radius: 50%; font-weight: 800 }
 .stamp { flex: none; margin-left: auto; padding: 1px 4px; border: 1.5px solid #000; font-size: 9px; font-weight: 800; text-transform: uppercase; rotate: -4deg }
 .ride { display: flex; justify-content: space-between; align-items: baseline; margin: 4px 0 3px }
