@@ -73,12 +73,13 @@ view RouteRow(who: Size, patroller: Patroller, name: Text) {
         <Link who={who} name={name} route={patroller.route} leg={leg}/>
       }
     </ol>
+    // This doesn't choose the row. The second half of a double click would land on the next one.
     <button
       class="ghost icon small"
       aria-label="Take {name} off the sweep"
       data-tip="Take off the sweep"
       on.focusin={event.stop_propagation()}
-      on.click={crew.remove_patroller(who)}
+      on.click={if event.click_count < 2 { crew.remove_patroller(who) }}
     >
       <Icon name={icons.user_minus}/>
     </button>

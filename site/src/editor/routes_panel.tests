@@ -66,3 +66,16 @@ test "the runs of patrollers who are taken off go into the unswept box" {
   for name in slip_names(tab) { tab.click("Take {name} off the sweep") }
   expect unswept(tab).size == 16 and slip_names(tab).is_empty()
 }
+
+test "a double click takes only one patroller off" {
+  tab = open_tab("/")
+  tab.double_click("Take Cleo off the sweep")
+  expect slip_names(tab) == ["Anouk", "Bashir", "Dmitri", "Esme", "Finn"]
+}
+
+test "a start time that's cleared leaves the last one on the sheet" {
+  tab = open_tab("/")
+  tab.type("Sweep starts", "")
+  tab.click("Edit Cleo’s route")
+  expect tab.texts(css(".facts dd"))[1] == "16:00" and tab.value("Sweep starts") == "16:00"
+}
