@@ -39,16 +39,12 @@ pub proof fn someone_can_always_go(plan: Plan, sheet: Sheet, reached: [Size], st
 
   // The highest patroller is free, since anyone who was still to come would be higher yet.
   highest = highest_of(sheet, reached, reached.size - 1)
-  prove height_of(sheet, reached, highest) >= height_of(sheet, reached, straggler)
-  prove reached[highest] < sheet.slips[highest].legs.size
   stop = sheet.slips[highest].stops[reached[highest]]
   prove has_right_waits(stop, plan.crew, highest)
   prove every arrival in stop.waits_for { has_come_down(sheet, reached, arrival) } by {
     prove stop.waits_for.has(arrival)
     has_come_down_unless_higher(plan, sheet, reached, arrival)
   }
-
-  prove is_free_to_go(sheet, reached, highest)
 }
 
 proof fn has_come_down_unless_higher(plan: Plan, sheet: Sheet, reached: [Size], arrival: Arrival) {
