@@ -20,6 +20,13 @@ test "thirteen minutes in, everyone is where the slips put them" {
   // Finn is on Tea Road from minute 9 to minute 15, out of 26.
   bar = tab.attribute(css(`#bars-6 [title="Tea Road"]`), "style") else ""
   expect bar.contains("left: 34.6") and bar.contains("width: 23.0")
+
+  // Eight runs have been swept to the bottom.
+  expect tab.count(css(`.swept[stroke-dasharray^="1"]`)) == 8
+
+  // Only Anouk and Finn, on Meadow, are still out at minute 23.
+  tab.type("Minutes into the sweep", "23")
+  expect tab.texts(css(".doing"))[..2] == ["Sweeping Meadow", "At Base, with 2 to come"]
 }
 
 test "it plays to the end with no guest left, plays again, and stops when its tab is left" {

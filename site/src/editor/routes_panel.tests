@@ -14,6 +14,7 @@ test "removing a run flags the gap, and leaves the other runs as they were" {
 
   tab.click("Fill Anouk’s gap from The Saddle")
   expect tab.texts(css(".offer b")) == ["High Road", "Sundog"]
+  expect tab.texts(css(".offer:has(em) b")) == ["High Road"]
   expect tab.texts(css(".offer small"))
     == ["to Larch Top", "to Midway Hut, in place of Larch Glade"]
   tab.click(css(".offer b", text: "High Road"))

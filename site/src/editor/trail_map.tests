@@ -39,3 +39,11 @@ test "the choice stays with its patroller when another is taken off" {
   tab.click("Take Anouk off the sweep")
   expect tab.texts(css(".hint b")) == ["Dmitri’s"]
 }
+
+test "a run above a patroller's lift moves them to the summit, and the page says so" {
+  tab = open_tab("/")
+  tab.click("Edit Finn’s route")
+  tab.click("High Road on the map")
+  expect chain(tab, 6)[..3] == ["Gap: Summit to The Saddle", "High Road", "Tea Road"]
+  expect tab.is_visible("Finn now rides the Summit Chair.")
+}
