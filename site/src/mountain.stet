@@ -63,8 +63,30 @@ claim every a: Junction {
   every b: Junction { (Int(a) < Int(b)) == (a.height > b.height) }
 }
 
+// Each run begins where the one before it ended, all the way from one junction to the other.
+pub spec fn is_way(runs: [Run], from: Junction, to: Junction) -> Bool {
+  if runs.is_empty() { return from == to }
+
+  runs[0].top == from
+    and runs[runs.size - 1].bottom == to
+    and every at in 1..runs.size { runs[at - 1].bottom == runs[at].top }
+}
+
+// Either you're there already, or some run from here ends where you can ski on from.
+pub spec fn can_ski(from: Junction, to: Junction) -> Bool {
+  decreases from.height
+
+  from == to or any run: Run { run.top == from and can_ski(run.bottom, to) }
+}
+
+// That's why the Summit Chair can serve any run, and no route has a dead end.
+claim every junction: Junction { can_ski(:summit, junction) and can_ski(junction, :base) }
+
 // Every chain of runs that leads from one junction down to another, whether open or not.
 pub fn ways(from: Junction, to: Junction) -> List<List<Run>> {
+  claim every way in result { is_way(way, from, to) }
+  claim result.is_empty() == not can_ski(from, to)
+
   if from == to { return [[]] }
 
   var found = List<List<Run>>()
@@ -78,5 +100,15 @@ pub fn ways(from: Junction, to: Junction) -> List<List<Run>> {
 
 // Whether someone here could get there without a lift.
 pub fn Junction.leads_to(self, other: Junction) -> Bool {
+  claim result == can_ski(self, other)
+
   self == other or (@height > other.height and not ways(self, other).is_empty())
+}
+
+// `can_ski` overlooks no chain of runs. That it promises none falsely is the claim on `ways`.
+pub proof fn a_way_can_be_skied(runs: [Run], from: Junction, to: Junction) {
+  require is_way(runs, from, to)
+  claim can_ski(from, to)
+
+  if runs.first() is some(first) { a_way_can_be_skied(runs[1..], first.bottom, to) }
 }

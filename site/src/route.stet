@@ -1,6 +1,6 @@
 // One patroller's way down, and the edits that can be made to it.
 import json { Json }
-import ./mountain { Junction, Lift, Run }
+import ./mountain { Junction, Lift, Run, can_ski }
 
 // A route may have gaps, but it never climbs. That's why waits can't go round in a circle.
 pub type Route { pub readonly lift: Lift, pub readonly runs: List<Run> }
@@ -16,6 +16,8 @@ pub Route is Json
 pub data Leg { from: Junction, to: Junction, run: Run? = none }
 
 pub fn Route.new(lift: Lift, runs: [Run] = []) -> Route {
+  claim can_be_joined_up(result)
+
   var route = Route { lift, runs: [] }
   for run in runs { route.add(run) }
   route
@@ -91,6 +93,8 @@ pub fn Route.remove(edit self, run: Run) {
     }
   }
 
+  claim if can_be_joined_up(old self) { can_be_joined_up(self) }
+
   if @runs.find(run) is some(index) { _ = @runs.remove(index) }
 }
 
@@ -98,22 +102,47 @@ pub fn Route.remove(edit self, run: Run) {
 // If the lift doesn't serve the run, the route starts from the summit instead.
 pub fn Route.add(edit self, run: Run) {
   claim every other: Run {
-    @runs.has(other) == (other == run or (old @runs.has(other) and share_a_descent(run, other)))
+    @runs.has(other) == (other == run or (old @runs.has(other) and can_ski_both(run, other)))
   }
+
+  claim @lift == if can_ski((old @lift).top, run.top) { old @lift } else { Lift.summit_chair }
+
+  // Nobody is sent to a run that they can't get to.
+  claim can_ski(@lift.top, run.top)
+  claim if can_be_joined_up(old self) { can_be_joined_up(self) }
 
   above = @runs.filter(other => other.bottom.leads_to(run.top))
   below = @runs.filter(other => run.bottom.leads_to(other.top))
   if not @lift.top.leads_to(run.top) { @lift = :summit_chair }
+  prove every other in above + [run] + below {
+    if can_be_joined_up(old self) { can_ski(@lift.top, other.top) }
+  }
+
   @runs = above + [run] + below
 }
 
+// One descent can take in both runs, in one order or the other.
+pub spec fn can_ski_both(a: Run, b: Run) -> Bool {
+  can_ski(a.bottom, b.top) or can_ski(b.bottom, a.top)
+}
+
+// The lift serves every run and no two runs rule each other out, so each gap has a way across it.
+pub spec fn can_be_joined_up(route: Route) -> Bool {
+  (every run in route.runs { can_ski(route.lift.top, run.top) }) and every a in route.runs {
+    every b in route.runs { a == b or can_ski_both(a, b) }
+  }
+}
+
 pub fn share_a_descent(a: Run, b: Run) -> Bool {
+  claim result == can_ski_both(a, b)
+
   a.bottom.leads_to(b.top) or b.bottom.leads_to(a.top)
 }
 
 // Starts from another lift, and drops the runs that can't be reached from it.
 pub fn Route.ride(edit self, lift: Lift) {
-  claim @lift == lift and @runs == (old @runs).filter(run => lift.top.leads_to(run.top))
+  claim @lift == lift and @runs == (old @runs).filter(run => can_ski(lift.top, run.top))
+  claim if can_be_joined_up(old self) { can_be_joined_up(self) }
 
   @runs = @runs.filter(run => lift.top.leads_to(run.top))
   @lift = lift
