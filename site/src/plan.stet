@@ -49,6 +49,8 @@ pub fn Plan.set_open(edit self, run: Run, is_open: Bool) {
 
 // Who has this run on their route.
 pub fn Plan.sweepers(self, run: Run) -> List<Size> {
+  claim every who: Size { result.has(who) == (who < @crew.size and @crew[who].route.runs.has(run)) }
+
   var found = List<Size>()
   for who, patroller in @crew {
     if patroller.route.runs.has(run) { found.push(who) }
