@@ -34,6 +34,26 @@ test "a slip says where to stop and whom to wait for, with a box to initial for 
   expect slip_lines(tab, 4)[..5] == ["Summit", "Cornice", "Raven Knob", "Ore Chute", "Old Mine"]
 }
 
+test "every part of the page tells namesakes apart in the same way" {
+  tab = open_tab("/")
+  for who, name in ["Patroller 2", "", "Sam", "Sam", "Sam (3)"] {
+    tab.type("Name of patroller {who + 1}", name)
+  }
+
+  expect slip_names(tab)
+    == ["Patroller 2 (1)", "Patroller 2", "Sam (3)", "Sam (4)", "Sam (3) (5)", "Finn"]
+  expect tab.texts(css(".roll li"))[1..3] == ["2 Patroller 2", "3 Sam (3)"]
+  expect tab.texts(css("#slip-6 .awaited")) == [
+    "for Patroller 2 (1) off High Road",
+    "for Patroller 2 off Sundog",
+    "for Sam (3) (5) off Lantern",
+    "for Patroller 2 (1) off Larch Glade",
+    "for Patroller 2 (1), Patroller 2, Sam (3), Sam (4) and Sam (3) (5)",
+  ]
+  tab.click("Remove Cornice from Sam (4)’s route")
+  expect faults(tab) == ["Sam (4) has a gap from Summit to Raven Knob."]
+}
+
 test "the times follow the start, past midnight too, and go while a route has a gap" {
   tab = open_tab("/")
   expect tab.texts(css("#slip-5 time")) == ["16:05", "16:09", "16:15", "16:26"]

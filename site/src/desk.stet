@@ -20,6 +20,7 @@ live logbook = storage.slot("logbook", Logbook(), on.outside_change: forget_hist
 pub live plan = @logbook.value.plan
 pub live yesterday = @logbook.value.yesterday(@today)
 pub live is_unreadable = @logbook.is_unreadable
+pub live names = @plan.names()
 pub live sheet = Sheet(@plan)
 pub live times = Timetable.of(@plan)
 pub live faults = @sheet.faults(@plan)

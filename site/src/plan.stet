@@ -1,8 +1,8 @@
 // What the patrol leader decides: which runs are open, who skis where, and when they set off.
 import json { Json }
 import time { TimeOfDay }
-import unicode
 import ./mountain { Run }
+import ./names { tidied, told_apart }
 import ./route { Route }
 
 pub data Patroller { name: Text, route: Route }
@@ -49,7 +49,9 @@ pub fn Plan.set_open(edit self, run: Run, is_open: Bool) {
 
 // Who has this run on their route.
 pub fn Plan.sweepers(self, run: Run) -> List<Size> {
-  claim every who: Size { result.has(who) == (who < @crew.size and @crew[who].route.runs.has(run)) }
+  claim every who: Size {
+    result.has(who) == (who < @crew.size and @crew[who].route.runs.has(run))
+  }
 
   var found = List<Size>()
   for who, patroller in @crew {
@@ -59,11 +61,12 @@ pub fn Plan.sweepers(self, run: Run) -> List<Size> {
   found
 }
 
-// "Wait for Sam" has to mean one person, so a name that's blank or shared gets its slip's number.
-pub fn Plan.name_of(self, who: Size) -> Text {
-  name = unicode.trim(@crew[who].name)
-  if name.is_empty() { return "Patroller {who + 1}" }
+// What each patroller is called on the sheet.
+pub fn Plan.names(self) -> List<Text> {
+  claim result.size == @crew.size
+  claim every later in 0..result.size {
+    every earlier in 0..later { result[earlier] != result[later] }
+  }
 
-  namesakes = @crew.count(it => unicode.name_key(it.name) == unicode.name_key(name))
-  if namesakes > 1 { "{name} ({who + 1})" } else { name }
+  told_apart(@crew.map(it => tidied(it.name)))
 }

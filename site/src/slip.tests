@@ -5,7 +5,7 @@ fn read_out(plan: Plan, owner: Size) -> List<Text> {
   slip = Slip(plan.crew, owner)
   var lines = List<Text>()
   for at, stop in slip.stops {
-    lines.push(stop.junction.label + stop.waits_for.map(it => " +{plan.name_of(it.who)}").join(""))
+    lines.push(stop.junction.label + stop.waits_for.map(it => " +{plan.names()[it.who]}").join(""))
     leg = slip.legs.get(at) else break
     lines.push(if leg.run is some(run) { "ski {run.label}" } else { "gap" })
   }

@@ -9,8 +9,8 @@ pub fn in_a_list(words: [Text]) -> Text {
 
 pub fn run_names(runs: [Run]) -> Text { in_a_list(runs.map(run => "{run.label}")) }
 
-pub fn crew_names(plan: Plan, people: [Size]) -> Text {
-  in_a_list(people.map(who => plan.name_of(who)))
+pub fn crew_names(names: [Text], people: [Size]) -> Text {
+  in_a_list(people.map(who => names[who]))
 }
 
 // The time of day, this many minutes into the sweep.

@@ -30,7 +30,7 @@ pub fn add_patroller() {
 }
 
 pub fn remove_patroller(who: Size) {
-  toasts.show("{desk.plan.name_of(who)} is off the sweep.")
+  toasts.show("{desk.names[who]} is off the sweep.")
   if who < @last_chosen { @last_chosen -= 1 }
   desk.change(it => _ = it.crew.remove(who))
 }
@@ -58,9 +58,7 @@ pub fn add_runs(who: Size, runs: [Run]) {
   tell_of_dropped_runs(who, before)
 
   lift = desk.plan.crew[who].route.lift
-  if lift != before.lift {
-    toasts.show("{desk.plan.name_of(who)} now rides the {lift.label}.")
-  }
+  if lift != before.lift { toasts.show("{desk.names[who]} now rides the {lift.label}.") }
 }
 
 pub fn ride(who: Size, lift: Lift) {
@@ -73,6 +71,6 @@ fn tell_of_dropped_runs(who: Size, before: Route) {
   kept = desk.plan.crew[who].route.runs
   dropped = before.runs.filter(run => not kept.has(run))
   if not dropped.is_empty() {
-    toasts.show("{run_names(dropped)} came off {desk.plan.name_of(who)}’s route.")
+    toasts.show("{run_names(dropped)} came off {desk.names[who]}’s route.")
   }
 }

@@ -69,7 +69,7 @@ view Timeline(who: Size, slip: Slip, times: Timetable) {
 
   <div class="timeline" style.--own={crew.color(who)}>
     <span class="bib">"{who + 1}"</span>
-    <b>{desk.plan.name_of(who)}</b>
+    <b>{desk.names[who]}</b>
     <div class="bars" id="bars-{who + 1}" aria-hidden="true">
       for run in slip.legs.filter_map(leg => leg.run) {
         <span
@@ -88,7 +88,7 @@ fn describe(place: Whereabouts) -> Text {
   match place {
     :skiing(run) => "Sweeping {run.label}"
     :waiting(:base, people) => "At Base, with {people.size} to come"
-    :waiting(junction, people) => "Waiting at {junction.label} for {crew_names(desk.plan, people)}"
+    :waiting(junction, people) => "Waiting at {junction.label} for {crew_names(desk.names, people)}"
     :done => "Down"
   }
 }

@@ -14,7 +14,7 @@ pub view RoutesPanel() {
   <p class="hint">
     if crew.chosen is some(who) {
       "Click a run on the map to put it on "
-      <b>"{desk.plan.name_of(who)}’s"</b>
+      <b>"{desk.names[who]}’s"</b>
       " route, or take it off. Pick a number to edit another."
     } else {
       "Nobody is on the sweep yet."
@@ -22,7 +22,7 @@ pub view RoutesPanel() {
   </p>
   <ol class="routes" tabindex="-1">
     for who, patroller in desk.plan.crew key who {
-      <RouteRow who={who} patroller={patroller} name={desk.plan.name_of(who)}/>
+      <RouteRow who={who} patroller={patroller} name={desk.names[who]}/>
     }
   </ol>
   <footer>

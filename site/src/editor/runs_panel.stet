@@ -14,7 +14,7 @@ pub view RunsPanel() {
 view RunSwitch(run: Run) {
   live is_open = desk.plan.is_open(run)
   live sweepers = desk.plan.sweepers(run)
-  live names = crew_names(desk.plan, @sweepers)
+  live names = crew_names(desk.names, @sweepers)
 
   <li>
     <label>

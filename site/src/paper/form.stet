@@ -10,6 +10,7 @@ import ./tear_off { TearOff }
 
 pub view Form(plan: Plan, yesterday: Plan, sheet: Sheet, day: Date) {
   live faults = sheet.faults(plan)
+  live names = plan.names()
   live times = Timetable.of(plan)
 
   <article class="form" aria-label="Sweep sheet">
@@ -32,12 +33,13 @@ pub view Form(plan: Plan, yesterday: Plan, sheet: Sheet, day: Date) {
       <div class="signature"><dt>"Hill clear, signed"</dt><dd></dd></div>
     </dl>
     <UnsweptBox plan={plan} unswept={sheet.unswept}/>
-    if not @faults.is_empty() { <Faults plan={plan} faults={@faults}/> }
-    if not plan.crew.is_empty() { <Roll plan={plan}/> }
+    if not @faults.is_empty() { <Faults names={@names} faults={@faults}/> }
+    if not plan.crew.is_empty() { <Roll names={@names}/> }
     <div class="slips">
       for who, slip in sheet.slips key who {
         <TearOff
           plan={plan}
+          names={@names}
           who={who}
           slip={slip}
           times={@times}
@@ -67,12 +69,12 @@ view UnsweptBox(plan: Plan, unswept: [Run]) {
   </section>
 }
 
-view Faults(plan: Plan, faults: [Fault]) {
+view Faults(names: [Text], faults: [Fault]) {
   <section class="faults">
     <h3>"Mend before the sweep"</h3>
     <ul>
       for at, fault in faults key at {
-        name = plan.name_of(fault.who)
+        name = names[fault.who]
         <li>
           if fault.leg.run is some(run) {
             "{name} is sent down {run.label}, which is closed."
@@ -85,11 +87,11 @@ view Faults(plan: Plan, faults: [Fault]) {
   </section>
 }
 
-view Roll(plan: Plan) {
+view Roll(names: [Text]) {
   <section class="roll">
     <h3>"Back at base: initial here"</h3>
     <ul>
-      for who in 0..plan.crew.size { <li>"{who + 1} {plan.name_of(who)}"</li> }
+      for who, name in names key who { <li>"{who + 1} {name}"</li> }
     </ul>
   </section>
 }

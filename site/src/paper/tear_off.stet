@@ -9,12 +9,20 @@ import ../timetable { Timetable }
 import ../words { clock_time, crew_names }
 
 // People ski their route from habit, so one that `is_new` since yesterday gets a stamp.
-pub view TearOff(plan: Plan, who: Size, slip: Slip, times: Timetable?, day: Date, is_new: Bool) {
+pub view TearOff(
+  plan: Plan,
+  names: [Text],
+  who: Size,
+  slip: Slip,
+  times: Timetable?,
+  day: Date,
+  is_new: Bool,
+) {
   <section class="slip" id="slip-{who + 1}">
     <span class="scissors"><Icon name={icons.scissors}/></span>
     <header>
       <span class="slip-number">"{who + 1}"</span>
-      <h3>{plan.name_of(who)}</h3>
+      <h3>{names[who]}</h3>
       if is_new { <span class="stamp">"New route"</span> }
     </header>
     <p class="ride">
@@ -22,7 +30,7 @@ pub view TearOff(plan: Plan, who: Size, slip: Slip, times: Timetable?, day: Date
     </p>
     <ol>
       for at, stop in slip.stops key at {
-        <StopLine plan={plan} stop={stop} minute={times?.all_in(stop.junction)}/>
+        <StopLine plan={plan} names={names} stop={stop} minute={times?.all_in(stop.junction)}/>
         if slip.legs.get(at) is some(leg) { <LegLine plan={plan} leg={leg}/> }
       }
     </ol>
@@ -30,7 +38,7 @@ pub view TearOff(plan: Plan, who: Size, slip: Slip, times: Timetable?, day: Date
   </section>
 }
 
-view StopLine(plan: Plan, stop: Stop, minute: Int?) {
+view StopLine(plan: Plan, names: [Text], stop: Stop, minute: Int?) {
   <li class="stop" class.wait={not stop.waits_for.is_empty()}>
     if minute is some(due) { <time>{clock_time(plan, due)}</time> }
     <p class="place">
@@ -39,10 +47,10 @@ view StopLine(plan: Plan, stop: Stop, minute: Int?) {
     </p>
     // The whole crew meets at the base, where the runs that they come by no longer matter.
     if stop.junction == :base and not stop.waits_for.is_empty() {
-      <p class="awaited">"for " <b>{crew_names(plan, stop.waits_for.map(it => it.who))}</b></p>
+      <p class="awaited">"for " <b>{crew_names(names, stop.waits_for.map(it => it.who))}</b></p>
     } else {
       for arrival in stop.waits_for key arrival.who {
-        <p class="awaited">"for " <b>{plan.name_of(arrival.who)}</b> " off {arrival.run.label}"</p>
+        <p class="awaited">"for " <b>{names[arrival.who]}</b> " off {arrival.run.label}"</p>
       }
     }
   </li>

@@ -1,0 +1,69 @@
+// What the crew are called on paper, where "Wait for Sam" has to mean one person.
+import unicode
+
+// A name gets its slip's number if it's blank, or if it reads like a colleague's, with or without
+// that one's number.
+pub fn told_apart(names: [Text]) -> List<Text> {
+  claim result.size == names.size
+  claim every who, name in names {
+    result[who] == if is_unmistakable(names, who) { name } else { numbered(name, who) }
+  }
+
+  // No slip is nameless, and no two have the same heading.
+  claim every name in result { not name.is_empty() }
+  claim every later in 0..result.size {
+    every earlier in 0..later { result[earlier] != result[later] }
+  }
+
+  with_numbers = List.filled_by(names.size, who => numbered(names[who], who))
+  readings = names.map(name => as_read(name))
+  numbered_readings = with_numbers.map(name => as_read(name))
+  prove every later in 0..names.size {
+    every earlier in 0..later { with_numbers[earlier] != with_numbers[later] }
+  }
+
+  List.filled_by(names.size, who => {
+    if needs_number(readings, numbered_readings, who) { with_numbers[who] } else { names[who] }
+  })
+}
+
+spec fn is_unmistakable(names: [Text], who: Size) -> Bool {
+  own = as_read(names[who])
+  not own.is_empty() and every other, theirs in names {
+    other == who or (own != as_read(theirs) and own != as_read(numbered(theirs, other)))
+  }
+}
+
+fn needs_number(readings: [Text], numbered_readings: [Text], who: Size) -> Bool {
+  own = readings[who]
+  for other, theirs in readings {
+    if other != who and (own == theirs or own == numbered_readings[other]) { return true }
+  }
+
+  own.is_empty()
+}
+
+// No two of these are the same, since each ends in its own number.
+fn numbered(name: Str, who: Size) -> Text {
+  claim last_word(result.bytes) == "{who + 1}".bytes
+    or last_word(result.bytes) == "({who + 1})".bytes
+
+  if as_read(name).is_empty() { "Patroller {who + 1}" } else { "{name} ({who + 1})" }
+}
+
+spec fn last_word(name: [u8]) -> [u8] { name.cut_last(' ').1 else name }
+
+// A page draws any run of spaces as one, and none at either end.
+pub fn tidied(name: Str) -> Text { unicode.words(name).join(" ") }
+
+// Names read alike if they differ only in case, spacing or characters that leave no mark.
+pub fn as_read(name: Str) -> Text {
+  if name.is_empty() { return "" }
+
+  var visible = ""
+  for char in name.chars {
+    if not unicode.is_default_ignorable(char) { visible.push_char(char) }
+  }
+
+  unicode.name_key(tidied(visible))
+}
