@@ -39,3 +39,15 @@ test "no two of any four awkward names are printed alike, even in capitals" {
   names = printed(List.filled_by(4, _ => each(awkward_names)))
   expect Set.of(names.map(name => name.upper_ascii().words().list().join(" "))).size == 4
 }
+
+test "namesakes who swap routes are both stamped" {
+  var yesterday = Plan.sample()
+  name = each("Sam", "")
+  yesterday.crew[0].name = name
+  yesterday.crew[1].name = name
+  expect not yesterday.stamps(yesterday).has(true)
+
+  var today = copy yesterday
+  today.crew.swap(0, 1)
+  expect today.stamps(yesterday) == [true, true, false, false, false, false]
+}

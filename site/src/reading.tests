@@ -12,6 +12,9 @@ pub fn slip_legs(tab: BrowserTab, number: Int) -> List<Text> {
 
 pub fn slip_names(tab: BrowserTab) -> List<Text> { tab.texts(css(".slip h3")) }
 
+// The names on the slips that are stamped "New route".
+pub fn stamped(tab: BrowserTab) -> List<Text> { tab.texts(css(".slip:has(.stamp) h3")) }
+
 pub fn unswept(tab: BrowserTab) -> List<Text> { tab.texts(css(".form .unswept li b")) }
 
 pub fn faults(tab: BrowserTab) -> List<Text> { tab.texts(css(".faults li")) }

@@ -11,6 +11,7 @@ import ./tear_off { TearOff }
 pub view Form(plan: Plan, yesterday: Plan, sheet: Sheet, day: Date) {
   live faults = sheet.faults(plan)
   live names = plan.names()
+  live stamps = plan.stamps(yesterday)
   live times = Timetable.of(plan)
 
   <article class="form" aria-label="Sweep sheet">
@@ -44,7 +45,7 @@ pub view Form(plan: Plan, yesterday: Plan, sheet: Sheet, day: Date) {
           slip={slip}
           times={@times}
           day={day}
-          is_new={not yesterday.crew.has(plan.crew[who])}
+          is_new={@stamps[who]}
         />
       }
     </div>
