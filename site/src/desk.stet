@@ -23,7 +23,6 @@ pub live is_unreadable = @logbook.is_unreadable
 pub live names = @plan.names()
 pub live sheet = Sheet(@plan)
 pub live times = Timetable.of(@plan)
-pub live faults = @sheet.faults(@plan)
 
 // The patrol hut's computer may have this page open all season.
 task follow_the_date {

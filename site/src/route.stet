@@ -26,10 +26,26 @@ pub fn Route.new(lift: Lift, runs: [Run] = []) -> Route {
 // The gap above the run at this index. The index after the last run stands for the base.
 pub fn Route.gap_before(self, index: Size) -> Leg? {
   require index <= @runs.size
+  claim if result is some(gap) { gap.run is none and has_gap(self, gap.from, gap.to) }
 
   from = if index == 0 { @lift.top } else { @runs[index - 1].bottom }
   to = if index == @runs.size { Junction.base } else { @runs[index].top }
   if from == to { none } else { Leg { from, to } }
+}
+
+// The route brings its patroller to one junction and goes on from a lower one, with no run between.
+pub spec fn has_gap(route: Route, from: Junction, to: Junction) -> Bool {
+  from.height > to.height
+    and (from == route.lift.top or any run in route.runs { run.bottom == from })
+    and (to == :base or any run in route.runs { run.top == to })
+    and every run in route.runs {
+      run.bottom.height >= from.height or to.height >= run.top.height
+    }
+}
+
+pub spec fn has_leg(route: Route, leg: Leg) -> Bool {
+  run = leg.run else return has_gap(route, leg.from, leg.to)
+  route.runs.has(run) and leg.from == run.top and leg.to == run.bottom
 }
 
 // The runs with the gaps between them, which make an unbroken line from the lift to the base.
@@ -39,6 +55,8 @@ pub fn Route.legs(self) -> List<Leg> {
   claim every index in 0..=@runs.size {
     if @gap_before(index) is some(gap) { result.has(gap) }
   }
+
+  claim every leg: Leg { result.has(leg) == has_leg(self, leg) }
 
   var legs = List<Leg>()
   for index, run in @runs {
@@ -51,6 +69,7 @@ pub fn Route.legs(self) -> List<Leg> {
       legs.any(leg => leg.run == other) == @runs[..index].has(other)
     }
 
+    invariant every leg in legs { has_leg(self, leg) }
     invariant every done in 0..index {
       if @gap_before(done) is some(gap) { legs.has(gap) }
     }
@@ -60,7 +79,25 @@ pub fn Route.legs(self) -> List<Leg> {
   }
 
   if @gap_before(@runs.size) is some(gap) { legs.push(gap) }
+  prove every leg: Leg {
+    if has_leg(self, leg) { legs.has(leg) }
+  } by {
+    if leg.run is some(run) {
+      prove legs.any(it => it.run == run)
+    } else {
+      no_gap_is_missed(self, leg)
+    }
+  }
+
   legs
+}
+
+proof fn no_gap_is_missed(route: Route, gap: Leg) {
+  require gap.run is none and has_gap(route, gap.from, gap.to)
+  claim any index in 0..=route.runs.size { route.gap_before(index) == gap }
+
+  index = route.runs.find_where(run => run.top == gap.to) else route.runs.size
+  prove route.gap_before(index) == gap
 }
 
 // Each leg goes downhill, and begins where the one before it ended.

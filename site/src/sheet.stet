@@ -1,18 +1,17 @@
 // All that the printed form says about a plan.
+import ./fault { Fault, faults_in, is_fault }
 import ./mountain { Run }
 import ./plan { Plan }
-import ./route { Leg }
 import ./slip { Slip, is_right_slip }
 
-// A leg of someone's route that is a gap or a closed run.
-pub data Fault { who: Size, leg: Leg }
-
-pub data Sheet { slips: List<Slip>, unswept: List<Run> }
+pub data Sheet { slips: List<Slip>, unswept: List<Run>, faults: List<Fault> }
 
 // Everyone has a slip, and a run is in the unswept box exactly when it's open and on no slip.
+// The list of faults has all of the plan's, and no others.
 pub spec fn is_right_sheet(sheet: Sheet, plan: Plan) -> Bool {
   sheet.slips.size == plan.crew.size
     and (every who, slip in sheet.slips { is_right_slip(slip, plan.crew, who) })
+    and (every fault: Fault { sheet.faults.has(fault) == is_fault(plan, fault) })
     and every run: Run {
       sheet.unswept.has(run)
         == (not plan.closed.has(run)
@@ -28,16 +27,6 @@ pub fn Sheet.new(plan: Plan) -> Sheet {
     unswept: Run.all.filter(
       run => plan.is_open(run) and not plan.crew.any(it => it.route.runs.has(run))
     ),
+    faults: faults_in(plan),
   }
-}
-
-pub fn Sheet.faults(self, plan: Plan) -> List<Fault> {
-  var faults = List<Fault>()
-  for who, slip in @slips {
-    for leg in slip.legs {
-      if not (leg.run is some(run) and plan.is_open(run)) { faults.push(Fault { who, leg }) }
-    }
-  }
-
-  faults
 }

@@ -1,6 +1,8 @@
+import ./route { Leg }
+
 test "the sample plan sweeps every open run, and has no faults" {
   plan = Plan.sample()
-  expect Sheet(plan).unswept.is_empty() and Sheet(plan).faults(plan).is_empty()
+  expect Sheet(plan).unswept.is_empty() and Sheet(plan).faults.is_empty()
 }
 
 test "a run that's opened is unswept until someone takes it" {
@@ -20,7 +22,7 @@ test "gaps and closed runs are faults of each route that has them" {
   plan.set_open(:skyline, false)
   plan.crew[5].route.remove(:meadow)
   skyline = Leg { from: :summit, to: :saddle, run: :skyline }
-  expect Sheet(plan).faults(plan) == [
+  expect Sheet(plan).faults == [
     Fault { who: 0, leg: skyline },
     Fault { who: 1, leg: skyline },
     Fault { who: 5, leg: Leg { from: :beaver_pond, to: :base } },

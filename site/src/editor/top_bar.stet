@@ -32,8 +32,8 @@ pub view TopBar() {
 }
 
 view Verdict() {
-  live gaps = desk.faults.count(fault => fault.leg.run is none)
-  live closed = desk.plan.closed.count(run => desk.faults.any(fault => fault.leg.run == run))
+  live gaps = desk.sheet.faults.count(fault => fault.leg.run is none)
+  live closed = desk.plan.closed.count(run => desk.sheet.faults.any(fault => fault.leg.run == run))
   live troubles = [
     counted(desk.sheet.unswept.size, "run unswept", "runs unswept"),
     counted(@gaps, "gap", "gaps"),

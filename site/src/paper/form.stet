@@ -1,15 +1,15 @@
 // The ruled form: the leader's part on top, and the tear-off slips below it.
 import locale
 import time { Date }
+import ../fault { Fault }
 import ../mountain { Run }
 import ../plan { Plan }
-import ../sheet { Fault, Sheet }
+import ../sheet { Sheet }
 import ../timetable { Timetable }
 import ../words { clock_time, run_names }
 import ./tear_off { TearOff }
 
 pub view Form(plan: Plan, yesterday: Plan, sheet: Sheet, day: Date) {
-  live faults = sheet.faults(plan)
   live names = plan.names()
   live stamps = plan.stamps(yesterday)
   live times = Timetable.of(plan)
@@ -34,7 +34,7 @@ pub view Form(plan: Plan, yesterday: Plan, sheet: Sheet, day: Date) {
       <div class="signature"><dt>"Hill clear, signed"</dt><dd></dd></div>
     </dl>
     <UnsweptBox plan={plan} unswept={sheet.unswept}/>
-    if not @faults.is_empty() { <Faults names={@names} faults={@faults}/> }
+    if not sheet.faults.is_empty() { <Faults names={@names} faults={sheet.faults}/> }
     if not plan.crew.is_empty() { <Roll names={@names}/> }
     <div class="slips">
       for who, slip in sheet.slips key who {

@@ -1,0 +1,36 @@
+// What the leader has to mend in the routes before the sweep.
+import ./plan { Plan }
+import ./route { Leg, has_leg }
+
+// A leg of someone's route that is a gap or a closed run.
+pub data Fault { who: Size, leg: Leg }
+
+pub spec fn is_fault(plan: Plan, fault: Fault) -> Bool {
+  fault.who < plan.crew.size
+    and has_leg(plan.crew[fault.who].route, fault.leg)
+    and if fault.leg.run is some(run) { plan.closed.has(run) }
+}
+
+pub fn faults_in(plan: Plan) -> List<Fault> {
+  claim every fault: Fault { result.has(fault) == is_fault(plan, fault) }
+
+  var faults = List<Fault>()
+  for who, patroller in plan.crew {
+    invariant every fault: Fault {
+      faults.has(fault) == (fault.who < who and is_fault(plan, fault))
+    }
+
+    legs = patroller.route.legs()
+    for at, leg in legs {
+      invariant every fault: Fault {
+        faults.has(fault)
+          == (is_fault(plan, fault)
+            and (fault.who < who or (fault.who == who and legs[..at].has(fault.leg))))
+      }
+
+      if not (leg.run is some(run) and plan.is_open(run)) { faults.push(Fault { who, leg }) }
+    }
+  }
+
+  faults
+}
