@@ -7,6 +7,7 @@ import ./logbook { Logbook }
 import ./plan { Plan }
 import ./sheet { Sheet }
 import ./timetable { Timetable }
+import ./verdict { Verdict }
 
 pub var today = local_date()
 pub var history = History<Plan>.new()
@@ -23,6 +24,7 @@ pub live is_unreadable = @logbook.is_unreadable
 pub live names = @plan.names()
 pub live sheet = Sheet(@plan)
 pub live times = Timetable.of(@plan)
+pub live verdict = Verdict(@sheet)
 
 // The patrol hut's computer may have this page open all season.
 task follow_the_date {

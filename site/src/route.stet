@@ -92,7 +92,7 @@ pub fn Route.legs(self) -> List<Leg> {
   legs
 }
 
-proof fn no_gap_is_missed(route: Route, gap: Leg) {
+pub proof fn no_gap_is_missed(route: Route, gap: Leg) {
   require gap.run is none and has_gap(route, gap.from, gap.to)
   claim any index in 0..=route.runs.size { route.gap_before(index) == gap }
 

@@ -22,6 +22,14 @@ test "removing a run flags the gap, and leaves the other runs as they were" {
   expect verdict(tab) == "Ready to print"
 }
 
+test "a gap is flagged even if a colleague still sweeps the run that was removed" {
+  tab = open_tab("/")
+  expect verdict(tab) == "Ready to print" and not tab.is_visible(css(".verdict.trouble"))
+  tab.click("Remove Meadow from Finn’s route")
+  expect unswept(tab).is_empty() and faults(tab) == ["Finn has a gap from Beaver Pond to Base."]
+  expect tab.texts(css(".verdict.trouble")) == ["1 gap"]
+}
+
 test "swapping a run says what came off the route" {
   tab = open_tab("/")
   tab.click("Swap High Road on Anouk’s route")

@@ -32,25 +32,12 @@ pub view TopBar() {
 }
 
 view Verdict() {
-  live gaps = desk.sheet.faults.count(fault => fault.leg.run is none)
-  live closed = desk.plan.closed.count(run => desk.sheet.faults.any(fault => fault.leg.run == run))
-  live troubles = [
-    counted(desk.sheet.unswept.size, "run unswept", "runs unswept"),
-    counted(@gaps, "gap", "gaps"),
-    counted(@closed, "closed run in use", "closed runs in use"),
-  ].filter_map(it => it)
-
-  <p class="verdict" class.trouble={not @troubles.is_empty()} role="status">
-    if @troubles.is_empty() {
+  <p class="verdict" class.trouble={not desk.verdict.is_ready} role="status">
+    if desk.verdict.is_ready {
       <Icon name={icons.check}/>
-      "Ready to print"
     } else {
       <Icon name={icons.triangle_alert}/>
-      {@troubles.join(", ")}
     }
+    {desk.verdict.words}
   </p>
-}
-
-fn counted(count: Int, one: Str, several: Str) -> Text? {
-  if count == 0 { none } else { count.with_noun(one, several) }
 }

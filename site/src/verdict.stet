@@ -1,0 +1,123 @@
+// Whether the sheet is ready to go up the hill, and if it isn't, why.
+import ./fault { Fault, is_fault }
+import ./mountain { Run, is_way }
+import ./plan { Plan }
+import ./route { Leg, Route, has_leg, no_gap_is_missed }
+import ./sheet { Sheet, is_right_sheet }
+
+pub data Verdict { is_ready: Bool, words: Text }
+
+pub fn Verdict.new(sheet: Sheet) -> Verdict {
+  claim result.is_ready == (sheet.unswept.is_empty() and sheet.faults.is_empty())
+  claim (result.words == "Ready to print") == result.is_ready
+
+  if sheet.unswept.is_empty() and sheet.faults.is_empty() {
+    return Verdict { is_ready: true, words: "Ready to print" }
+  }
+
+  gaps = sheet.faults.count(fault => fault.leg.run is none)
+  closed = Run.all.count(run => sheet.faults.any(fault => fault.leg.run == run))
+  troubles = [
+    counted(sheet.unswept.size, "run unswept", "runs unswept"),
+    counted(gaps, "gap", "gaps"),
+    counted(closed, "closed run in use", "closed runs in use"),
+  ].filter_map(it => it)
+
+  Verdict { is_ready: false, words: troubles.join(", ") }
+}
+
+fn counted(count: Int, one: Str, several: Str) -> Text? {
+  if count == 0 { none } else { count.with_noun(one, several) }
+}
+
+// The patrol skis all the open runs and no others, and each route is unbroken from lift to base.
+spec fn is_sound(plan: Plan) -> Bool {
+  (every run: Run {
+    plan.crew.any(it => it.route.runs.has(run)) == not plan.closed.has(run)
+  }) and every it in plan.crew { is_whole(it.route) }
+}
+
+spec fn is_whole(route: Route) -> Bool { is_way(route.runs, route.lift.top, :base) }
+
+// `Sheet.new` is proved to meet this `require`, so it holds for every sheet that the page can make.
+pub proof fn is_ready_just_when_sound(plan: Plan, sheet: Sheet) {
+  require is_right_sheet(sheet, plan)
+  claim Verdict(sheet).is_ready == is_sound(plan)
+
+  prove every run: Run {
+    sheet.unswept.has(run)
+      == (not plan.closed.has(run) and not plan.crew.any(it => it.route.runs.has(run)))
+  } by {
+    is_on_a_slip_if_on_a_route(plan, sheet, run)
+  }
+
+  if sheet.unswept.first() is some(run) {
+    prove sheet.unswept.has(run)
+  } else if sheet.faults.first() is some(fault) {
+    prove sheet.faults.has(fault)
+    a_fault_is_unsound(plan, fault)
+  } else {
+    no_fault_is_sound(plan)
+  }
+}
+
+proof fn is_on_a_slip_if_on_a_route(plan: Plan, sheet: Sheet, run: Run) {
+  require is_right_sheet(sheet, plan)
+  claim sheet.slips.any(slip => slip.legs.any(leg => leg.run == run))
+    == plan.crew.any(it => it.route.runs.has(run))
+}
+
+proof fn a_fault_is_unsound(plan: Plan, fault: Fault) {
+  require is_fault(plan, fault)
+  claim not is_sound(plan)
+
+  if fault.leg.run is none { a_gap_breaks_the_way(plan.crew[fault.who].route, fault.leg) }
+}
+
+proof fn no_fault_is_sound(plan: Plan) {
+  require every fault: Fault { not is_fault(plan, fault) }
+  require every run: Run {
+    plan.closed.has(run) or plan.crew.any(it => it.route.runs.has(run))
+  }
+
+  claim is_sound(plan)
+
+  prove every who, it in plan.crew {
+    is_whole(it.route) and every run in it.route.runs { not plan.closed.has(run) }
+  } by {
+    prove every leg: Leg {
+      if leg.run is none { not has_leg(it.route, leg) }
+    } by {
+      prove not is_fault(plan, Fault { who, leg })
+    }
+
+    is_whole_without_gaps(it.route)
+    prove every run in it.route.runs { not plan.closed.has(run) } by {
+      prove not is_fault(plan, Fault { who, leg: Leg { from: run.top, to: run.bottom, run } })
+    }
+  }
+}
+
+proof fn a_gap_breaks_the_way(route: Route, gap: Leg) {
+  require gap.run is none and has_leg(route, gap)
+  claim not is_whole(route)
+
+  no_gap_is_missed(route, gap)
+}
+
+proof fn is_whole_without_gaps(route: Route) {
+  require every leg: Leg {
+    if leg.run is none { not has_leg(route, leg) }
+  }
+
+  claim is_whole(route)
+
+  prove every index in 0..=route.runs.size { route.gap_before(index) is none } by {
+    if route.gap_before(index) is some(gap) { prove has_leg(route, gap) }
+  }
+
+  prove route.gap_before(0) is none and route.gap_before(route.runs.size) is none
+  prove every at in 1..route.runs.size { route.runs[at - 1].bottom == route.runs[at].top } by {
+    prove route.gap_before(at) is none
+  }
+}
