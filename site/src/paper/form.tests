@@ -1,80 +1,188 @@
-// Holds what's drawn to the brief's rules, through a long session of edits. The expected lines are
-// worked out from the page's own text, without the code that makes the slips.
+// Makes a long session of edits both on the page and in a plain model, and compares what's drawn
+// with the model after each one.
 import random
-import test_tabs { BrowserTab, css, open_tab }
-import ../mountain { Junction }
-import ../reading { chain, flip_run, slip_legs, slip_names, unswept }
-import ../words { in_a_list }
+import test_tabs { BrowserTab, css, open_tab, wait }
+import ../model { Draft, Person }
+import ../mountain { Lift }
+import ../reading { faults, flip_run, unswept, verdict }
 
 with test_tabs
 
-fn runs_in(lines: [Text]) -> List<Run> {
-  lines.filter_map(
-    line => Run.all.first_where(run => line == run.label or line == "Closed: {run.label}")
-  )
+type Edit =
+  | open_or_close
+  | click_the_map
+  | remove_a_run
+  | take_an_offer
+  | pick_a_lift
+  | rename
+  | add_a_patroller
+  | take_one_off
+  | back_to_yesterday
+  | undo
+  | redo
+  | reload
+  | sleep_on_it
+
+// Sessions are dealt from this, so that each has every kind of edit and most change a route.
+const deck: List<Edit> = Edit.all + [
+  :open_or_close, :click_the_map, :click_the_map, :click_the_map, :remove_a_run, :rename, :rename,
+  :undo,
+]
+
+const typed_names: List<Text> = ["", "Sam", "sam ", "Anouk ", "CLEO", "Sam (2)", "Patroller 3"]
+
+data Session {
+  now: Draft,
+  yesterday: Draft,
+  past: List<Draft> = [],
+  undone: List<Draft> = [],
+  // Whose name was typed last, if nothing has been edited since.
+  typing: Int? = none,
 }
 
-fn expected_stop(junction: Junction, owner: Int, names: [Text], routes: [List<Run>]) -> List<Text> {
-  var awaited = List<Text>(), lines = List<Text>()
-  for who, runs in routes {
-    for run in runs.filter(it => who != owner and it.bottom == junction) {
-      awaited.push(names[who])
-      lines.push("for {names[who]} off {run.label}")
+fn Session.change(edit self, make_change: fn(edit Draft)) {
+  before = copy @now
+  make_change(edit @now)
+  @typing = none
+  if @now != before {
+    @past.push(before)
+    @undone = []
+  }
+}
+
+fn one_of<T: Copy>(choices: [T], roll: Int) -> T? {
+  if choices.is_empty() { none } else { choices[roll % choices.size] }
+}
+
+// `roll` chooses among the runs, lifts or names that the edit could use.
+fn Session.make(edit self, tab: BrowserTab, kind: Edit, who: Int, roll: Int) {
+  (person, name) = (copy @now.crew[who], @now.heading(who))
+  any_run = Run.all[roll % Run.all.size]
+  match kind {
+    :open_or_close => {
+      flip_run(tab, any_run.label)
+      @change(it => it.flip(any_run))
+    }
+    :click_the_map => {
+      tab.click("Edit {name}’s route")
+      tab.press_in("{any_run.label} on the map", "enter")
+      if person.runs.has(any_run) {
+        @change(it => it.crew[who].runs.retain(run => run != any_run))
+      } else if not @now.closed.has(any_run) {
+        @change(it => it.crew[who].add(any_run))
+      }
+    }
+    :remove_a_run => {
+      removed = one_of(person.runs, roll) else return
+      tab.click("Remove {removed.label} from {name}’s route")
+      @change(it => it.crew[who].runs.retain(run => run != removed))
+    }
+    :take_an_offer => {
+      (from, _, taken) = one_of(person.stretches(), roll) else panic("no lift ends at the base")
+      offers = Run.all.filter(run => run.top == from and taken != run and not @now.closed.has(run))
+      offer = one_of(offers, roll / 10) else return
+      tab.click(match taken {
+        some(run) => "Swap {run.label} on {name}’s route"
+        none => "Fill {name}’s gap from {from.label}"
+      })
+
+      tab.click(css(".offer b", text: offer.label))
+      @change(it => it.crew[who].add(offer))
+    }
+    :pick_a_lift => {
+      lift = Lift.all[roll % Lift.all.size]
+      tab.type("{name}’s lift", lift.label)
+      if lift != person.lift { @change(it => it.crew[who].ride(lift)) }
+    }
+    :rename => {
+      typed = one_of(typed_names.filter(it => it != person.name), roll) else return
+      tab.type("Name of patroller {who + 1}", typed)
+      if @typing == who {
+        @now.crew[who].name = typed
+      } else {
+        @change(it => it.crew[who].name = typed)
+      }
+
+      @typing = who
+    }
+    :add_a_patroller => {
+      tab.click("Add a patroller")
+      @change(it => it.crew.push(Person("", :summit_chair, [])))
+    }
+    :take_one_off => {
+      tab.click("Take {name} off the sweep")
+      @change(it => _ = it.crew.remove(who))
+    }
+    :back_to_yesterday => if @now != @yesterday {
+      tab.click("Back to yesterday’s plan")
+      earlier = copy @yesterday
+      @change(it => it = earlier)
+    }
+    :undo => {
+      earlier = @past.pop() else return
+      tab.click("Undo")
+      @undone.push(replace(edit @now, earlier))
+      @typing = none
+    }
+    :redo => {
+      // There's seldom anything to redo by chance.
+      for _ in 0..2 { @make(tab, :undo, 0, roll) }
+      later = @undone.pop() else return
+      tab.click("Redo")
+      @past.push(replace(edit @now, later))
+    }
+    :reload => {
+      tab.reload()
+      self = Session { now: @now, yesterday: @yesterday }
+    }
+    :sleep_on_it => {
+      wait(24h)
+      @yesterday = @now
     }
   }
-
-  if awaited.is_empty() { return [junction.label] }
-  if junction == :base { return ["Wait Base", "for {in_a_list(awaited)}"] }
-  ["Wait {junction.label}"] + lines
 }
 
-fn check_form(tab: BrowserTab, closed: Set<Run>) {
-  names = slip_names(tab)
-  routes = List.filled_by(names.size, who => runs_in(chain(tab, who + 1)))
-  left_out = Run.all.filter(run => not closed.has(run) and not routes.any(runs => runs.has(run)))
-  expect runs_in(unswept(tab)) == left_out
+fn Session.check_form(self, tab: BrowserTab) {
+  expect unswept(tab) == @now.unswept().map(run => "{run.label}")
+  expect faults(tab) == @now.faults()
+  expect tab.texts(css(".slip h3, .slip .stamp, .slip .ride span, .slip li p"))
+    == List.filled_by(@now.crew.size, who => @now.slip(who, @yesterday)).flat_map(lines => lines)
+  expect tab.is_visible(css(".slip time")) == (@now.gap_count() == 0)
+}
 
-  for who, runs in routes {
-    expect runs_in(slip_legs(tab, who + 1)) == runs
-    lift = mountain.Lift.from_name(tab.value("{names[who]}’s lift")) else panic("no such lift")
-    passed = Junction.all.filter(
-      it => it == lift.top or it == :base or runs.any(run => it == run.top or it == run.bottom)
-    )
-    expect tab.texts(css("#slip-{who + 1} .stop p"))
-      == passed.flat_map(junction => expected_stop(junction, who, names, routes))
+fn Session.check_editor(self, tab: BrowserTab) {
+  expect verdict(tab) == @now.verdict()
+  expect tab.texts(css(".chain > li"))
+    == @now.crew.flat_map(it => it.stretches()).map(((from, to, taken)) => match taken {
+      none => "Gap: {from.label} to {to.label}"
+      some(run) if @now.closed.has(run) => "Closed: {run.label}"
+      some(run) => "{run.label}"
+    })
+
+  for who, person in @now.crew {
+    expect tab.value(css(".route:nth-child({who + 1}) select")) == person.lift.name
   }
-}
 
-fn check_removal(tab: BrowserTab, who: Int, run: Run) {
-  before = runs_in(chain(tab, who + 1))
-  tab.click("Remove {run.label} from {slip_names(tab)[who]}’s route")
-  expect runs_in(chain(tab, who + 1)) == before.filter(other => other != run)
-  expect slip_legs(tab, who + 1).any(line => line.starts_with("Gap:"))
+  expect tab.is_disabled(css("[aria-label=Undo]")) == @past.is_empty()
+  expect tab.is_disabled(css("[aria-label=Redo]")) == @undone.is_empty()
 }
 
 test "the form keeps the brief's rules after every edit" {
-  set_time_limit(2m)
+  set_time_limit(4m)
   tab = open_tab("/")
   var dice = random.new(each(1, 2, 3))
-  var closed = Set.of([Run.keyhole, Run.last_light, Run.cutoff])
-  for _ in 0..25 {
-    who = dice.below(6)
-    run = Run.all[dice.below(Run.all.size)]
-    runs = runs_in(chain(tab, who + 1))
-    match dice.below(4) {
-      0 => {
-        flip_run(tab, run.label)
-        _ = if closed.has(run) { closed.swap_remove(run) } else { closed.add(run) }
-      }
-      1 if not runs.is_empty() => check_removal(tab, who, runs[dice.below(runs.size)])
-      else => {
-        tab.click("Edit {slip_names(tab)[who]}’s route")
-        tab.press_in("{run.label} on the map", "enter")
-      }
-    }
-
-    check_form(tab, closed)
+  var session = Session { now: Draft.sample(), yesterday: Draft.sample() }
+  var edits = deck + deck + deck, had_an_effect = Set<Edit>()
+  dice.shuffle(edit edits)
+  for kind in edits {
+    before = copy session
+    session.make(tab, kind, dice.below(session.now.crew.size), dice.below(1000))
+    if session != before { had_an_effect.add(kind) }
+    session.check_form(tab)
+    session.check_editor(tab)
   }
+
+  expect Edit.all.filter(kind => not had_an_effect.has(kind)) == []
 }
 
 test "no run of clicks and keys makes the page panic" {
