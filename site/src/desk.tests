@@ -1,5 +1,5 @@
-import test_tabs { css, open_tab, wait }
-import ./reading { chain, flip_run, slip_names, unswept }
+import test_tabs { css, open_blank_tab, open_tab, wait }
+import ./reading { chain, flip_run, slip_names, stamped, unswept }
 
 with test_tabs
 
@@ -37,6 +37,28 @@ test "overnight, today's plan becomes yesterday's" {
   flip_run(tab, "Cutoff")
   tab.click("Back to yesterday’s plan")
   expect unswept(tab) == ["Keyhole"]
+}
+
+test "the day changes at the hut's midnight, and not at Greenwich's" {
+  tab = open_blank_tab()
+  tab.set_time_zone("America/Vancouver")
+  tab.visit("/")
+
+  // It's 01:00 there, and Greenwich's day ends at 16:00, just as the sweep starts.
+  tab.click("Remove Sundog from Bashir’s route")
+  wait(16h)
+  expect tab.texts(css(".facts dd"))[0] == "Mar 1, 2027" and stamped(tab) == ["Bashir"]
+  wait(8h)
+  expect tab.texts(css(".facts dd"))[0] == "Mar 2, 2027" and stamped(tab).is_empty()
+}
+
+test "a page that's opened days later starts from the last plan" {
+  tab = open_tab("/")
+  tab.click("Remove Sundog from Bashir’s route")
+  tab.close()
+  wait(72h)
+  later = open_tab("/")
+  expect unswept(later) == ["Sundog"] and later.is_visible("This is yesterday’s plan")
 }
 
 test "two tabs edit one plan, and neither can undo the other's work" {

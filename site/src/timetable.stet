@@ -7,12 +7,28 @@ pub type Timetable { minutes: List<Int> }
 
 // There's none for an empty crew, or while a route has a gap, which could take any time to cross.
 pub fn Timetable.of(plan: Plan) -> Timetable? {
+  // Nobody is due to leave a junction before a colleague could have come down into it.
+  claim if result is some(times) {
+    times.minutes.size == Junction.all.size and every patroller in plan.crew {
+      every run in patroller.route.runs {
+        times.minutes[Int(run.top)] + run.minutes <= times.minutes[Int(run.bottom)]
+      }
+    }
+  }
+
   has_gap = plan.crew.any(it => it.route.legs().any(leg => leg.run is none))
   if has_gap or plan.crew.is_empty() { return none }
 
   // Junctions are listed from the top down, so the time at a run's top is always known already.
   var timetable = Timetable { minutes: [] }
-  for junction in Junction.all {
+  for at, junction in Junction.all {
+    invariant timetable.minutes.size == at
+    invariant every run: Run {
+      if Int(run.bottom) < at and plan.crew.any(it => it.route.runs.has(run)) {
+        timetable.minutes[Int(run.top)] + run.minutes <= timetable.minutes[Int(run.bottom)]
+      }
+    }
+
     feeders = Run.all.filter(run => run.bottom == junction and not plan.sweepers(run).is_empty())
     last_in = feeders.map(run => timetable.finishes(run)).max() else 0
     timetable.minutes.push(last_in)
