@@ -23,7 +23,9 @@ pub fn Logbook.write(edit self, plan: Plan, today: Date) {
   claim identical(@yesterday(today), old @yesterday(today))
 
   // Any later day starts from this plan, however many days go by.
-  claim every day: Date { if day != today { identical(@yesterday(day), plan) } }
+  claim every day: Date {
+    if day != today { identical(@yesterday(day), plan) }
+  }
 
   @earlier = @yesterday(today)
   @plan = plan

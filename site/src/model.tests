@@ -59,10 +59,12 @@ pub fn Person.stretches(self) -> List<(Junction, Junction, Run?)> {
 // This only knows ASCII names.
 pub fn Draft.heading(self, who: Int) -> Text {
   names = @crew.map(it => it.name.words().list().join(" "))
-  with_numbers = List.filled_by(
-    names.size,
-    at => if names[at] == "" { "Patroller {at + 1}" } else { "{names[at]} ({at + 1})" },
-  )
+  with_numbers = List.filled_by(names.size, at => if names[at] == "" {
+    "Patroller {at + 1}"
+  } else {
+    "{names[at]} ({at + 1})"
+  })
+
   alike = (names + with_numbers).count(it => it.equals_no_case_ascii(names[who]))
   if names[who] == "" or alike > 1 { with_numbers[who] } else { names[who] }
 }
@@ -139,5 +141,8 @@ fn Draft.stop(self, owner: Int, junction: Junction) -> List<Text> {
 
   last = awaited.pop() else return [junction.label]
   if junction != :base { return ["Wait {junction.label}"] + lines }
-  ["Wait Base", if awaited.is_empty() { "for {last}" } else { "for {awaited.join(", ")} and {last}" }]
+  [
+    "Wait Base",
+    if awaited.is_empty() { "for {last}" } else { "for {awaited.join(", ")} and {last}" },
+  ]
 }

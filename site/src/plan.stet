@@ -52,6 +52,7 @@ pub fn Plan.sweepers(self, run: Run) -> List<Size> {
   claim every who: Size {
     result.has(who) == (who < @crew.size and @crew[who].route.runs.has(run))
   }
+
   claim result.is_empty() == not @crew.any(it => it.route.runs.has(run))
 
   var found = List<Size>()
