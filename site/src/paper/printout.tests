@@ -1,4 +1,4 @@
-// The form under its print styles.
+// The form under its print styles. test/paper.py goes on to print it, and reads the pages.
 import test_tabs { BrowserTab, css, open_tab }
 import ../reading { faults, flip_run, slip_lines, stamped, unswept }
 

@@ -1,0 +1,139 @@
+#!/usr/bin/env python3
+"""Prints the built page to PDF, on A4 and on US Letter, and reads what's on each sheet."""
+import json
+import re
+import sys
+from collections import Counter
+
+sys.dont_write_bytecode = True
+
+from chromium import open_tab
+from pdf import BLACK, WHITE, read_pages
+
+PAPERS = {"A4": (8.27, 11.69), "Letter": (8.5, 11)}
+
+# With nothing but Prospector closed, these leave a gap, a closed run in use and unswept runs.
+ROUTES = [
+    ("summit_chair", ["skyline", "larch_glade", "meadow"]),
+    ("summit_chair", ["cornice", "ore_chute", "prospector", "home_run"]),
+    ("raven_chair", ["wingtip", "lantern", "main_street"]),
+    ("larch_tow", ["tea_road", "snowshoe", "meadow"]),
+    ("summit_chair", ["headwall", "the_gully", "home_run"]),
+]
+NAMES = "Anouk Dmitri Esme Finn Cleo Greta Hugo Ines Jo Kai Sam Sam".split() + ["", "W" * 30]
+
+
+def load_troubled_plan(tab, crew_size):
+    crew = [
+        {"name": name, "route": {"lift": lift, "runs": runs}}
+        for name, (lift, runs) in zip(NAMES[:crew_size], ROUTES * crew_size)
+    ]
+    plan = {"crew": crew, "closed": ["prospector"], "start": "16:00:00"}
+    logbook = json.dumps({"plan": plan, "earlier": plan, "edited_on": None})
+    tab.evaluate(f"localStorage.setItem('logbook', {json.dumps(logbook)})")
+    tab.load()
+
+    # An edit gets a slip stamped.
+    click(tab, "Remove Meadow from Finn’s route")
+    tab.wait_until("document.querySelector('.stamp') != null")
+    assert len(previewed(tab, ".slip")) == crew_size
+
+
+def click(tab, label):
+    buttons = "[...document.querySelectorAll('button')]"
+    tab.evaluate(f"{buttons}.find(it => (it.ariaLabel ?? it.innerText) == '{label}').click()")
+
+
+def previewed(tab, selector):
+    return tab.evaluate(f"[...document.querySelectorAll('{selector}')].map(it => it.textContent)")
+
+
+def squashed(text):
+    """Paper has its own line breaks, and sets some words in capitals."""
+    return "".join(text.split()).casefold()
+
+
+def words_on(page):
+    return squashed("".join(mark.text for mark in page))
+
+
+def in_flow(words):
+    """Leaves out the times and stamps, which are drawn out of turn."""
+    return re.sub(r"\d\d:\d\d|newroute", "", words)
+
+
+def print_and_check(tab, inches):
+    """Checks what has to hold of any printout, and gives its pages."""
+    pages = read_pages(tab.print_to_pdf(inches))
+    marks = [mark for page in pages for mark in page]
+
+    printed, preview = Counter(words_on(marks)), Counter(squashed(previewed(tab, ".form")[0]))
+    assert printed == preview, f"the paper lacks {preview - printed}, and adds {printed - preview}"
+
+    for slip in previewed(tab, ".slip"):
+        is_whole = any(in_flow(squashed(slip)) in in_flow(words_on(page)) for page in pages)
+        assert is_whole, f"no page has all of this slip: {slip}"
+
+    for mark in marks:
+        assert mark.ground and {mark.ink, mark.ground.color} == {BLACK, WHITE}, f"faint: {mark}"
+        assert mark.opacity == 1, f"see-through: {mark}"
+        assert mark.size >= 6.5, f"too small: {mark}"
+
+    return pages
+
+
+def check_sample(pages):
+    assert len(pages) == 1, "the sample should fit on one sheet"
+    assert squashed("Unswept: none") in words_on(pages[0])
+    assert squashed("for Bashir off Sundog for Finn off Tea Road") in words_on(pages[0])
+
+
+def check_warnings(page):
+    warnings = """
+        Unswept: 5 open runs on nobody’s slip
+        High Road    The Saddle to Larch Top
+        Sundog       The Saddle to Midway Hut
+        Keyhole      The Saddle to Bowl Floor
+        Last Light   Old Mine to Base
+        Cutoff       Midway Hut to Creek Bridge
+        Mend before the sweep
+        Anouk has a gap from The Saddle to Larch Top.
+        Dmitri is sent down Prospector, which is closed.
+        Finn has a gap from Beaver Pond to Base.
+    """
+    assert squashed(warnings) in words_on(page), "the first page should have the warnings"
+
+    # The unswept box is headed in white on a black band, and only the title is larger.
+    banner = next(mark for mark in page if mark.text.startswith("UNSWEPT"))
+    assert banner.ground.color == BLACK and banner.ground.right - banner.ground.left > 480, banner
+    assert [mark.text for mark in page if mark.size > banner.size + 0.1] == ["CLOSING SWEEP"]
+
+
+def check_print_button(tab):
+    tab.evaluate("window.print = () => { window.hasPrinted = true }")
+    click(tab, "Print")
+    tab.wait_until("window.hasPrinted")
+
+
+def set_theme(tab, theme):
+    feature = {"name": "prefers-color-scheme", "value": theme}
+    tab.call("Emulation.setEmulatedMedia", features=[feature])
+
+
+with open_tab() as tab:
+    check_print_button(tab)
+
+    # Crews of several sizes bring the foot of a page to different parts of a slip.
+    for crew_size in [None, 6, 10, 14]:
+        if crew_size:
+            load_troubled_plan(tab, crew_size)
+        for theme in ["light", "dark"]:
+            set_theme(tab, theme)
+            for paper, inches in PAPERS.items():
+                print(f"crew: {crew_size or 'sample'}, {theme} theme, {paper}", flush=True)
+                pages = print_and_check(tab, inches)
+                if crew_size:
+                    assert len(pages) > 1, "this plan is meant to need a page break"
+                    check_warnings(pages[0])
+                else:
+                    check_sample(pages)
