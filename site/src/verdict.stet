@@ -47,24 +47,16 @@ pub proof fn is_ready_just_when_sound(plan: Plan, sheet: Sheet) {
   prove every run: Run {
     sheet.unswept.has(run)
       == (not plan.closed.has(run) and not plan.crew.any(it => it.route.runs.has(run)))
-  } by {
-    is_on_a_slip_if_on_a_route(plan, sheet, run)
   }
 
+  // One unswept run or one fault makes the plan unsound, and with neither it's sound.
   if sheet.unswept.first() is some(run) {
     prove sheet.unswept.has(run)
   } else if sheet.faults.first() is some(fault) {
-    prove sheet.faults.has(fault)
     a_fault_is_unsound(plan, fault)
   } else {
     no_fault_is_sound(plan)
   }
-}
-
-proof fn is_on_a_slip_if_on_a_route(plan: Plan, sheet: Sheet, run: Run) {
-  require is_right_sheet(sheet, plan)
-  claim sheet.slips.any(slip => slip.legs.any(leg => leg.run == run))
-    == plan.crew.any(it => it.route.runs.has(run))
 }
 
 proof fn a_fault_is_unsound(plan: Plan, fault: Fault) {
@@ -112,12 +104,5 @@ proof fn is_whole_without_gaps(route: Route) {
 
   claim is_whole(route)
 
-  prove every index in 0..=route.runs.size { route.gap_before(index) is none } by {
-    if route.gap_before(index) is some(gap) { prove has_leg(route, gap) }
-  }
-
-  prove route.gap_before(0) is none and route.gap_before(route.runs.size) is none
-  prove every at in 1..route.runs.size { route.runs[at - 1].bottom == route.runs[at].top } by {
-    prove route.gap_before(at) is none
-  }
+  prove every index in 0..=route.runs.size { route.gap_before(index) is none }
 }
