@@ -5,10 +5,11 @@ edits it draws a black-and-white form, with a tear-off slip for each patroller t
 stop and whom to wait for. It's a web page with no server, written in Stet. Stet's pages are
 experimental, and this one has been tried only in Chromium.
 
-    stet run --watch    # serves the page, and prints its address
-    stet test           # runs the tests, some of which need Chromium
-    stet prove          # proves the claims
-    stet release        # writes the site to site/dist
+    stet run --watch       # serves the page, and prints its address
+    stet test              # runs the tests, some of which need Chromium
+    stet test --scripts    # also prints the page to PDF and reads it, with Python 3.10 or later
+    stet prove             # proves the claims
+    stet release           # writes the site to site/dist
 
 ## Using it
 
@@ -23,7 +24,8 @@ browser and can be undone, and the plan that you end the day with is tomorrow's 
 
 ## The rules
 
-These are **proved** of what the sheet is worked out to say, for every plan.
+These are **proved** of what the sheet is worked out to say, for every plan. No proof covers what the
+page then draws or prints, or which edit a control makes.
 
 | Rule | Where |
 |-|-|
@@ -34,13 +36,35 @@ These are **proved** of what the sheet is worked out to say, for every plan.
 | Opening or closing a run changes no other run, and no route. | plan.stet |
 | When someone leaves a junction as their slip says, each open run that feeds it has been swept by them or by someone they waited for, or else is in the unswept box. | safety.stet |
 | The waits never deadlock: until everyone is at the base, someone is free to go on. This takes it that a patroller gets across any gap or closed run somehow. | safety.stet |
+| The list of faults has every gap and every closed run in anyone's route, and nothing else. | fault.stet, sheet.stet |
+| The verdict is "Ready to print" exactly when every open run is on a route, no closed run is, and each route is unbroken from its lift to the base. | verdict.stet |
+| One junction leads to another exactly when a chain of runs, open or not, joins them. | mountain.stet |
+| Adding a run drops just the runs that can't be skied on one descent with it, which are the ones that its offer warns of. The lift stays if it serves that run, and otherwise becomes the Summit Chair. | route.stet, advice.stet |
+| Picking a lift drops just the runs that it doesn't serve. Adding, removing and picking a lift never put a run out of its patroller's reach. | route.stet |
+| Any way that's suggested for a gap crosses all of it, on open runs. | advice.stet |
+| No two slips have the same heading, and none has an empty one. A name gets a number exactly when it's blank or reads like a colleague's, with or without that one's number. | names.stet, plan.stet |
+| A slip is stamped "New route" exactly when none of yesterday's had its lift and runs under a heading that reads alike. | plan.stet |
+| Where there are times, none has anyone leave a junction before each colleague could have come down into it. | timetable.stet |
+| No edit loses yesterday's plan, and any other day starts from the last plan that was written. | logbook.stet |
 
-These are **only tested**: that the page draws the sheet and that its controls make the right edits;
-the list of faults and "Ready to print"; which junctions can be reached from which, and so which
-runs a new one pushes out; the suggested ways; the times and the rehearsal; and saving, undo and the
-change of day. One test makes random edits and checks the drawn form against the brief's rules after
-each. Another checks the times against patrollers who know nothing but their slips. The printout is
-tested by its print styles and its height, and not on paper.
+These are **only tested**:
+
+- **Where the proofs stop.** Which names are blank or read alike, and that two numbered headings
+  never do; the order of the faults, and that none is listed twice; the counts in a verdict that
+  isn't "Ready to print"; that a way is suggested when there is one, and that it's the best; and the
+  exact times, and when they're left off. The times are checked against patrollers who know nothing
+  but their slips.
+- **The page:** its drawing and controls, the refusal of a closed run, the rehearsal, saving, undo
+  and the change of day. paper/form.tests makes random sessions of edits to the runs, routes, lifts,
+  names and crew, with undo, redo, reloads and new days. After each step it compares the slips, the
+  unswept box, the faults and the verdict with a plain model, in model.tests.
+- **The paper.** test/paper.py prints the built page to PDF in Chromium, on A4 and Letter, with crews
+  of up to 14. It checks that all of the preview's text is there in black and white, that no slip is
+  split across pages, and that the first page has the faults and the unswept box, under a black
+  banner. paper/printout.tests measures that banner and the boxes for initials. No real printer has
+  been tried.
+
+One rule is **checked at run time**: a saved plan in which a route climbs is refused as it's read.
 
 ## Where the brief is silent
 
@@ -53,8 +77,12 @@ tested by its print styles and its height, and not on paper.
   Adding one that the patroller's lift doesn't serve moves them to the Summit Chair. A notice says so.
 - A sheet with unswept runs or faults can be printed, and says so at the top.
 - Times are estimates on a 24-hour clock, and are left off while any route has a gap.
-- A slip is stamped "New route" unless someone of that name had the same route yesterday.
-- A name that's blank or shared gets its slip's number.
+- Names read alike if they differ only in case, spacing or invisible characters. One that's blank or
+  shared gets its slip's number. So does one that reads like a colleague's with its number: "Sam",
+  "Sam" and "Sam (3)" on slips 3 to 5 are printed as "Sam (3)", "Sam (4)" and "Sam (3) (5)".
+- A slip is stamped "New route" unless one with that printed name had the same route yesterday. The
+  number counts, so two Sams who swap routes are both stamped. So is a Sam whose heading gains, loses
+  or changes its number, since the sheet can't tell which Sam that was.
 
 ## The code
 
