@@ -47,3 +47,12 @@ test "a run above a patroller's lift moves them to the summit, and the page says
   expect chain(tab, 6)[..3] == ["Gap: Summit to The Saddle", "High Road", "Tea Road"]
   expect tab.is_visible("Finn now rides the Summit Chair.")
 }
+
+test "a click near the top of Skyline closes Skyline, and not the run beside it" {
+  tab = open_tab("/")
+  tab.click("Open or close runs")
+  tab.point_at(css(".map"), 433.0, 67.0)
+  tab.pointer_down()
+  tab.pointer_up()
+  expect tab.texts(css(".closed-runs dd")) == ["Skyline, Keyhole, Last Light and Cutoff"]
+}
