@@ -87,7 +87,7 @@ fn beside(a: Point, b: Point, share: F64, aside: F64) -> Point {
   Point { x: on_line.x - (b.y - a.y) * scale, y: on_line.y + (b.x - a.x) * scale }
 }
 
-fn distance(a: Point, b: Point) -> F64 {
+pub fn distance(a: Point, b: Point) -> F64 {
   ((a.x - b.x) * (a.x - b.x) + (a.y - b.y) * (a.y - b.y)).sqrt()
 }
 

@@ -56,3 +56,35 @@ test "a click near the top of Skyline closes Skyline, and not the run beside it"
   tab.pointer_up()
   expect tab.texts(css(".closed-runs dd")) == ["Skyline, Keyhole, Last Light and Cutoff"]
 }
+
+// A run's snow is 18 wide, so this allows a little more.
+fn is_on_snow(point: terrain.Point, run: Run) -> Bool {
+  line = List.filled_by(101, step => Curve(run).at(F64(step) / 100.0))
+  line.any(it => terrain.distance(it, point) < 11.0)
+}
+
+test "wherever the map shows just one run's snow, the pointer finds that run" {
+  set_time_limit(3m)
+  tab = open_tab("/")
+  for run in Run.all {
+    shares = [0.05, 0.08, 0.11, 0.15, 0.2, 0.3, 0.5, 0.7, 0.8, 0.85, 0.89, 0.92, 0.95]
+    points = shares.map(share => Curve(run).at(share))
+    own = points.filter(point => Run.all.count(it => is_on_snow(point, it)) == 1)
+    expect own.size >= 9
+    for point in own {
+      tab.point_at(css(".map"), point.x, point.y)
+      expect tab.texts(css(".piste:hover .run-name")) == [run.label]
+    }
+  }
+}
+
+test "a click a little to the side of a run still finds it" {
+  tab = open_tab("/")
+  for run in Run.all {
+    for aside in [-15.0, 15.0] {
+      point = Curve(run, aside: aside).at(0.5)
+      tab.point_at(css(".map"), point.x, point.y)
+      expect tab.texts(css(".piste:hover .run-name")) == [run.label]
+    }
+  }
+}
