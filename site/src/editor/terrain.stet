@@ -66,6 +66,11 @@ pub fn Curve.path(self) -> Text {
   "M{@start.pair()} C{@upper.pair()} {@lower.pair()} {@end.pair()}"
 }
 
+// The stretch that's well clear of the other runs at both junctions.
+pub fn Curve.middle_path(self) -> Text {
+  "M" + [0.25, 0.375, 0.5, 0.625, 0.75].map(share => @at(share).pair()).join(" L")
+}
+
 // Text follows its path's direction, so it would be upside down on one that ran to the left.
 pub fn Curve.left_to_right(self) -> Curve {
   if @start.x <= @end.x {

@@ -48,7 +48,8 @@ view Piste(run: Run, step: Step) {
     on.keydown.enter={toggle()}
     on.keydown.space.prevent={toggle()}
   >
-    <path class="reach" d={@path}/>
+    // This unseen margin takes clicks too, so it mustn't lie over another run.
+    <path class="reach" d={Curve(run).middle_path()}/>
     <path class="snow" d={@path}/>
     <path class="line grade-{run.grade.name}" d={@path}/>
     <path id="along-{run.name}" d={Curve(run).left_to_right().path()}/>
