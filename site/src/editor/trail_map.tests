@@ -88,3 +88,9 @@ test "a click a little to the side of a run still finds it" {
     }
   }
 }
+
+test "a double click puts a run on the route, and doesn't take it off again" {
+  tab = open_tab("/")
+  tab.double_click("Ore Chute on the map")
+  expect chain(tab, 1) == ["Gap: Summit to Raven Knob", "Ore Chute", "Gap: Old Mine to Base"]
+}
