@@ -26,7 +26,7 @@ pub view RoutesPanel() {
     }
   </ol>
   <footer>
-    <button class="ghost small" on.click={crew.add_patroller()}>
+    <button class="ghost small" on.click={if event.click_count < 2 { crew.add_patroller() }}>
       <Icon name={icons.plus}/>"Add a patroller"
     </button>
     <label>

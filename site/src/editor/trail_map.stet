@@ -27,6 +27,7 @@ view Piste(run: Run, step: Step) {
   live is_on_route = crew.chosen is some(who) and desk.plan.crew[who].route.runs.has(run)
   live path = Curve(run).path()
 
+  // Doing this twice doesn't bring back the runs that were dropped, so repeats are ignored.
   fn toggle() {
     match step {
       :runs => desk.change(it => it.set_open(run, not it.is_open(run)))
@@ -44,9 +45,9 @@ view Piste(run: Run, step: Step) {
     aria-disabled={step == :rehearsal}
     aria-label="{run.label} on the map"
     aria-pressed={if step == :runs { @is_open } else { @is_on_route }}
-    on.click={toggle()}
-    on.keydown.enter={toggle()}
-    on.keydown.space.prevent={toggle()}
+    on.click={if event.click_count < 2 { toggle() }}
+    on.keydown.enter={if not event.repeat { toggle() }}
+    on.keydown.space.prevent={if not event.repeat { toggle() }}
   >
     // This unseen margin takes clicks too, so it mustn't lie over another run.
     <path class="reach" d={Curve(run).middle_path()}/>
