@@ -94,3 +94,15 @@ test "a double click puts a run on the route, and doesn't take it off again" {
   tab.double_click("Ore Chute on the map")
   expect chain(tab, 1) == ["Gap: Summit to Raven Knob", "Ore Chute", "Gap: Old Mine to Base"]
 }
+
+test "the patroller who's picked is still picked after Shift+Tab back to the map" {
+  tab = open_tab("/")
+  tab.press_in("Edit Cleo’s route", "enter")
+  for _ in 0..40 {
+    if not tab.is_focused("Home Run on the map") { tab.press("shift+tab") }
+  }
+
+  tab.press("enter")
+  expect chain(tab, 1) == ["Skyline", "High Road", "Larch Glade", "Meadow"]
+  expect chain(tab, 3) == ["Headwall", "The Gully", "Gap: Creek Bridge to Base"]
+}
