@@ -88,3 +88,11 @@ test "a start time that's cleared leaves the last one on the sheet" {
   tab.click("Edit Cleo’s route")
   expect tab.texts(css(".facts dd"))[1] == "16:00" and tab.value("Sweep starts") == "16:00"
 }
+
+test "the arrow keys can pass one lift on the way to another, and lose no run by it" {
+  tab = open_tab("/")
+  tab.focus("Anouk’s lift")
+  for key in ["down", "down", "down", "enter"] { tab.press(key) }
+  expect tab.texts(css("#slip-1 .ride b")) == ["Larch T-bar"]
+  expect chain(tab, 1) == ["Larch Glade", "Meadow"]
+}
