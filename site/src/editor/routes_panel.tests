@@ -96,3 +96,35 @@ test "the arrow keys can pass one lift on the way to another, and lose no run by
   expect tab.texts(css("#slip-1 .ride b")) == ["Larch T-bar"]
   expect chain(tab, 1) == ["Larch Glade", "Meadow"]
 }
+
+test "looking through the rows by keyboard changes neither the plan nor who's picked" {
+  set_time_limit(3m)
+  tab = open_tab("/")
+  tab.click("Edit Cleo’s route")
+  form = tab.texts(css(".form"))
+  (step, end) = each(("tab", "Add a patroller"), ("shift+tab", "Edit Anouk’s route"))
+  for _ in 0..80 {
+    if tab.is_focused(end) { break }
+    for key in ["down", "down", "up", "escape", step] { tab.press(key) }
+    expect tab.texts(css(".form")) == form
+    expect tab.texts(css(".hint b")) == ["Cleo’s"]
+  }
+
+  expect tab.is_focused(end)
+}
+
+test "a patroller is picked by a click in their row, or by an edit to it from the keyboard" {
+  tab = open_tab("/")
+  tab.click("Name of patroller 2")
+  expect tab.texts(css(".hint b")) == ["Bashir’s"]
+  tab.press_in("Remove Headwall from Cleo’s route", "enter")
+  expect tab.texts(css(".hint b")) == ["Cleo’s"]
+  tab.press_in("Name of patroller 4", "x")
+  expect tab.texts(css(".chosen .bib")) == ["4"]
+  tab.press_in("Swap Wingtip on Esme’s route", "down")
+  tab.press("enter")
+  expect tab.texts(css(".hint b")) == ["Esme’s"]
+  tab.focus("Anouk’s lift")
+  for key in ["down", "down", "enter"] { tab.press(key) }
+  expect tab.texts(css(".hint b")) == ["Anouk’s"]
+}
