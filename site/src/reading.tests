@@ -1,5 +1,5 @@
 // Helpers that read the page back, for the page tests.
-import test_tabs { BrowserTab, css }
+import test_tabs { BrowserTab, css, role }
 
 // Each line of the slip that has this number.
 pub fn slip_lines(tab: BrowserTab, number: Int) -> List<Text> {
@@ -28,4 +28,9 @@ pub fn flip_run(tab: BrowserTab, run: Str) {
   tab.click("Open or close runs")
   tab.click("{run} is open")
   tab.click("Edit routes")
+}
+
+pub fn pick_lift(tab: BrowserTab, name: Str, lift: Str) {
+  tab.click("{name}’s lift")
+  tab.click(role(:option, lift))
 }

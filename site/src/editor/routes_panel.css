@@ -3,10 +3,10 @@ ol, li { margin: 0; padding: 0; list-style: none; outline: none }
 
 .route { display: grid; grid-template-columns: auto 78px 122px minmax(0, 1fr) auto; align-items: center; gap: 4px; padding: 3px 2px 3px 6px; border: 1.5px solid transparent; border-radius: 9px }
 .route.chosen { border-color: var(--own); background: var(--muted) }
-input, select { width: 100%; min-width: 0; height: 28px; min-height: 0; padding-block: 0; padding-left: 6px }
+input, .lift { width: 100%; min-width: 0; height: 28px; min-height: 0; padding-block: 0; padding-left: 6px }
 input { font-weight: 600 }
-select { font-size: 12px }
-.route:not(.chosen, :hover) :is(input, select) { border-color: transparent; background-color: transparent; box-shadow: none }
+.lift { font-size: 12px }
+.route:not(.chosen, :hover) :is(input, .lift) { border-color: transparent; background-color: transparent; box-shadow: none }
 
 .chain { display: flex; flex-wrap: wrap; gap: 4px 11px; padding-left: 2px }
 .chain-link { position: relative; display: flex; border: 1px solid var(--border); border-radius: 6px; background: var(--background); font-size: 12.5px }

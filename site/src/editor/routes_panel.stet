@@ -61,13 +61,15 @@ view RouteRow(who: Size, patroller: Patroller, name: Text) {
       value={patroller.name}
       on.input={desk.rename(who, value)}
     />
-    <select
-      aria-label="{name}’s lift"
-      value={patroller.route.lift}
-      on.change={crew.ride(who, value)}
-    >
-      for lift in Lift.all { <option value={lift.name}>{lift.label}</option> }
-    </select>
+    // A plain <select> would ride each lift that the arrow keys pass, and drop runs for it.
+    <menus.Select class="lift" aria-label="{name}’s lift">
+      view label() { {patroller.route.lift.label} }
+      for lift in Lift.all {
+        <menus.Option selected={lift == patroller.route.lift} on.click={crew.ride(who, lift)}>
+          {lift.label}
+        </menus.Option>
+      }
+    </menus.Select>
     <ol class="chain" id="chain-{who + 1}" aria-label="{name}’s route" tabindex="-1">
       for leg in patroller.route.legs() key leg.from {
         <Link who={who} name={name} route={patroller.route} leg={leg}/>

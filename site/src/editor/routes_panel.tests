@@ -1,5 +1,7 @@
 import test_tabs { css, open_tab }
-import ../reading { chain, faults, flip_run, slip_legs, slip_lines, slip_names, unswept, verdict }
+import ../reading {
+  chain, faults, flip_run, pick_lift, slip_legs, slip_lines, slip_names, unswept, verdict,
+}
 
 with test_tabs
 
@@ -61,10 +63,10 @@ test "a gap that no open run crosses says so" {
 
 test "a lower lift drops the runs above it, and a higher one leaves a gap" {
   tab = open_tab("/")
-  tab.type("Dmitri’s lift", "Raven Chair")
+  pick_lift(tab, "Dmitri", "Raven Chair")
   expect chain(tab, 4) == ["Ore Chute", "Prospector", "Home Run"] and unswept(tab) == ["Cornice"]
   expect tab.is_visible("Cornice came off Dmitri’s route.")
-  tab.type("Dmitri’s lift", "Summit Chair")
+  pick_lift(tab, "Dmitri", "Summit Chair")
   expect faults(tab) == ["Dmitri has a gap from Summit to Raven Knob."]
 }
 

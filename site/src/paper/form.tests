@@ -4,7 +4,7 @@ import random
 import test_tabs { BrowserTab, css, open_tab, wait }
 import ../model { Draft, Person }
 import ../mountain { Lift }
-import ../reading { faults, flip_run, unswept, verdict }
+import ../reading { faults, flip_run, pick_lift, unswept, verdict }
 
 with test_tabs
 
@@ -91,7 +91,7 @@ fn Session.make(edit self, tab: BrowserTab, kind: Edit, who: Int, roll: Int) {
     }
     :pick_a_lift => {
       lift = Lift.all[roll % Lift.all.size]
-      tab.type("{name}’s lift", lift.label)
+      pick_lift(tab, name, lift.label)
       if lift != person.lift { @change(it => it.crew[who].ride(lift)) }
     }
     :rename => {
@@ -160,7 +160,7 @@ fn Session.check_editor(self, tab: BrowserTab) {
     })
 
   for who, person in @now.crew {
-    expect tab.value(css(".route:nth-child({who + 1}) select")) == person.lift.name
+    expect tab.texts(css(".route:nth-child({who + 1}) .lift")) == [person.lift.label]
   }
 
   expect tab.is_disabled(css("[aria-label=Undo]")) == @past.is_empty()

@@ -1,5 +1,5 @@
 import test_tabs { css, open_tab, wait }
-import ../reading { flip_run, stamped }
+import ../reading { flip_run, pick_lift, stamped }
 
 with test_tabs
 
@@ -17,9 +17,9 @@ test "a name that's retyped with other spacing or case gets no stamp, but anothe
 test "a change of runs or of lift is stamped, until it's put back or a day has passed" {
   tab = open_tab("/")
   tab.click("Remove Sundog from Bashir’s route")
-  tab.type("Finn’s lift", "Summit Chair")
+  pick_lift(tab, "Finn", "Summit Chair")
   expect stamped(tab) == ["Bashir", "Finn"]
-  tab.type("Finn’s lift", "Larch T-bar")
+  pick_lift(tab, "Finn", "Larch T-bar")
   expect stamped(tab) == ["Bashir"]
   wait(24h)
   expect stamped(tab).is_empty()
