@@ -35,6 +35,11 @@ pub fn remove_patroller(who: Size) {
   desk.change(it => _ = it.crew.remove(who))
 }
 
+pub fn rename(who: Size, name: Str) {
+  choose(who)
+  desk.rename(who, name)
+}
+
 // Puts a run on the chosen patroller's route, or takes it off if it's there already.
 pub fn toggle_run(run: Run) {
   who = @chosen else return toasts.show("Add a patroller first.")
@@ -47,12 +52,12 @@ pub fn toggle_run(run: Run) {
   }
 }
 
-pub fn remove_run(who: Size, run: Run) { desk.change(it => it.crew[who].route.remove(run)) }
+pub fn remove_run(who: Size, run: Run) { change_route(who, it => it.remove(run)) }
 
 pub fn add_runs(who: Size, runs: [Run]) {
   before = copy desk.plan.crew[who].route
-  desk.change(it => {
-    for run in runs { it.crew[who].route.add(run) }
+  change_route(who, it => {
+    for run in runs { it.add(run) }
   })
 
   tell_of_dropped_runs(who, before)
@@ -63,8 +68,13 @@ pub fn add_runs(who: Size, runs: [Run]) {
 
 pub fn ride(who: Size, lift: Lift) {
   before = copy desk.plan.crew[who].route
-  desk.change(it => it.crew[who].route.ride(lift))
+  change_route(who, it => it.ride(lift))
   tell_of_dropped_runs(who, before)
+}
+
+fn change_route(who: Size, make_change: fn(edit Route)) {
+  choose(who)
+  desk.change(it => make_change(edit it.crew[who].route))
 }
 
 fn tell_of_dropped_runs(who: Size, before: Route) {

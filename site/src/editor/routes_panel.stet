@@ -36,13 +36,14 @@ pub view RoutesPanel() {
   </footer>
 }
 
+// The focus doesn't choose a row, since it passes through others on its way to the map.
 view RouteRow(who: Size, patroller: Patroller, name: Text) {
   <li
     class="route"
     class.chosen={crew.chosen == who}
     style.--own={crew.color(who)}
     tabindex="-1"
-    on.focusin={crew.choose(who)}
+    on.mousedown={crew.choose(who)}
   >
     <button
       class="plain bib"
@@ -59,7 +60,7 @@ view RouteRow(who: Size, patroller: Patroller, name: Text) {
       maxlength="30"
       autocomplete="off"
       value={patroller.name}
-      on.input={desk.rename(who, value)}
+      on.input={crew.rename(who, value)}
     />
     // A plain <select> would ride each lift that the arrow keys pass, and drop runs for it.
     <menus.Select class="lift" aria-label="{name}’s lift">
@@ -80,7 +81,7 @@ view RouteRow(who: Size, patroller: Patroller, name: Text) {
       class="ghost icon small"
       aria-label="Take {name} off the sweep"
       data-tip="Take off the sweep"
-      on.focusin={event.stop_propagation()}
+      on.mousedown={event.stop_propagation()}
       on.click={if event.click_count < 2 { crew.remove_patroller(who) }}
     >
       <Icon name={icons.user_minus}/>
