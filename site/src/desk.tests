@@ -85,3 +85,21 @@ test "the sheet can still be edited when nothing can be saved" {
   flip_run(tab, "Cutoff")
   expect unswept(tab) == ["Keyhole", "Cutoff"]
 }
+
+test "undo brings back a name that was typed over on a later visit to its field" {
+  tab = open_tab("/")
+  tab.type("Name of patroller 1", "Greta")
+  tab.click("Edit Cleo’s route")
+  tab.type("Name of patroller 1", "x")
+  tab.click("Undo")
+  expect slip_names(tab)[0] == "Greta"
+}
+
+test "undo takes back a typed start time whole, and doesn't stop at a half-typed one" {
+  tab = open_tab("/")
+  tab.focus("Sweep starts")
+  for digit in ["0", "3", "4", "5"] { tab.press(digit) }
+  expect tab.texts(css(".facts dd"))[1] == "15:45"
+  tab.click("Undo")
+  expect tab.texts(css(".facts dd"))[1] == "16:00"
+}
