@@ -3,7 +3,7 @@
 import ./mountain { Junction, Lift, Run }
 
 pub data Person { name: Text, lift: Lift, runs: List<Run> }
-pub data Draft { crew: List<Person>, closed: List<Run> }
+pub data Draft { crew: List<Person>, closed: List<Run>, start: Text }
 
 pub fn Draft.sample() -> Draft {
   Draft {
@@ -16,6 +16,7 @@ pub fn Draft.sample() -> Draft {
       Person("Finn", :larch_tow, [:tea_road, :snowshoe, :meadow]),
     ],
     closed: [:keyhole, :last_light, :cutoff],
+    start: "16:00",
   }
 }
 

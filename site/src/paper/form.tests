@@ -15,6 +15,7 @@ type Edit =
   | take_an_offer
   | pick_a_lift
   | rename
+  | set_the_start
   | add_a_patroller
   | take_one_off
   | back_to_yesterday
@@ -30,20 +31,13 @@ const deck: List<Edit> = Edit.all + [
 ]
 
 const typed_names: List<Text> = ["", "Sam", "sam ", "Anouk ", "CLEO", "Sam (2)", "Patroller 3"]
+const typed_starts: List<Text> = ["15:45", "16:00", "23:50"]
 
-data Session {
-  now: Draft,
-  yesterday: Draft,
-  past: List<Draft> = [],
-  undone: List<Draft> = [],
-  // Whose name was typed last, if nothing has been edited since.
-  typing: Int? = none,
-}
+data Session { now: Draft, yesterday: Draft, past: List<Draft> = [], undone: List<Draft> = [] }
 
 fn Session.change(edit self, make_change: fn(edit Draft)) {
   before = copy @now
   make_change(edit @now)
-  @typing = none
   if @now != before {
     @past.push(before)
     @undone = []
@@ -52,6 +46,15 @@ fn Session.change(edit self, make_change: fn(edit Draft)) {
 
 fn one_of<T: Copy>(choices: [T], roll: Int) -> T? {
   if choices.is_empty() { none } else { choices[roll % choices.size] }
+}
+
+// However much is typed in one visit, it's one edit.
+fn visit_field(tab: BrowserTab, field: Str, attempts: [Text]) {
+  tab.focus("Print")
+  for attempt in attempts {
+    tab.type(field, attempt)
+    tab.press("enter")
+  }
 }
 
 // `roll` chooses among the runs, lifts or names that the edit could use.
@@ -94,16 +97,16 @@ fn Session.make(edit self, tab: BrowserTab, kind: Edit, who: Int, roll: Int) {
       pick_lift(tab, name, lift.label)
       if lift != person.lift { @change(it => it.crew[who].ride(lift)) }
     }
-    :rename => {
-      typed = one_of(typed_names.filter(it => it != person.name), roll) else return
-      tab.type("Name of patroller {who + 1}", typed)
-      if @typing == who {
-        @now.crew[who].name = typed
-      } else {
-        @change(it => it.crew[who].name = typed)
-      }
-
-      @typing = who
+    :rename => for visit in 0..=roll % 2 {
+      others = typed_names.filter(it => it != @now.crew[who].name)
+      typed = one_of(others, roll / 2 + visit) else return
+      visit_field(tab, "Name of patroller {who + 1}", ["Oops", typed])
+      @change(it => it.crew[who].name = typed)
+    }
+    :set_the_start => for visit in 0..=roll % 2 {
+      typed = one_of(typed_starts.filter(it => it != @now.start), roll / 2 + visit) else return
+      visit_field(tab, "Sweep starts", ["01:01", typed])
+      @change(it => it.start = typed)
     }
     :add_a_patroller => {
       tab.click("Add a patroller")
@@ -122,7 +125,6 @@ fn Session.make(edit self, tab: BrowserTab, kind: Edit, who: Int, roll: Int) {
       earlier = @past.pop() else return
       tab.click("Undo")
       @undone.push(replace(edit @now, earlier))
-      @typing = none
     }
     :redo => {
       // There's seldom anything to redo by chance.
@@ -145,6 +147,7 @@ fn Session.make(edit self, tab: BrowserTab, kind: Edit, who: Int, roll: Int) {
 fn Session.check_form(self, tab: BrowserTab) {
   expect unswept(tab) == @now.unswept().map(run => "{run.label}")
   expect faults(tab) == @now.faults()
+  expect tab.texts(css(".facts dd"))[1] == @now.start
   expect tab.texts(css(".slip h3, .slip .stamp, .slip .ride span, .slip li p"))
     == List.filled_by(@now.crew.size, who => @now.slip(who, @yesterday)).flat_map(lines => lines)
   expect tab.is_visible(css(".slip time")) == (@now.gap_count() == 0)
