@@ -12,8 +12,8 @@ import ./verdict { Verdict }
 pub var today = local_date()
 pub var history = History<Plan>.new()
 
-// Whose name the last edit typed in. The next key there joins that step of the history.
-var renaming: Size? = none
+// Whether the last edit was typed in this visit to a field, so that the next key joins it.
+var is_typing = false
 
 // Undo would erase what another tab has done, so that tab's edits end the history here.
 live logbook = storage.slot("logbook", Logbook(), on.outside_change: forget_history())
@@ -40,12 +40,17 @@ pub fn change(make_change: fn(edit Plan)) {
   save(changed)
 }
 
-pub fn rename(who: Size, name: Str) {
+pub fn enter_field() { @is_typing = false }
+
+// All that's typed after `enter_field` is one step of the history.
+pub fn type_in(make_change: fn(edit Plan)) {
   var changed = copy @plan
-  changed.crew[who].name = name
-  if @renaming != who { @history.record(@plan) }
+  make_change(edit changed)
+  if changed == @plan { return }
+
+  if not @is_typing { @history.record(@plan) }
   save(changed)
-  @renaming = who
+  @is_typing = true
 }
 
 pub fn back_to_yesterday() {
@@ -66,13 +71,13 @@ pub fn redo_edit() {
 fn save(changed: Plan) {
   day = local_date()
   @today = day
-  @renaming = none
+  @is_typing = false
   @logbook.change(it => it.write(changed, day))
 }
 
 fn forget_history() {
   @history.clear()
-  @renaming = none
+  @is_typing = false
 }
 
 fn local_date() -> Date { locale.local_date(Clock.now()) else time.date(Clock.now()) }

@@ -37,7 +37,7 @@ pub fn remove_patroller(who: Size) {
 
 pub fn rename(who: Size, name: Str) {
   choose(who)
-  desk.rename(who, name)
+  desk.type_in(it => it.crew[who].name = name)
 }
 
 // Puts a run on the chosen patroller's route, or takes it off if it's there already.

@@ -31,7 +31,12 @@ pub view RoutesPanel() {
     </button>
     <label>
       "Sweep starts"
-      <input type="time" value={desk.plan.start} on.change={desk.change(it => it.start = value)}/>
+      <input
+        type="time"
+        value={desk.plan.start}
+        on.focus={desk.enter_field()}
+        on.change={desk.type_in(it => it.start = value)}
+      />
     </label>
   </footer>
 }
@@ -60,6 +65,7 @@ view RouteRow(who: Size, patroller: Patroller, name: Text) {
       maxlength="30"
       autocomplete="off"
       value={patroller.name}
+      on.focus={desk.enter_field()}
       on.input={crew.rename(who, value)}
     />
     // A plain <select> would ride each lift that the arrow keys pass, and drop runs for it.
