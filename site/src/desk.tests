@@ -103,3 +103,23 @@ test "undo takes back a typed start time whole, and doesn't stop at a half-typed
   tab.click("Undo")
   expect tab.texts(css(".facts dd"))[1] == "16:00"
 }
+
+test "a tab that missed another's edit while it was hidden doesn't write over it" {
+  elsewhere = open_tab("/", browser: "elsewhere")
+  flip_run(elsewhere, "Keyhole")
+  tab = open_tab("/")
+  tab.hide()
+  tab.store(:local, "logbook", elsewhere.stored(:local, "logbook"), is_heard: false)
+  tab.show()
+  flip_run(tab, "Cutoff")
+  expect unswept(tab) == ["Keyhole", "Cutoff"]
+}
+
+test "a sheet that's printed in the day's first minute has that day's date" {
+  tab = open_tab("/")
+  wait(50s)
+  tab.reload()
+  wait(15h - 30s)
+  tab.set_printing(true)
+  expect tab.texts(css(".facts dd"))[0] == "Mar 2, 2027"
+}
