@@ -123,3 +123,33 @@ test "a sheet that's printed in the day's first minute has that day's date" {
   tab.set_printing(true)
   expect tab.texts(css(".facts dd"))[0] == "Mar 2, 2027"
 }
+
+type Comeback = shown | printed_from_the_menu | printed_by_the_button
+
+test "on coming back to the page or printing it, the sheet is the one that a reload would give" {
+  elsewhere = open_tab("/", browser: "elsewhere")
+  elsewhere.click("Take Cleo off the sweep")
+  tab = open_tab("/")
+  tab.click("Remove Sundog from Bashir’s route")
+  wait(50s)
+  tab.reload()
+  before = tab.texts(css(".form"))
+
+  comeback = each(Comeback.all)
+  if comeback == :shown { tab.hide() }
+  if each(true, false) {
+    wait(15h - 30s)
+  } else {
+    tab.store(:local, "logbook", elsewhere.stored(:local, "logbook"), is_heard: false)
+  }
+
+  match comeback {
+    :shown => tab.show()
+    :printed_from_the_menu => tab.set_printing(true)
+    :printed_by_the_button => tab.click("Print")
+  }
+
+  after = tab.texts(css(".form"))
+  tab.reload()
+  expect after == tab.texts(css(".form")) and after != before
+}
