@@ -34,6 +34,27 @@ task follow_the_date {
   }
 }
 
+// A page that's asleep has no timers, and may not hear what another tab saves.
+task wake_up {
+  loop {
+    await Window.wait_for(["visibilitychange", "focus", "beforeprint"])
+    catch_up()
+  }
+}
+
+pub action print() {
+  skip if running
+
+  catch_up()
+  await next_draw()
+  Window.print()
+}
+
+fn catch_up() {
+  @today = local_date()
+  @logbook.read_again()
+}
+
 pub fn change(make_change: fn(edit Plan)) {
   var changed = copy @plan
   @history.change(edit changed, make_change)

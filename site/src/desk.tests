@@ -1,4 +1,4 @@
-import test_tabs { css, open_blank_tab, open_tab, wait }
+import test_tabs { BrowserTab, css, open_blank_tab, open_tab, wait }
 import ./reading { chain, flip_run, slip_names, stamped, unswept }
 
 with test_tabs
@@ -86,6 +86,19 @@ test "the sheet can still be edited when nothing can be saved" {
   expect unswept(tab) == ["Keyhole", "Cutoff"]
 }
 
+test "leaving the tab and printing keep each edit and its undo, even if it couldn't be saved" {
+  tab = open_tab("/")
+  flip_run(tab, "Keyhole")
+  tab.set_storage_full(each(false, true))
+  flip_run(tab, "Cutoff")
+  tab.hide()
+  tab.show()
+  tab.click("Print")
+  expect unswept(tab) == ["Keyhole", "Cutoff"]
+  tab.click("Undo")
+  expect unswept(tab) == ["Keyhole"]
+}
+
 test "undo brings back a name that was typed over on a later visit to its field" {
   tab = open_tab("/")
   tab.type("Name of patroller 1", "Greta")
@@ -115,11 +128,18 @@ test "a tab that missed another's edit while it was hidden doesn't write over it
   expect unswept(tab) == ["Keyhole", "Cutoff"]
 }
 
-test "a sheet that's printed in the day's first minute has that day's date" {
-  tab = open_tab("/")
+// It's 23:00:50 there, so the page's own minutes don't end at midnight.
+fn open_late_at_night() -> BrowserTab {
+  tab = open_blank_tab()
+  tab.set_time_zone("Pacific/Kiritimati")
   wait(50s)
-  tab.reload()
-  wait(15h - 30s)
+  tab.visit("/")
+  tab
+}
+
+test "a sheet that's printed in the day's first minute has that day's date" {
+  tab = open_late_at_night()
+  wait(1h - 30s)
   tab.set_printing(true)
   expect tab.texts(css(".facts dd"))[0] == "Mar 2, 2027"
 }
@@ -129,16 +149,14 @@ type Comeback = shown | printed_from_the_menu | printed_by_the_button
 test "on coming back to the page or printing it, the sheet is the one that a reload would give" {
   elsewhere = open_tab("/", browser: "elsewhere")
   elsewhere.click("Take Cleo off the sweep")
-  tab = open_tab("/")
+  tab = open_late_at_night()
   tab.click("Remove Sundog from Bashir’s route")
-  wait(50s)
-  tab.reload()
   before = tab.texts(css(".form"))
 
   comeback = each(Comeback.all)
   if comeback == :shown { tab.hide() }
   if each(true, false) {
-    wait(15h - 30s)
+    wait(1h - 30s)
   } else {
     tab.store(:local, "logbook", elsewhere.stored(:local, "logbook"), is_heard: false)
   }

@@ -26,7 +26,7 @@ pub view TopBar() {
       >
         <Icon name={icons.redo_2}/>
       </button>
-      <button class="primary" on.click={Window.print()}><Icon name={icons.printer}/>"Print"</button>
+      <button class="primary" on.click={desk.print()}><Icon name={icons.printer}/>"Print"</button>
     </div>
   </header>
 }
