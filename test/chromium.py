@@ -5,6 +5,7 @@ import http.server
 import json
 import os
 import shutil
+import signal
 import subprocess
 import tempfile
 import threading
@@ -58,6 +59,13 @@ class Tab:
         self.call("Page.navigate", url=self.address)
         self.wait_until("!window.isLeaving && document.querySelector('.form') != null")
 
+    def click(self, label):
+        buttons = "[...document.querySelectorAll('button')]"
+        self.evaluate(f"{buttons}.find(it => (it.ariaLabel ?? it.innerText) == '{label}').click()")
+
+    def kill_browser(self):
+        os.killpg(self.browser.pid, signal.SIGKILL)
+
     def print_to_pdf(self, inches):
         """Leaves "Background graphics" off, as the print dialog does."""
         width, height = inches
@@ -66,7 +74,17 @@ class Tab:
 
 
 @contextlib.contextmanager
-def open_tab():
+def serve_site():
+    """Gives the site's address, and a folder for a new browser's profile."""
+    server = http.server.ThreadingHTTPServer(("127.0.0.1", 0), Site)
+    threading.Thread(target=server.serve_forever, daemon=True).start()
+    with server, tempfile.TemporaryDirectory(ignore_cleanup_errors=True) as profile:
+        yield f"http://127.0.0.1:{server.server_port}/", profile
+        server.shutdown()
+
+
+@contextlib.contextmanager
+def open_tab(address, profile):
     names = [os.environ.get("CHROME"), os.environ.get("CHROME_PATH")]
     names += ["chromium", "chromium-browser", "chrome-headless-shell", "google-chrome"]
     program = next((name for name in names if name and shutil.which(name)), None)
@@ -76,14 +94,11 @@ def open_tab():
     if os.environ.get("STET_NO_BROWSER_SANDBOX"):
         flags.append("--no-sandbox")
 
-    server = http.server.ThreadingHTTPServer(("127.0.0.1", 0), Site)
-    threading.Thread(target=server.serve_forever, daemon=True).start()
-    with server, tempfile.TemporaryDirectory(ignore_cleanup_errors=True) as profile:
-        # Chromium reads from descriptor 3 and answers on 4, and it quits when they close.
-        command = ["sh", "-c", 'exec "$@" 3<&0 4>&1 </dev/null >/dev/null 2>&1', "sh", program]
-        command += [*flags, f"--user-data-dir={profile}"]
-        with subprocess.Popen(command, stdin=subprocess.PIPE, stdout=subprocess.PIPE) as browser:
-            tab = Tab(browser, f"http://127.0.0.1:{server.server_port}/")
-            tab.load()
-            yield tab
-        server.shutdown()
+    # Chromium reads from descriptor 3 and answers on 4, and it quits when they close.
+    command = ["sh", "-c", 'exec "$@" 3<&0 4>&1 </dev/null >/dev/null 2>&1', "sh", program]
+    command += [*flags, f"--user-data-dir={profile}"]
+    pipes = {"stdin": subprocess.PIPE, "stdout": subprocess.PIPE}
+    with subprocess.Popen(command, start_new_session=True, **pipes) as browser:
+        tab = Tab(browser, address)
+        tab.load()
+        yield tab

@@ -7,7 +7,7 @@ from collections import Counter
 
 sys.dont_write_bytecode = True
 
-from chromium import open_tab
+from chromium import open_tab, serve_site
 from pdf import BLACK, WHITE, read_pages
 
 PAPERS = {"A4": (8.27, 11.69), "Letter": (8.5, 11)}
@@ -34,14 +34,9 @@ def load_troubled_plan(tab, crew_size):
     tab.load()
 
     # An edit gets a slip stamped.
-    click(tab, "Remove Meadow from Finn’s route")
+    tab.click("Remove Meadow from Finn’s route")
     tab.wait_until("document.querySelector('.stamp') != null")
     assert len(previewed(tab, ".slip")) == crew_size
-
-
-def click(tab, label):
-    buttons = "[...document.querySelectorAll('button')]"
-    tab.evaluate(f"{buttons}.find(it => (it.ariaLabel ?? it.innerText) == '{label}').click()")
 
 
 def previewed(tab, selector):
@@ -111,7 +106,7 @@ def check_warnings(page):
 
 def check_print_button(tab):
     tab.evaluate("window.print = () => { window.hasPrinted = true }")
-    click(tab, "Print")
+    tab.click("Print")
     tab.wait_until("window.hasPrinted")
 
 
@@ -120,7 +115,7 @@ def set_theme(tab, theme):
     tab.call("Emulation.setEmulatedMedia", features=[feature])
 
 
-with open_tab() as tab:
+with serve_site() as site, open_tab(*site) as tab:
     check_print_button(tab)
 
     # Crews of several sizes bring the foot of a page to different parts of a slip.
