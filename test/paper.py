@@ -30,6 +30,7 @@ def load_troubled_plan(tab, crew_size):
     ]
     plan = {"crew": crew, "closed": ["prospector"], "start": "16:00:00"}
     logbook = json.dumps({"plan": plan, "earlier": plan, "edited_on": None})
+    tab.call("Storage.clearDataForOrigin", origin=tab.address.rstrip("/"), storageTypes="all")
     tab.evaluate(f"localStorage.setItem('logbook', {json.dumps(logbook)})")
     tab.load()
 

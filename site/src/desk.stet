@@ -15,12 +15,20 @@ pub var history = History<Plan>.new()
 // Whether the last edit was typed in this visit to a field, so that the next key joins it.
 var is_typing = false
 
+// Where earlier versions of the page saved the plan. It's used until the first edit.
+live old_logbook = storage.slot("logbook", Logbook())
+
+// Only the :unsent area outlasts a crash.
 // Undo would erase what another tab has done, so that tab's edits end the history here.
-live logbook = storage.slot("logbook", Logbook(), on.outside_change: forget_history())
+live logbook =
+  storage.slot("logbook", @old_logbook.value, area: :unsent, on.outside_change: forget_history())
 
 pub live plan = @logbook.value.plan
 pub live yesterday = @logbook.value.yesterday(@today)
-pub live is_unreadable = @logbook.is_unreadable
+
+pub live is_unreadable =
+  @logbook.is_unreadable or (@logbook.found is none and @old_logbook.is_unreadable)
+
 pub live names = @plan.names()
 pub live sheet = Sheet(@plan)
 pub live times = Timetable.of(@plan)

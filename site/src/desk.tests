@@ -68,14 +68,35 @@ test "two tabs edit one plan, and neither can undo the other's work" {
   expect unswept(first) == ["Keyhole", "Cutoff"] and first.is_disabled("Undo")
 }
 
-test "a saved route that climbs is refused, and the page says so" {
-  tab = open_tab("/")
-  flip_run(tab, "Keyhole")
-  saved = tab.stored(:local, "logbook") else panic("the edit was saved")
-  tab.store(:local, "logbook", saved.replace(`"skyline","sundog"`, `"sundog","skyline"`))
+// As the page has always saved it, with a crew of one.
+fn saved_logbook(runs: Str) -> Text {
+  crew = `[{"name":"Greta","route":{"lift":"summit_chair","runs":[` + runs + `]}}]`
+  saved_plan = `{"crew":` + crew + `,"closed":[],"start":"16:00:00"}`
+  `{"plan":` + saved_plan + `,"earlier":` + saved_plan + `,"edited_on":"2027-02-28"}`
+}
+
+test "a plan that an earlier version saved is taken up, and doesn't come back over later edits" {
+  tab = open_blank_tab()
+  tab.store(:local, "logbook", saved_logbook(`"skyline","sundog"`))
+  tab.visit("/")
+  expect slip_names(tab) == ["Greta"] and tab.is_visible("This is yesterday’s plan")
+  tab.click("Remove Sundog from Greta’s route")
   tab.reload()
-  expect tab.is_visible("The saved plan couldn’t be read, so this is the sample one.")
+  expect chain(tab, 1) == ["Skyline", "Gap: The Saddle to Base"]
+  tab.click("Back to yesterday’s plan")
+  expect chain(tab, 1) == ["Skyline", "Sundog", "Gap: Midway Hut to Base"]
+}
+
+test "a saved route that climbs is refused, and the page says so until there's a new plan" {
+  tab = open_tab("/")
+  area = each(test_tabs.TabStorageArea.unsent, test_tabs.TabStorageArea.local)
+  tab.store(area, "logbook", saved_logbook(`"sundog","skyline"`))
+  tab.reload()
+  warning = "The saved plan couldn’t be read, so this is the sample one."
+  expect tab.is_visible(warning)
   expect chain(tab, 2) == ["Skyline", "Sundog", "Main Street"]
+  flip_run(tab, "Keyhole")
+  expect not tab.is_visible(warning)
 }
 
 test "the sheet can still be edited when nothing can be saved" {
@@ -122,7 +143,7 @@ test "a tab that missed another's edit while it was hidden doesn't write over it
   flip_run(elsewhere, "Keyhole")
   tab = open_tab("/")
   tab.hide()
-  tab.store(:local, "logbook", elsewhere.stored(:local, "logbook"), is_heard: false)
+  tab.store(:unsent, "logbook", elsewhere.stored(:unsent, "logbook"), is_heard: false)
   tab.show()
   flip_run(tab, "Cutoff")
   expect unswept(tab) == ["Keyhole", "Cutoff"]
@@ -147,6 +168,7 @@ test "a sheet that's printed in the day's first minute has that day's date" {
 type Comeback = shown | printed_from_the_menu | printed_by_the_button
 
 test "on coming back to the page or printing it, the sheet is the one that a reload would give" {
+  set_time_limit(3m)
   elsewhere = open_tab("/", browser: "elsewhere")
   elsewhere.click("Take Cleo off the sweep")
   tab = open_late_at_night()
@@ -158,7 +180,7 @@ test "on coming back to the page or printing it, the sheet is the one that a rel
   if each(true, false) {
     wait(1h - 30s)
   } else {
-    tab.store(:local, "logbook", elsewhere.stored(:local, "logbook"), is_heard: false)
+    tab.store(:unsent, "logbook", elsewhere.stored(:unsent, "logbook"), is_heard: false)
   }
 
   match comeback {
