@@ -41,3 +41,14 @@ test "a newcomer is stamped, but not those whose slip's number, waits or open ru
   tab.click("Add a patroller")
   expect stamped(tab) == ["Patroller 6"]
 }
+
+test "a Sam who moves up to another Sam's number and route is stamped" {
+  tab = open_tab("/")
+  tab.type("Name of patroller 2", "Sam")
+  tab.type("Name of patroller 3", "Sam")
+  wait(24h)
+  tab.click("Take Anouk off the sweep")
+  tab.click("Edit Sam (2)’s route")
+  for run in ["Skyline", "Sundog", "Main Street"] { tab.press_in("{run} on the map", "enter") }
+  expect stamped(tab).has("Sam (2)")
+}
