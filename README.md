@@ -43,7 +43,7 @@ page then draws or prints, or which edit a control makes.
 | Picking a lift drops just the runs that it doesn't serve. Adding, removing and picking a lift never put a run out of its patroller's reach. | route.stet |
 | Any way that's suggested for a gap crosses all of it, on open runs. | advice.stet |
 | No two slips have the same heading, and none has an empty one. A name gets a number exactly when it's blank or reads like a colleague's, with or without that one's number. | names.stet, plan.stet |
-| A slip is stamped "New route" exactly when none of yesterday's had its lift and runs under a heading that reads alike. | plan.stet |
+| A slip is stamped "New route" exactly when its owner can't be picked out by name or place on yesterday's sheet, as described below, or had another lift or other runs there. | plan.stet, names.stet |
 | Where there are times, none has anyone leave a junction before each colleague could have come down into it. | timetable.stet |
 | No edit loses yesterday's plan, and any other day starts from the last plan that was written. | logbook.stet |
 
@@ -80,9 +80,9 @@ One rule is **checked at run time**: a saved plan in which a route climbs is ref
 - Names read alike if they differ only in case, spacing or invisible characters. One that's blank or
   shared gets its slip's number. So does one that reads like a colleague's with its number: "Sam",
   "Sam" and "Sam (3)" on slips 3 to 5 are printed as "Sam (3)", "Sam (4)" and "Sam (3) (5)".
-- A slip is stamped "New route" unless one with that printed name had the same route yesterday. The
-  number counts, so two Sams who swap routes are both stamped. So is a Sam whose heading gains, loses
-  or changes its number, since the sheet can't tell which Sam that was.
+- A slip is stamped "New route" unless its owner had the same route yesterday. People are known by
+  their names. Those with a blank or shared name are known by their place in the crew, and are all
+  stamped if any of them has come, gone or moved up, since the sheet can't tell which Sam is which.
 
 ## The code
 

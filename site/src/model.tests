@@ -108,7 +108,7 @@ pub fn Draft.verdict(self) -> Text {
 pub fn Draft.slip(self, who: Int, yesterday: Draft) -> List<Text> {
   person = @crew[who]
   var lines: List<Text> = [@heading(who)]
-  if not yesterday.has_slip(@heading(who), person) { lines.push("New route") }
+  if @is_stamped(who, yesterday) { lines.push("New route") }
   lines.push("Ride {person.lift.label}")
   for (from, to, taken) in person.stretches() {
     lines += @stop(who, from)
@@ -122,13 +122,18 @@ pub fn Draft.slip(self, who: Int, yesterday: Draft) -> List<Text> {
   lines + @stop(who, :base)
 }
 
-fn Draft.has_slip(self, heading: Str, person: Person) -> Bool {
-  for who, it in @crew {
-    is_same_route = it.lift == person.lift and it.runs == person.runs
-    if is_same_route and @heading(who).equals_no_case_ascii(heading) { return true }
-  }
+fn Draft.is_stamped(self, who: Int, yesterday: Draft) -> Bool {
+  person = @crew[who]
+  (now, then) = (@places_of(person.name), yesterday.places_of(person.name))
+  is_alone = not person.name.is_blank() and now.size == 1 and then.size == 1
+  if not is_alone and now != then { return true }
+  earlier = yesterday.crew[if is_alone { then[0] } else { who }]
+  earlier.lift != person.lift or earlier.runs != person.runs
+}
 
-  false
+fn Draft.places_of(self, name: Str) -> List<Int> {
+  places = List.filled_by(@crew.size, who => Int(who))
+  places.filter(who => @crew[who].name.trim().equals_no_case_ascii(name.trim()))
 }
 
 fn Draft.stop(self, owner: Int, junction: Junction) -> List<Text> {

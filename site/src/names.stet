@@ -53,6 +53,51 @@ fn numbered(name: Str, who: Size) -> Text {
 
 spec fn last_word(name: [u8]) -> [u8] { name.cut_last(' ').1 else name }
 
+// Given how two days' names read, someone is known by a name that's theirs alone on both days. With
+// a blank or shared one they're known by their place, so long as all who have it have kept theirs.
+pub spec fn is_same_person(today: [Text], who: Int, earlier: [Text], then: Int) -> Bool {
+  today[who] == earlier[then]
+    and ((is_only_one(today, who) and is_only_one(earlier, then))
+      or (who == then
+        and keeps_places(today[who], today, earlier)
+        and keeps_places(today[who], earlier, today)))
+}
+
+pub fn earlier_place(today: [Text], who: Size, earlier: [Text]) -> Size? {
+  require who < today.size
+  claim if result is some(then) { then < earlier.size }
+  claim every then in 0..earlier.size {
+    (result is some(found) and found == then) == is_same_person(today, who, earlier, then)
+  }
+
+  own = today[who]
+  if keeps_places(own, today, earlier) and keeps_places(own, earlier, today) { return who }
+  then = try earlier.find(own)
+  if is_only_one(today, who) and is_only_one(earlier, then) { then } else { none }
+}
+
+fn is_only_one(readings: [Text], who: Int) -> Bool {
+  require 0 <= who < readings.size
+  claim result == (not readings[who].is_empty() and every other, theirs in readings {
+    other == who or theirs != readings[who]
+  })
+
+  own = readings[who]
+  not (own.is_empty() or readings[..who].has(own) or readings[who + 1..].has(own))
+}
+
+fn keeps_places(name: Str, one_day: [Text], another: [Text]) -> Bool {
+  claim result == every at, reading in one_day {
+    if reading == name { at < another.size and another[at] == name }
+  }
+
+  for at, reading in one_day {
+    if reading == name and another.get(at) != name { return false }
+  }
+
+  true
+}
+
 // A page draws any run of spaces as one, and none at either end.
 pub fn tidied(name: Str) -> Text { unicode.words(name).join(" ") }
 

@@ -2,7 +2,7 @@
 import json { Json }
 import time { TimeOfDay }
 import ./mountain { Run }
-import ./names { as_read, tidied, told_apart }
+import ./names { as_read, earlier_place, is_same_person, tidied, told_apart }
 import ./route { Route }
 
 pub data Patroller { name: Text, route: Route }
@@ -73,30 +73,28 @@ pub fn Plan.names(self) -> List<Text> {
   told_apart(@crew.map(it => tidied(it.name)))
 }
 
-// People ski their route from habit, so a slip is stamped "New route" unless yesterday's sheet had
-// one with the same heading and route. Going by the heading keeps one Sam from passing for another.
+// People ski their route from habit, so a slip is stamped "New route" unless its owner can be
+// picked out on yesterday's sheet, and had the same route there.
 pub fn Plan.stamps(self, yesterday: Plan) -> List<Bool> {
   claim result.size == @crew.size
   claim every who, patroller in @crew {
     result[who] == not any then, earlier in yesterday.crew {
-      as_read(yesterday.names()[then]) == as_read(@names()[who])
+      is_same_person(@readings(), who, yesterday.readings(), then)
         and earlier.route.lift == patroller.route.lift
         and earlier.route.runs == patroller.route.runs
     }
   }
 
-  headings = @names().map(name => as_read(name))
-  earlier_headings = yesterday.names().map(name => as_read(name))
-  List.filled_by(
-    @crew.size,
-    who => not has_slip(yesterday.crew, earlier_headings, headings[who], @crew[who].route),
-  )
+  (readings, earlier_readings) = (@readings(), yesterday.readings())
+  List.filled_by(@crew.size, who => {
+    then = earlier_place(readings, who, earlier_readings) else return true
+    yesterday.crew[then].route != @crew[who].route
+  })
 }
 
-fn has_slip(crew: [Patroller], headings: [Text], heading: Str, route: Route) -> Bool {
-  for who, patroller in crew {
-    if headings[who] == heading and patroller.route == route { return true }
-  }
+fn Plan.readings(self) -> List<Text> {
+  claim result.size == @crew.size
+  claim every who, patroller in @crew { result[who] == as_read(patroller.name) }
 
-  false
+  @crew.map(it => as_read(it.name))
 }
