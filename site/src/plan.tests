@@ -73,3 +73,7 @@ test "whoever is taken off, nobody who's given a colleague's route goes unstampe
     }
   }
 }
+
+test "an unseen character in a pasted name can't turn a slip's words around, or pass for a name" {
+  expect printed(["Finn\u{202e}", "\u{2800}"]) == ["Finn", "Patroller 2"]
+}
