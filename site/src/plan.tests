@@ -77,3 +77,19 @@ test "whoever is taken off, nobody who's given a colleague's route goes unstampe
 test "an unseen character in a pasted name can't turn a slip's words around, or pass for a name" {
   expect printed(["Finn\u{202e}", "\u{2800}"]) == ["Finn", "Patroller 2"]
 }
+
+test "no control, and nothing that sets the direction of later text, gets into a heading" {
+  // These are Unicode's category Cc, and its embeddings, overrides and isolates.
+  (first, last) = each((0x0, 0x1f), (0x7f, 0x9f), (0x202a, 0x202e), (0x2066, 0x2069))
+  for code in first..=last {
+    unseen = Char.of(code) else panic("none of these is a surrogate")
+    expect printed(["{unseen}Al", "Sam{unseen}", "Sam", "{unseen}"])
+      == ["Al", "Sam (2)", "Sam (3)", "Patroller 4"]
+  }
+}
+
+test "a name in any script is printed as it was typed, joiners and all" {
+  name = each("O’Neil", "שרה", "علی\u{200c}رضا", "श्\u{200d}री", "李 明")
+  expect printed([name]) == [name]
+  expect printed(["Mary\tAnn"]) == ["Mary Ann"]
+}
