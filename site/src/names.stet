@@ -1,6 +1,8 @@
 // What the crew are called on paper, where "Wait for Sam" has to mean one person.
 import unicode
 
+const blank_braille_cell = '\u{2800}'
+
 // A name gets its slip's number if it's blank, or if it reads like a colleague's, with or without
 // that one's number.
 pub fn told_apart(names: [Text]) -> List<Text> {
@@ -99,7 +101,23 @@ fn keeps_places(name: Str, one_day: [Text], another: [Text]) -> Bool {
 }
 
 // A page draws any run of spaces as one, and none at either end.
-pub fn tidied(name: Str) -> Text { unicode.words(name).join(" ") }
+pub fn tidied(name: Str) -> Text {
+  var kept = ""
+  for char in name.chars {
+    if char.is_space() or char == blank_braille_cell {
+      kept.push(' ')
+    } else if not is_control(char) {
+      kept.push_char(char)
+    }
+  }
+
+  unicode.words(kept).join(" ")
+}
+
+// The last two ranges set the direction of the text that follows, even past the end of a name.
+fn is_control(char: Char) -> Bool {
+  char is '\u{0}'..='\u{1f}' | '\u{7f}'..='\u{9f}' | '\u{202a}'..='\u{202e}' | '\u{2066}'..='\u{2069}'
+}
 
 // Names read alike if they differ only in case, spacing or characters that leave no mark.
 pub fn as_read(name: Str) -> Text {
