@@ -27,3 +27,9 @@ test "a run that's closed stays on its routes, and is flagged there" {
   expect tab.is_visible("Closed: reroute Anouk and Bashir")
   expect verdict(tab) == "1 closed run in use"
 }
+
+test "what each grade's mark means can be read without a mouse" {
+  tab = open_tab("/")
+  tab.click("Open or close runs")
+  expect tab.texts(css(".grades li")) == ["●Easy", "■Intermediate", "◆Expert"]
+}
