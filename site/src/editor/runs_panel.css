@@ -6,3 +6,4 @@ input { flex: none; margin: 0 }
 b { display: block; font-weight: 600 }
 small { overflow-wrap: anywhere }
 .trouble { color: var(--alarm); font-weight: 600 }
+.grades { display: flex; gap: 14px; margin: 8px 8px 0; padding: 0; list-style: none; font-size: 12px }

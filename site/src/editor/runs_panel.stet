@@ -1,6 +1,6 @@
 // A switch for each run, to open or close it.
 import ../desk
-import ../mountain { Run }
+import ../mountain { Grade, Run }
 import ../words { crew_names }
 import ./grade_mark { GradeMark }
 
@@ -8,6 +8,9 @@ pub view RunsPanel() {
   <p class="hint">"Switch on each run that guests could be on, here or by a click on the map."</p>
   <ul class="run-switches">
     for run in Run.all.sorted_by(it => it.label) { <RunSwitch run={run}/> }
+  </ul>
+  <ul class="grades" aria-label="Grades">
+    for grade in Grade.all { <li><GradeMark grade={grade}/>{grade.label}</li> }
   </ul>
 }
 
