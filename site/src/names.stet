@@ -80,9 +80,9 @@ pub fn earlier_place(today: [Text], who: Size, earlier: [Text]) -> Size? {
 
 fn is_only_one(readings: [Text], who: Int) -> Bool {
   require 0 <= who < readings.size
-  claim result == (not readings[who].is_empty() and every other, theirs in readings {
-    other == who or theirs != readings[who]
-  })
+  claim result
+    == (not readings[who].is_empty()
+      and every other, theirs in readings { other == who or theirs != readings[who] })
 
   own = readings[who]
   not (own.is_empty() or readings[..who].has(own) or readings[who + 1..].has(own))
@@ -116,7 +116,8 @@ pub fn tidied(name: Str) -> Text {
 
 // The last two ranges set the direction of the text that follows, even past the end of a name.
 fn is_control(char: Char) -> Bool {
-  char is '\u{0}'..='\u{1f}' | '\u{7f}'..='\u{9f}' | '\u{202a}'..='\u{202e}' | '\u{2066}'..='\u{2069}'
+  char is '\u{0}'..='\u{1f}' | '\u{7f}'..='\u{9f}' | '\u{202a}'..='\u{202e}'
+    | '\u{2066}'..='\u{2069}'
 }
 
 // Names read alike if they differ only in case, spacing or characters that leave no mark.
