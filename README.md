@@ -33,7 +33,7 @@ page then draws or prints, or which edit a control makes.
 | A slip has just its owner's runs, and a stop at each junction from their lift to the base. Any stretch that has no run is there as a gap. | slip.stet |
 | At each stop, a patroller waits for exactly the colleagues who have a run that comes down into it. | slip.stet |
 | Removing a run leaves a gap where it was, even if it was the first or the last. The lift and the other runs stay as they were, in order. | route.stet |
-| Opening or closing a run changes no other run, and no route. | plan.stet |
+| Opening or closing a run changes nothing else in the plan. | plan.stet |
 | When someone leaves a junction as their slip says, each open run that feeds it has been swept by them or by someone they waited for, or else is in the unswept box. | safety.stet |
 | The waits never deadlock: until everyone is at the base, someone is free to go on. This takes it that a patroller gets across any gap or closed run somehow. | safety.stet |
 | The list of faults has every gap and every closed run in anyone's route, and nothing else. | fault.stet, sheet.stet |
@@ -42,18 +42,18 @@ page then draws or prints, or which edit a control makes.
 | Adding a run drops just the runs that can't be skied on one descent with it, which are the ones that its offer warns of. The lift stays if it serves that run, and otherwise becomes the Summit Chair. | route.stet, advice.stet |
 | Picking a lift drops just the runs that it doesn't serve. Adding, removing and picking a lift never put a run out of its patroller's reach. | route.stet |
 | Any way that's suggested for a gap crosses all of it, on open runs. | advice.stet |
-| No two slips have the same heading, and none has an empty one. A name gets a number exactly when it's blank or reads like a colleague's, with or without that one's number. | names.stet, plan.stet |
+| Each slip is headed by its own patroller's name. No two headings are the same, and none is empty. A name gets a number exactly when it's blank or reads like a colleague's, with or without that one's number. | names.stet, plan.stet |
 | A slip is stamped "New route" exactly when its owner can't be picked out by name or place on yesterday's sheet, as described below, or had another lift or other runs there. | plan.stet, names.stet |
-| Where there are times, none has anyone leave a junction before each colleague could have come down into it. | timetable.stet |
+| Times are left off exactly when a route has a gap or there's no crew. None has anyone leave a junction before each colleague could have come down into it. | timetable.stet |
 | No edit loses yesterday's plan, and any other day starts from the last plan that was written. | logbook.stet |
 
 These are **only tested**:
 
-- **Where the proofs stop.** Which names are blank or read alike, and that two numbered headings
-  never do; the order of the faults, and that none is listed twice; the counts in a verdict that
-  isn't "Ready to print"; that a way is suggested when there is one, and that it's the best; and the
-  exact times, and when they're left off. The times are checked against patrollers who know nothing
-  but their slips.
+- **Where the proofs stop.** How a name is tidied, which names are blank or read alike, and that two
+  numbered headings never do; the order of the faults and the waits, and that none is listed twice;
+  the counts in a verdict that isn't "Ready to print"; that a way is suggested when there is one, and
+  that it's the best; the sample's routes; and the exact times. The times are checked against
+  patrollers who know nothing but their slips.
 - **The page:** its drawing and controls, the refusal of a closed run, the rehearsal, saving, undo
   and the change of day. paper/form.tests makes random sessions of edits to the runs, routes, lifts,
   names and crew, with undo, redo, reloads and new days. After each step it compares the slips, the

@@ -42,7 +42,7 @@ pub fn Plan.set_open(edit self, run: Run, is_open: Bool) {
     @is_open(other) == if other == run { is_open } else { old @is_open(other) }
   }
 
-  claim identical(@crew, old @crew)
+  claim identical(self, Plan { ..old self, closed: @closed })
 
   @closed = Run.all.filter(other => if other == run { not is_open } else { @closed.has(other) })
 }
@@ -66,6 +66,17 @@ pub fn Plan.sweepers(self, run: Run) -> List<Size> {
 // What each patroller is called on the sheet.
 pub fn Plan.names(self) -> List<Text> {
   claim result.size == @crew.size
+
+  // Each heading is its own patroller's name, with at most their slip's number added.
+  claim every who, patroller in @crew {
+    name = tidied(patroller.name)
+    if as_read(name).is_empty() {
+      result[who] == "Patroller {who + 1}"
+    } else {
+      result[who] == name or result[who] == "{name} ({who + 1})"
+    }
+  }
+
   claim every later in 0..result.size {
     every earlier in 0..later { result[earlier] != result[later] }
   }

@@ -1,17 +1,23 @@
 // When the sweep should reach each junction, in minutes after it starts.
 import ./mountain { Junction, Run }
 import ./plan { Plan }
+import ./route { Leg, has_leg }
 
 // Everyone at a junction waits for its last arrival, so one time serves all who pass through it.
 pub type Timetable { minutes: List<Int> }
 
 // There's none for an empty crew, or while a route has a gap, which could take any time to cross.
 pub fn Timetable.of(plan: Plan) -> Timetable? {
+  claim (result is none)
+    == (plan.crew.is_empty() or any patroller in plan.crew {
+      any leg: Leg { leg.run is none and has_leg(patroller.route, leg) }
+    })
+
   // Nobody is due to leave a junction before a colleague could have come down into it.
   claim if result is some(times) {
     times.minutes.size == Junction.all.size and every patroller in plan.crew {
       every run in patroller.route.runs {
-        times.minutes[Int(run.top)] + run.minutes <= times.minutes[Int(run.bottom)]
+        times.all_in(run.top) + run.minutes <= times.all_in(run.bottom)
       }
     }
   }
