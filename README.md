@@ -7,9 +7,31 @@ experimental, and this one has been tried only in Chromium.
 
     stet run --watch       # serves the page, and prints its address
     stet test              # runs the tests, some of which need Chromium
-    stet test --scripts    # also prints the page to PDF and reads it, with Python 3.10 or later
+    stet test --scripts    # also prints the page to PDF and kills its browser, with Python 3.10+
     stet prove             # proves the claims
     stet release           # writes the site to site/dist
+
+## Questions for the owner
+
+The first three can do harm on the hill, though only with a sheet that isn't "Ready to print".
+
+1. **Should a slip warn of trouble that isn't its owner's?** With Prospector closed, Cleo's still says
+   to wait "for Dmitri off Prospector", who may never come, and the times and the rehearsal have him
+   ski it. Nor does a slip mention an unswept run that feeds its junction. Both are on the leader's
+   part. The slips could say so too, or printing could be refused.
+2. **Should the crew wait for someone who arrives across a gap?** They don't, so with Meadow off
+   Finn's route, no slip waits for him at the base, and only the leader's roll would miss him.
+3. **May a patroller be sent down a closed run on purpose?** With Skyline closed, there's no open way
+   to Sundog, so while that's open no plan is "Ready to print". A route could have a closed run
+   marked as just the way there.
+4. **Should "New route" compare with the last sheet printed?** It compares with the plan at midnight,
+   so a route that's changed the evening before gets no stamp. Nor does one Sam who takes over
+   another's slip and route, if the Sams' slips have the same numbers as before.
+5. **Should undo outlast a reload?** It doesn't, so "Back to yesterday's plan" and then a reload loses
+   the day's edits. And should it restore who's picked? Undoing a removal keeps the picked number,
+   which may then be someone else's.
+6. **Should names that only look alike be numbered?** O'Neil and O’Neil aren't, nor are two Sams of
+   whom one has a Cyrillic а. Every wait could give the slip's number instead.
 
 ## Using it
 
@@ -56,8 +78,9 @@ These are **only tested**:
   patrollers who know nothing but their slips.
 - **The page:** its drawing and controls, the refusal of a closed run, the rehearsal, saving, undo
   and the change of day. paper/form.tests makes random sessions of edits to the runs, routes, lifts,
-  names and crew, with undo, redo, reloads and new days. After each step it compares the slips, the
-  unswept box, the faults and the verdict with a plain model, in model.tests.
+  names, crew and start, with undo, redo, reloads and new days. After each step it compares the slips,
+  the unswept box, the faults and the verdict with a plain model, in model.tests. test/crash.py checks
+  that edits outlast a browser that's killed three seconds later.
 - **The paper.** test/paper.py prints the built page to PDF in Chromium, on A4 and Letter, with crews
   of up to 14. It checks that all of the preview's text is there in black and white, that no slip is
   split across pages, and that the first page has the faults and the unswept box, under a black
@@ -68,13 +91,14 @@ One rule is **checked at run time**: a saved plan in which a route climbs is ref
 
 ## Where the brief is silent
 
-- The base and the tops of the lifts are junctions too. So everyone waits for everyone at the base,
-  and someone who starts partway down waits there for those above. Nobody waits for a colleague who
-  only starts at a junction, or who reaches it across a gap.
+- The base and the tops of the lifts are junctions too. So at the base everyone waits for all whose
+  runs reach it, and someone who starts partway down waits there for those above. Nobody waits for a
+  colleague who only starts at a junction, or who reaches it across a gap.
 - A closed run stays on its routes, flagged, until the leader reroutes them, and colleagues still
   wait for whoever has it. A closed run can't be added to a route.
 - Adding a run, or picking a lower lift, drops the runs that can't be skied on the same descent.
   Adding one that the patroller's lift doesn't serve moves them to the Summit Chair. A notice says so.
+- All that's typed in one visit to a field is one step to undo.
 - A sheet with unswept runs or faults can be printed, and says so at the top.
 - Times are estimates on a 24-hour clock, and are left off while any route has a gap.
 - Names read alike if they differ only in case, spacing or invisible characters. One that's blank or
