@@ -11,28 +11,6 @@ experimental, and this one has been tried only in Chromium.
     stet prove             # proves the claims
     stet release           # writes the site to site/dist
 
-## Questions for the owner
-
-The first three can do harm on the hill, though only with a sheet that isn't "Ready to print".
-
-1. **Should a slip warn of trouble that isn't its owner's?** With Prospector closed, Cleo's still says
-   to wait "for Dmitri off Prospector", who may never come, and the times and the rehearsal have him
-   ski it. Nor does a slip mention an unswept run that feeds its junction. Both are on the leader's
-   part. The slips could say so too, or printing could be refused.
-2. **Should the crew wait for someone who arrives across a gap?** They don't, so with Meadow off
-   Finn's route, no slip waits for him at the base, and only the leader's roll would miss him.
-3. **May a patroller be sent down a closed run on purpose?** With Skyline closed, there's no open way
-   to Sundog, so while that's open no plan is "Ready to print". A route could have a closed run
-   marked as just the way there.
-4. **Should "New route" compare with the last sheet printed?** It compares with the plan at midnight,
-   so a route that's changed the evening before gets no stamp. Nor does one Sam who takes over
-   another's slip and route, if the Sams' slips have the same numbers as before.
-5. **Should undo outlast a reload?** It doesn't, so "Back to yesterday's plan" and then a reload loses
-   the day's edits. And should it restore who's picked? Undoing a removal keeps the picked number,
-   which may then be someone else's.
-6. **Should names that only look alike be numbered?** O'Neil and O’Neil aren't, nor are two Sams of
-   whom one has a Cyrillic а. Every wait could give the slip's number instead.
-
 ## Using it
 
 The page opens on yesterday's plan, which on a first visit is a sample. Each edit is saved in the
@@ -43,6 +21,28 @@ browser and can be undone, and the plan that you end the day with is tomorrow's 
    the chain, × removes a run, a run's name offers others, and a gap offers ways to fill it.
 3. **Rehearse** to watch the sweep go down the hill, and see where a missed guest could end up.
 4. **Print.** Only the form is printed, and the sample's fits on one sheet of A4 or Letter.
+
+## Warnings
+
+A sheet with faults still prints, since the sweep has to go out. So at each stop, after any waits, a
+slip may have two more lines. Neither is a wait, and neither gets the stop marked "Wait".
+
+- **"Dmitri may not get here. Radio the leader."** This names, in the crew's order, each colleague who
+  stops there too and has a gap or a closed run between their own lift and that junction. Trouble
+  lower down doesn't count, and nor does trouble on the route of someone that they wait for.
+- **"Unswept above: Keyhole"** names each run in the unswept box that ends there.
+
+A closed run can't be used as a way to an open one. So the leader's part names, under the unswept
+box, the open runs that no route can sweep, whether or not anyone has them.
+
+- **"No open way from a lift to High Road and Sundog."** These don't begin at the top of a lift, and
+  no open runs lead down to them from one.
+- **"No open way to the base from Ore Chute."** These don't end at the base, and no open runs lead
+  down to it from them.
+- **"Close them, or open a way."** follows once. If there's just one run, even one that's in both
+  lines, it's "Close it, or open a way."
+
+Runs are named in the unswept box's order, and a line with no names is left off.
 
 ## The rules
 
@@ -102,11 +102,25 @@ One rule is **checked at run time**: a saved plan in which a route climbs is ref
 - A sheet with unswept runs or faults can be printed, and says so at the top.
 - Times are estimates on a 24-hour clock, and are left off while any route has a gap.
 - Names read alike if they differ only in case, spacing or invisible characters. One that's blank or
-  shared gets its slip's number. So does one that reads like a colleague's with its number: "Sam",
-  "Sam" and "Sam (3)" on slips 3 to 5 are printed as "Sam (3)", "Sam (4)" and "Sam (3) (5)".
+  shared gets its slip's number. So does one that reads like a colleague's with its number.
 - A slip is stamped "New route" unless its owner had the same route yesterday. People are known by
-  their names. Those with a blank or shared name are known by their place in the crew, and are all
-  stamped if any of them has come, gone or moved up, since the sheet can't tell which Sam is which.
+  their names. Those with a blank or shared name are known by their place in the crew, so long as
+  all who have that name keep theirs.
+
+## Limits
+
+- "New route" compares with the plan at midnight, and not with the last sheet printed, so a route
+  that's changed the evening before gets no stamp. Nor does one Sam who takes over another's slip and
+  route, if the Sams' slips have the same numbers as before.
+- Undo ends at a reload, so "Back to yesterday's plan" and then a reload loses the day's edits. It
+  doesn't restore who's picked: undoing a removal keeps the picked number, which may then be someone
+  else's.
+- Names that only look alike aren't numbered, such as O'Neil and O’Neil, or two Sams of whom one has
+  a Cyrillic а.
+- Those with a blank or shared name are all stamped if any of them has come, gone or moved up, since
+  the sheet can't tell which Sam is which.
+- A heading can end in two numbers: "Sam", "Sam" and "Sam (3)" on slips 3 to 5 are printed as
+  "Sam (3)", "Sam (4)" and "Sam (3) (5)".
 
 ## The code
 
