@@ -137,6 +137,13 @@ fn Draft.places_of(self, name: Str) -> List<Int> {
 }
 
 fn Draft.stop(self, owner: Int, junction: Junction) -> List<Text> {
+  var lines = @waits(owner, junction)
+  runs = @unswept().filter(run => run.bottom == junction).map(run => "{run.label}")
+  if not runs.is_empty() { lines.push("Unswept above: {listed(runs)}") }
+  lines
+}
+
+fn Draft.waits(self, owner: Int, junction: Junction) -> List<Text> {
   var awaited = List<Text>(), lines = List<Text>()
   for who, colleague in @crew {
     for run in colleague.runs.filter(it => who != owner and it.bottom == junction) {
@@ -145,10 +152,15 @@ fn Draft.stop(self, owner: Int, junction: Junction) -> List<Text> {
     }
   }
 
-  last = awaited.pop() else return [junction.label]
+  if awaited.is_empty() { return [junction.label] }
   if junction != :base { return ["Wait {junction.label}"] + lines }
-  [
-    "Wait Base",
-    if awaited.is_empty() { "for {last}" } else { "for {awaited.join(", ")} and {last}" },
-  ]
+  ["Wait Base", "for {listed(awaited)}"]
+}
+
+fn listed(names: [Text]) -> Text {
+  match names {
+    [only] => only
+    [first, second] => "{first} and {second}"
+    else => "{names[0]}, {listed(names[1..])}"
+  }
 }

@@ -10,6 +10,22 @@ pub fn slip_legs(tab: BrowserTab, number: Int) -> List<Text> {
   tab.texts(css("#slip-{number} .leg p"))
 }
 
+// Every warning on the slips, after its slip's heading and its junction.
+pub fn slip_warnings(tab: BrowserTab) -> List<(Text, Text, Text)> {
+  var warnings = List<(Text, Text, Text)>()
+  for who, name in slip_names(tab) {
+    for row in 1..=tab.count(css("#slip-{who + 1} li")) by 2 {
+      stop = "#slip-{who + 1} li:nth-child({row})"
+      for line in tab.texts(css("{stop} .caution")) {
+        place = tab.texts(css("{stop} .place")).join("").replace("Wait ", "")
+        warnings.push((name, place, line))
+      }
+    }
+  }
+
+  warnings
+}
+
 pub fn slip_names(tab: BrowserTab) -> List<Text> { tab.texts(css(".slip h3")) }
 
 // The names on the slips that are stamped "New route".

@@ -22,11 +22,12 @@ pub spec fn is_right_sheet(sheet: Sheet, plan: Plan) -> Bool {
 pub fn Sheet.new(plan: Plan) -> Sheet {
   claim is_right_sheet(result, plan)
 
+  unswept =
+    Run.all.filter(run => plan.is_open(run) and not plan.crew.any(it => it.route.runs.has(run)))
+
   Sheet {
-    slips: List.filled_by(plan.crew.size, who => Slip(plan.crew, who)),
-    unswept: Run.all.filter(
-      run => plan.is_open(run) and not plan.crew.any(it => it.route.runs.has(run))
-    ),
+    slips: List.filled_by(plan.crew.size, who => Slip(plan.crew, unswept, who)),
+    unswept,
     faults: faults_in(plan),
   }
 }

@@ -1,4 +1,4 @@
-// A patroller's slip: their route from the lift to the base, with the waits worked in.
+// A patroller's slip: their route from the lift to the base, with the waits and warnings worked in.
 import ./mountain { Junction, Run }
 import ./plan { Patroller }
 import ./route { Leg, is_descent }
@@ -6,8 +6,13 @@ import ./route { Leg, is_descent }
 // A colleague, by their place in the crew, and the run that they come down.
 pub data Arrival { who: Size, run: Run }
 
-// The patroller stays here until everyone in `waits_for` has come down to it.
-pub data Stop { junction: Junction, waits_for: List<Arrival> }
+pub data Stop {
+  junction: Junction,
+  // The patroller stays here until all of these have come down to it.
+  waits_for: List<Arrival>,
+  // A guest could still come down these.
+  unswept_above: List<Run>,
+}
 
 // There's a stop at the top of each leg, and a last one at the base.
 pub data Slip { legs: List<Leg>, stops: List<Stop> }
@@ -23,20 +28,25 @@ pub spec fn has_right_waits(stop: Stop, crew: [Patroller], owner: Int) -> Bool {
   }
 }
 
-fn Stop.new(crew: [Patroller], owner: Size, junction: Junction) -> Stop {
+fn Stop.new(crew: [Patroller], unswept: [Run], owner: Size, junction: Junction) -> Stop {
   claim result.junction == junction and has_right_waits(result, crew, owner)
 
-  var waits_for = List<Arrival>()
+  var stop = Stop {
+    junction,
+    waits_for: [],
+    unswept_above: unswept.filter(run => run.bottom == junction),
+  }
+
   for who, colleague in crew {
-    invariant has_right_waits(Stop { junction, waits_for }, crew[..who], owner)
+    invariant has_right_waits(stop, crew[..who], owner)
 
     if who == owner { continue }
     if colleague.route.runs.first_where(run => run.bottom == junction) is some(run) {
-      waits_for.push(Arrival { who, run })
+      stop.waits_for.push(Arrival { who, run })
     }
   }
 
-  Stop { junction, waits_for }
+  stop
 }
 
 // The slip has just its owner's runs, and the right waits at every junction down to the base.
@@ -51,11 +61,11 @@ pub spec fn is_right_slip(slip: Slip, crew: [Patroller], owner: Int) -> Bool {
     and every stop in stops { has_right_waits(stop, crew, owner) }
 }
 
-pub fn Slip.new(crew: [Patroller], owner: Size) -> Slip {
+pub fn Slip.new(crew: [Patroller], unswept: [Run], owner: Size) -> Slip {
   require owner < crew.size
   claim is_right_slip(result, crew, owner)
 
   legs = crew[owner].route.legs()
   junctions = legs.map(leg => leg.from) + [Junction.base]
-  Slip { legs, stops: junctions.map(junction => Stop(crew, owner, junction)) }
+  Slip { legs, stops: junctions.map(junction => Stop(crew, unswept, owner, junction)) }
 }

@@ -1,8 +1,9 @@
 import ./plan { Plan }
 import ./route { Route }
+import ./sheet { Sheet }
 
 fn read_out(plan: Plan, owner: Size) -> List<Text> {
-  slip = Slip(plan.crew, owner)
+  slip = Sheet(plan).slips[owner]
   var lines = List<Text>()
   for at, stop in slip.stops {
     lines.push(stop.junction.label + stop.waits_for.map(it => " +{plan.names()[it.who]}").join(""))

@@ -19,6 +19,7 @@ time { float: right; font-size: 10.5px }
 .wait .place { font-size: 11.5px; font-weight: 800 }
 .place strong { padding: 1px 4px; background: #000; color: #fff; font-weight: 800 }
 .awaited { padding-top: 1px }
+.caution { margin-top: 3px; padding: 1px 4px; border: var(--rule); border-left-width: 6px; font-size: 11.5px; font-weight: 700 }
 
 .leg { display: flex; align-items: center; gap: 5px; min-height: 24px; padding-left: 12px; font-size: 13px }
 .grade { width: 12px; font-size: 11px; text-align: center }

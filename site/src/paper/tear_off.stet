@@ -6,7 +6,7 @@ import ../plan { Plan }
 import ../route { Leg }
 import ../slip { Slip, Stop }
 import ../timetable { Timetable }
-import ../words { clock_time, crew_names }
+import ../words { clock_time, crew_names, run_names }
 
 // People ski their route from habit, so one that `is_new` since yesterday gets a stamp.
 pub view TearOff(
@@ -52,6 +52,9 @@ view StopLine(plan: Plan, names: [Text], stop: Stop, minute: Int?) {
       for arrival in stop.waits_for key arrival.who {
         <p class="awaited">"for " <b>{names[arrival.who]}</b> " off {arrival.run.label}"</p>
       }
+    }
+    if not stop.unswept_above.is_empty() {
+      <p class="caution">"Unswept above: {run_names(stop.unswept_above)}"</p>
     }
   </li>
 }
