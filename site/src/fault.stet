@@ -1,6 +1,7 @@
 // What the leader has to mend in the routes before the sweep.
+import ./mountain { Junction }
 import ./plan { Plan }
-import ./route { Leg, has_leg }
+import ./route { Leg, Route, has_leg }
 
 // A leg of someone's route that is a gap or a closed run.
 pub data Fault { who: Size, leg: Leg }
@@ -28,9 +29,18 @@ pub fn faults_in(plan: Plan) -> List<Fault> {
             and (fault.who < who or (fault.who == who and legs[..at].has(fault.leg))))
       }
 
-      if not (leg.run is some(run) and plan.is_open(run)) { faults.push(Fault { who, leg }) }
+      if is_broken(plan, leg) { faults.push(Fault { who, leg }) }
     }
   }
 
   faults
 }
+
+// Whether the route comes to this junction, and has a gap or a closed run on the way there.
+pub fn may_not_reach(plan: Plan, route: Route, junction: Junction) -> Bool {
+  legs = route.legs()
+  last = legs.find_where(leg => leg.to == junction) else return false
+  legs[..=last].any(leg => is_broken(plan, leg))
+}
+
+fn is_broken(plan: Plan, leg: Leg) -> Bool { not (leg.run is some(run) and plan.is_open(run)) }

@@ -138,9 +138,25 @@ fn Draft.places_of(self, name: Str) -> List<Int> {
 
 fn Draft.stop(self, owner: Int, junction: Junction) -> List<Text> {
   var lines = @waits(owner, junction)
+  var in_trouble = List<Text>()
+  for who, colleague in @crew {
+    if who == owner or not colleague.junctions().has(junction) { continue }
+    if @has_trouble_above(colleague, junction) { in_trouble.push(@heading(who)) }
+  }
+
+  if not in_trouble.is_empty() {
+    lines.push("{listed(in_trouble)} may not get here. Radio the leader.")
+  }
+
   runs = @unswept().filter(run => run.bottom == junction).map(run => "{run.label}")
   if not runs.is_empty() { lines.push("Unswept above: {listed(runs)}") }
   lines
+}
+
+fn Draft.has_trouble_above(self, person: Person, junction: Junction) -> Bool {
+  person.stretches().any(((from, _, taken)) => {
+    from.height > junction.height and (taken is none or @closed.any(run => taken == run))
+  })
 }
 
 fn Draft.waits(self, owner: Int, junction: Junction) -> List<Text> {

@@ -26,7 +26,7 @@ pub fn Sheet.new(plan: Plan) -> Sheet {
     Run.all.filter(run => plan.is_open(run) and not plan.crew.any(it => it.route.runs.has(run)))
 
   Sheet {
-    slips: List.filled_by(plan.crew.size, who => Slip(plan.crew, unswept, who)),
+    slips: List.filled_by(plan.crew.size, who => Slip(plan, unswept, who)),
     unswept,
     faults: faults_in(plan),
   }

@@ -1,6 +1,7 @@
 // A patroller's slip: their route from the lift to the base, with the waits and warnings worked in.
+import ./fault { may_not_reach }
 import ./mountain { Junction, Run }
-import ./plan { Patroller }
+import ./plan { Patroller, Plan }
 import ./route { Leg, is_descent }
 
 // A colleague, by their place in the crew, and the run that they come down.
@@ -10,6 +11,8 @@ pub data Stop {
   junction: Junction,
   // The patroller stays here until all of these have come down to it.
   waits_for: List<Arrival>,
+  // Colleagues, by their place in the crew, who have a gap or a closed run on their way here.
+  may_not_come: List<Size>,
   // A guest could still come down these.
   unswept_above: List<Run>,
 }
@@ -28,22 +31,25 @@ pub spec fn has_right_waits(stop: Stop, crew: [Patroller], owner: Int) -> Bool {
   }
 }
 
-fn Stop.new(crew: [Patroller], unswept: [Run], owner: Size, junction: Junction) -> Stop {
-  claim result.junction == junction and has_right_waits(result, crew, owner)
+fn Stop.new(plan: Plan, unswept: [Run], owner: Size, junction: Junction) -> Stop {
+  claim result.junction == junction and has_right_waits(result, plan.crew, owner)
 
   var stop = Stop {
     junction,
     waits_for: [],
+    may_not_come: [],
     unswept_above: unswept.filter(run => run.bottom == junction),
   }
 
-  for who, colleague in crew {
-    invariant has_right_waits(stop, crew[..who], owner)
+  for who, colleague in plan.crew {
+    invariant has_right_waits(stop, plan.crew[..who], owner)
 
     if who == owner { continue }
     if colleague.route.runs.first_where(run => run.bottom == junction) is some(run) {
       stop.waits_for.push(Arrival { who, run })
     }
+
+    if may_not_reach(plan, colleague.route, junction) { stop.may_not_come.push(who) }
   }
 
   stop
@@ -61,11 +67,11 @@ pub spec fn is_right_slip(slip: Slip, crew: [Patroller], owner: Int) -> Bool {
     and every stop in stops { has_right_waits(stop, crew, owner) }
 }
 
-pub fn Slip.new(crew: [Patroller], unswept: [Run], owner: Size) -> Slip {
-  require owner < crew.size
-  claim is_right_slip(result, crew, owner)
+pub fn Slip.new(plan: Plan, unswept: [Run], owner: Size) -> Slip {
+  require owner < plan.crew.size
+  claim is_right_slip(result, plan.crew, owner)
 
-  legs = crew[owner].route.legs()
+  legs = plan.crew[owner].route.legs()
   junctions = legs.map(leg => leg.from) + [Junction.base]
-  Slip { legs, stops: junctions.map(junction => Stop(crew, unswept, owner, junction)) }
+  Slip { legs, stops: junctions.map(junction => Stop(plan, unswept, owner, junction)) }
 }

@@ -12,7 +12,12 @@ test "removing a run flags the gap, and leaves the other runs as they were" {
   expect slip_legs(tab, 1) == ["Skyline", "Gap: no run to Larch Top", "Larch Glade", "Meadow"]
   expect faults(tab) == ["Anouk has a gap from The Saddle to Larch Top."]
   expect unswept(tab) == ["High Road"] and verdict(tab) == "1 run unswept, 1 gap"
-  expect slip_lines(tab, 6)[..3] == ["Larch Top", "Unswept above: High Road", "Tea Road"]
+  expect slip_lines(tab, 6)[..4] == [
+    "Larch Top",
+    "Anouk may not get here. Radio the leader.",
+    "Unswept above: High Road",
+    "Tea Road",
+  ]
 
   tab.click("Fill Anouk’s gap from The Saddle")
   expect tab.texts(css(".offer b")) == ["High Road", "Sundog"]

@@ -53,6 +53,11 @@ view StopLine(plan: Plan, names: [Text], stop: Stop, minute: Int?) {
         <p class="awaited">"for " <b>{names[arrival.who]}</b> " off {arrival.run.label}"</p>
       }
     }
+    if not stop.may_not_come.is_empty() {
+      <p class="caution">
+        "{crew_names(names, stop.may_not_come)} may not get here. Radio the leader."
+      </p>
+    }
     if not stop.unswept_above.is_empty() {
       <p class="caution">"Unswept above: {run_names(stop.unswept_above)}"</p>
     }
