@@ -74,6 +74,31 @@ pub fn Draft.unswept(self) -> List<Run> {
   Run.all.filter(run => not @closed.has(run) and not @crew.any(it => it.runs.has(run)))
 }
 
+pub fn Draft.no_open_way(self) -> List<Text> {
+  var no_way_in = List<Text>(), no_way_out = List<Text>(), lines = List<Text>()
+  for run in Run.all.filter(it => not @closed.has(it)) {
+    if not @is_served(run.top) { no_way_in.push(run.label) }
+    if not @leads_home(run.bottom) { no_way_out.push(run.label) }
+  }
+
+  if not no_way_in.is_empty() { lines.push("No open way from a lift to {listed(no_way_in)}.") }
+  if not no_way_out.is_empty() { lines.push("No open way to the base from {listed(no_way_out)}.") }
+  named = Set.of(no_way_in + no_way_out).size
+  if named == 1 { lines.push("Close it, or open a way.") }
+  if named > 1 { lines.push("Close them, or open a way.") }
+  lines
+}
+
+fn Draft.is_served(self, junction: Junction) -> Bool {
+  Lift.all.any(lift => lift.top == junction)
+    or Run.all.any(run => run.bottom == junction and not @closed.has(run) and @is_served(run.top))
+}
+
+fn Draft.leads_home(self, junction: Junction) -> Bool {
+  junction == :base
+    or Run.all.any(run => run.top == junction and not @closed.has(run) and @leads_home(run.bottom))
+}
+
 pub fn Draft.faults(self) -> List<Text> {
   var lines = List<Text>()
   for who, person in @crew {

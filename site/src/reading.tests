@@ -33,6 +33,8 @@ pub fn stamped(tab: BrowserTab) -> List<Text> { tab.texts(css(".slip:has(.stamp)
 
 pub fn unswept(tab: BrowserTab) -> List<Text> { tab.texts(css(".form .unswept li b")) }
 
+pub fn no_open_way(tab: BrowserTab) -> List<Text> { tab.texts(css(".stranded p")) }
+
 pub fn faults(tab: BrowserTab) -> List<Text> { tab.texts(css(".faults li")) }
 
 pub fn verdict(tab: BrowserTab) -> Text { tab.texts(css(".verdict")).join("") }

@@ -1,7 +1,8 @@
 // Where everyone is at some minute of a sweep that goes to plan.
-import ./mountain { Junction, Run, ways }
+import ./mountain { Junction, Run }
 import ./plan { Plan }
 import ./slip { Slip }
+import ./stranded { has_open_way }
 import ./timetable { Timetable }
 
 pub type Whereabouts = skiing(Run) | waiting(Junction, List<Size>) | done
@@ -27,10 +28,6 @@ pub fn share_swept(run: Run, times: Timetable, minute: F64) -> F64 {
 pub fn exposed_runs(plan: Plan, unswept: [Run]) -> List<Run> {
   swept = Run.all.filter(run => plan.is_open(run) and not unswept.has(run))
   swept.filter(run => unswept.any(missed => has_open_way(plan, missed.bottom, run.top)))
-}
-
-fn has_open_way(plan: Plan, from: Junction, to: Junction) -> Bool {
-  ways(from, to).any(way => way.all(run => plan.is_open(run)))
 }
 
 // How far down a run each of its make-believe guests is. They ski faster than the patrol, and keep

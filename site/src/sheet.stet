@@ -3,8 +3,9 @@ import ./fault { Fault, faults_in, is_fault }
 import ./mountain { Run }
 import ./plan { Plan }
 import ./slip { Slip, is_right_slip }
+import ./stranded { Stranded }
 
-pub data Sheet { slips: List<Slip>, unswept: List<Run>, faults: List<Fault> }
+pub data Sheet { slips: List<Slip>, unswept: List<Run>, stranded: Stranded, faults: List<Fault> }
 
 // Everyone has a slip, and a run is in the unswept box exactly when it's open and on no slip.
 // The list of faults has all of the plan's, and no others.
@@ -28,6 +29,7 @@ pub fn Sheet.new(plan: Plan) -> Sheet {
   Sheet {
     slips: List.filled_by(plan.crew.size, who => Slip(plan, unswept, who)),
     unswept,
+    stranded: Stranded(plan),
     faults: faults_in(plan),
   }
 }

@@ -30,7 +30,7 @@ header p::first-line { font-weight: 700 }
 .unswept ul { display: grid; grid-template-columns: repeat(auto-fill, minmax(150px, 1fr)); gap: 6px 10px; padding: 8px }
 .unswept b { display: block; font-size: 16px }
 
-.faults { padding: 6px 8px; border: 2px solid #000; border-left-width: 12px }
+.stranded, .faults { padding: 6px 8px; border: 2px solid #000; border-left-width: 12px }
 .faults h3 { font-size: 12px }
 
 .roll ul { display: grid; grid-template-columns: repeat(auto-fit, minmax(96px, 1fr)); margin-top: 3px; padding: 1px 0 0 1px }

@@ -5,6 +5,7 @@ import ../fault { Fault }
 import ../mountain { Run }
 import ../plan { Plan }
 import ../sheet { Sheet }
+import ../stranded { Stranded }
 import ../timetable { Timetable }
 import ../words { clock_time, run_names }
 import ./tear_off { TearOff }
@@ -34,6 +35,7 @@ pub view Form(plan: Plan, yesterday: Plan, sheet: Sheet, day: Date) {
       <div class="signature"><dt>"Hill clear, signed"</dt><dd></dd></div>
     </dl>
     <UnsweptBox plan={plan} unswept={sheet.unswept}/>
+    if not sheet.stranded.runs().is_empty() { <NoOpenWay stranded={sheet.stranded}/> }
     if not sheet.faults.is_empty() { <Faults names={@names} faults={sheet.faults}/> }
     if not plan.crew.is_empty() { <Roll names={@names}/> }
     <div class="slips">
@@ -67,6 +69,24 @@ view UnsweptBox(plan: Plan, unswept: [Run]) {
         }
       </ul>
     }
+  </section>
+}
+
+view NoOpenWay(stranded: Stranded) {
+  <section class="stranded">
+    if not stranded.no_way_in.is_empty() {
+      <p>"No open way from a lift to " <b>{run_names(stranded.no_way_in)}</b> "."</p>
+    }
+    if not stranded.no_way_out.is_empty() {
+      <p>"No open way to the base from " <b>{run_names(stranded.no_way_out)}</b> "."</p>
+    }
+    <p>
+      if stranded.runs().size == 1 {
+        "Close it, or open a way."
+      } else {
+        "Close them, or open a way."
+      }
+    </p>
   </section>
 }
 

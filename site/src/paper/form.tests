@@ -4,7 +4,7 @@ import random
 import test_tabs { BrowserTab, css, open_tab, wait }
 import ../model { Draft, Person }
 import ../mountain { Lift }
-import ../reading { faults, flip_run, pick_lift, unswept, verdict }
+import ../reading { faults, flip_run, no_open_way, pick_lift, unswept, verdict }
 
 with test_tabs
 
@@ -146,6 +146,7 @@ fn Session.make(edit self, tab: BrowserTab, kind: Edit, who: Int, roll: Int) {
 
 fn Session.check_form(self, tab: BrowserTab) {
   expect unswept(tab) == @now.unswept().map(run => "{run.label}")
+  expect no_open_way(tab) == @now.no_open_way()
   expect faults(tab) == @now.faults()
   expect tab.texts(css(".facts dd"))[1] == @now.start
   expect tab.texts(css(".slip h3, .slip .stamp, .slip .ride span, .slip li p"))

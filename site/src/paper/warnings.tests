@@ -1,12 +1,15 @@
 // What the form says of trouble on the hill. Each test starts from the sample plan.
 import test_tabs { css, open_tab }
-import ../reading { flip_run, slip_lines, slip_warnings, verdict }
+import ../reading { flip_run, no_open_way, slip_lines, slip_warnings, unswept, verdict }
 
 with test_tabs
 
 fn warning_of(names: Str) -> Text { "{names} may not get here. Radio the leader." }
 
-test "the sample has no warnings" { expect slip_warnings(open_tab("/")).is_empty() }
+test "the sample has no warnings" {
+  tab = open_tab("/")
+  expect slip_warnings(tab).is_empty() and not tab.is_visible(css(".stranded"))
+}
 
 test "an unswept run is named at its foot, after the waits, and nowhere else" {
   tab = open_tab("/")
@@ -17,6 +20,7 @@ test "an unswept run is named at its foot, after the waits, and nowhere else" {
   ]
   expect slip_lines(tab, 3)[2..6]
     == ["Wait Bowl Floor", "for Esme off Wingtip", "Unswept above: Keyhole", "The Gully"]
+  expect no_open_way(tab).is_empty()
 }
 
 test "unswept runs that end at one junction share a line, at the base too" {
@@ -97,4 +101,51 @@ test "a warning has the names that head the slips, in the crew's order and once 
   for who, name in ["Sam", "", "Sam", " Al  B "] { tab.type("Name of patroller {who + 1}", name) }
   for run in ["Prospector", "Cornice", "Skyline"] { flip_run(tab, run) }
   expect slip_lines(tab, 3).last() == warning_of("Sam (1), Patroller 2 and Al B")
+}
+
+test "the leader is told of a run with no way out, until she closes it or opens one" {
+  tab = open_tab("/")
+  flip_run(tab, "Prospector")
+  expect no_open_way(tab) == ["No open way to the base from Ore Chute.", "Close it, or open a way."]
+  flip_run(tab, each("Ore Chute", "Last Light"))
+  expect no_open_way(tab).is_empty()
+}
+
+test "the leader is told of runs with no way in, whether or not they're on a route" {
+  tab = open_tab("/")
+  flip_run(tab, "Skyline")
+  if each(false, true) {
+    tab.click("Remove Sundog from Bashir’s route")
+    expect unswept(tab) == ["Sundog"]
+  }
+
+  expect no_open_way(tab)
+    == ["No open way from a lift to High Road and Sundog.", "Close them, or open a way."]
+}
+
+test "a run can be in both of the leader's lines, and counts as one" {
+  tab = open_tab("/")
+  for run in ["Skyline", "Snowshoe", "Main Street"] { flip_run(tab, run) }
+  expect no_open_way(tab) == [
+    "No open way from a lift to High Road and Sundog.",
+    "No open way to the base from Sundog, Lantern and Tea Road.",
+    "Close them, or open a way.",
+  ]
+
+  for run in ["High Road", "Lantern", "Tea Road"] { flip_run(tab, run) }
+  expect no_open_way(tab) == [
+    "No open way from a lift to Sundog.",
+    "No open way to the base from Sundog.",
+    "Close it, or open a way.",
+  ]
+}
+
+test "one run in each of the leader's lines makes two" {
+  tab = open_tab("/")
+  for run in ["Skyline", "High Road", "Prospector"] { flip_run(tab, run) }
+  expect no_open_way(tab) == [
+    "No open way from a lift to Sundog.",
+    "No open way to the base from Ore Chute.",
+    "Close them, or open a way.",
+  ]
 }
