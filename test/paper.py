@@ -40,6 +40,16 @@ def load_troubled_plan(tab, crew_size):
     assert len(previewed(tab, ".slip")) == crew_size
 
 
+def flip_runs(tab, *runs):
+    tab.click("Open or close runs")
+    for run in runs:
+        switch = f"document.querySelector('[aria-label=\"{run} is open\"]')"
+        before = json.dumps(previewed(tab, ".form")[0])
+        tab.wait_until(f"{switch} != null")
+        tab.evaluate(f"{switch}.click()")
+        tab.wait_until(f"document.querySelector('.form').textContent != {before}")
+
+
 def previewed(tab, selector):
     return tab.evaluate(f"[...document.querySelectorAll('{selector}')].map(it => it.textContent)")
 
@@ -105,6 +115,47 @@ def check_warnings(page):
     assert [mark.text for mark in page if mark.size > banner.size + 0.1] == ["CLOSING SWEEP"]
 
 
+def check_trouble_above(pages):
+    """The sample, with Skyline and Prospector closed and Keyhole open."""
+    leaders_part = """
+        Unswept: 1 open run on nobody’s slip
+        Keyhole      The Saddle to Bowl Floor
+        No open way from a lift to High Road, Sundog and Keyhole.
+        No open way to the base from Ore Chute.
+        Close them, or open a way.
+        Mend before the sweep
+        Anouk is sent down Skyline, which is closed.
+        Bashir is sent down Skyline, which is closed.
+        Dmitri is sent down Prospector, which is closed.
+    """
+    assert squashed(leaders_part) in words_on(pages[0]), "the first page should have the warnings"
+
+    cleos_slip = """
+        Wait Bowl Floor     for Esme off Wingtip
+        Unswept above: Keyhole
+        ◆ The Gully
+        Wait Creek Bridge   for Dmitri off Prospector
+        Dmitri may not get here. Radio the leader.
+        ● Home Run
+        Wait Base           for Anouk, Bashir, Dmitri, Esme and Finn
+        Anouk, Bashir and Dmitri may not get here. Radio the leader.
+    """
+    assert any(squashed(cleos_slip) in in_flow(words_on(page)) for page in pages)
+
+
+def check_warnings_stand_out(tab):
+    """A slip's warnings are bold and have a black bar beside them, unlike its waits."""
+    def looks(selector):
+        return set(tab.evaluate(f"""
+            [...document.querySelectorAll('{selector}')].map(it => getComputedStyle(it))
+                .map(it => [it.fontWeight, it.borderLeftWidth, it.borderLeftColor].join(' '))
+        """))
+
+    tab.call("Emulation.setEmulatedMedia", media="print")
+    assert looks(".caution") == {"700 6px rgb(0, 0, 0)"}
+    assert looks(".awaited") == {"400 0px rgb(0, 0, 0)"}
+
+
 def check_print_button(tab):
     tab.evaluate("window.print = () => { window.hasPrinted = true }")
     tab.click("Print")
@@ -133,3 +184,12 @@ with serve_site() as site, open_tab(*site) as tab:
                     check_warnings(pages[0])
                 else:
                     check_sample(pages)
+
+with serve_site() as site, open_tab(*site) as tab:
+    flip_runs(tab, "Skyline", "Prospector", "Keyhole")
+    for theme in ["light", "dark"]:
+        set_theme(tab, theme)
+        for paper, inches in PAPERS.items():
+            print(f"trouble above, {theme} theme, {paper}", flush=True)
+            check_trouble_above(print_and_check(tab, inches))
+    check_warnings_stand_out(tab)
