@@ -42,7 +42,8 @@ box, the open runs that no route can sweep, whether or not anyone has them.
 - **"Close them, or open a way."** follows once. If there's just one run, even one that's in both
   lines, it's "Close it, or open a way."
 
-Runs are named in the unswept box's order, and a line with no names is left off.
+Runs are named in the unswept box's order, and a line with no names is left off. A slip that has
+warnings and would be nearly a page tall is set across the page in columns, so that it isn't split.
 
 ## The rules
 

@@ -20,19 +20,24 @@ ROUTES = [
     ("larch_tow", ["tea_road", "snowshoe", "meadow"]),
     ("summit_chair", ["headwall", "the_gully", "home_run"]),
 ]
+LONGEST_ROUTE = ("summit_chair", ["skyline", "keyhole", "lantern", "cutoff", "home_run"])
 NAMES = "Anouk Dmitri Esme Finn Cleo Greta Hugo Ines Jo Kai Sam Sam".split() + ["", "W" * 30]
 
 
-def load_troubled_plan(tab, crew_size):
+def load_plan(tab, crew_size, routes, closed):
     crew = [
         {"name": name, "route": {"lift": lift, "runs": runs}}
-        for name, (lift, runs) in zip(NAMES[:crew_size], ROUTES * crew_size)
+        for name, (lift, runs) in zip(NAMES[:crew_size], routes * crew_size)
     ]
-    plan = {"crew": crew, "closed": ["prospector"], "start": "16:00:00"}
+    plan = {"crew": crew, "closed": closed, "start": "16:00:00"}
     logbook = json.dumps({"plan": plan, "earlier": plan, "edited_on": None})
     tab.call("Storage.clearDataForOrigin", origin=tab.address.rstrip("/"), storageTypes="all")
     tab.evaluate(f"localStorage.setItem('logbook', {json.dumps(logbook)})")
     tab.load()
+
+
+def load_troubled_plan(tab, crew_size):
+    load_plan(tab, crew_size, ROUTES, closed=["prospector"])
 
     # An edit gets a slip stamped.
     tab.click("Remove Meadow from Finn’s route")
@@ -193,3 +198,10 @@ with serve_site() as site, open_tab(*site) as tab:
             print(f"trouble above, {theme} theme, {paper}", flush=True)
             check_trouble_above(print_and_check(tab, inches))
     check_warnings_stand_out(tab)
+
+    # Everyone waits for everyone, and is warned of everyone, at every stop below the first.
+    for crew_size in [3, 4, 6, 10, 14]:
+        load_plan(tab, crew_size, [LONGEST_ROUTE], closed=["skyline"])
+        for paper, inches in PAPERS.items():
+            print(f"crew: {crew_size} on one route, {paper}", flush=True)
+            print_and_check(tab, inches)

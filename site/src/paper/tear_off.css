@@ -13,6 +13,10 @@ h3 { max-width: calc(100% - 27px); font-size: 17px; font-weight: 800; line-heigh
 ol { margin-bottom: 6px; border-top: 2px solid #000; list-style: none }
 li { border-bottom: var(--rule) }
 
+.crowded { grid-column: 1 / -1 }
+.crowded ol { columns: 174px; column-gap: 21px; column-rule: var(--rule) }
+.crowded li { break-inside: avoid }
+
 .stop { padding: 3px 0 }
 time { float: right; font-size: 10.5px }
 .place { font-size: 10.5px; letter-spacing: .04em; text-transform: uppercase }

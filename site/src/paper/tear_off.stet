@@ -8,6 +8,9 @@ import ../slip { Slip, Stop }
 import ../timetable { Timetable }
 import ../words { clock_time, crew_names, run_names }
 
+// A Letter page has room for about 54 lines of stops and legs. This leaves some for long names.
+const lines_in_a_column = 45
+
 // People ski their route from habit, so one that `is_new` since yesterday gets a stamp.
 pub view TearOff(
   plan: Plan,
@@ -18,7 +21,7 @@ pub view TearOff(
   day: Date,
   is_new: Bool,
 ) {
-  <section class="slip" id="slip-{who + 1}">
+  <section class="slip" class.crowded={is_crowded(slip)} id="slip-{who + 1}">
     <span class="scissors"><Icon name={icons.scissors}/></span>
     <header>
       <span class="slip-number">"{who + 1}"</span>
@@ -36,6 +39,19 @@ pub view TearOff(
     </ol>
     <footer><span>"Go by sight, not by the clock."</span> <span>{locale.date(day)}</span></footer>
   </section>
+}
+
+// Warnings can make a narrow slip taller than the page, and then it would be printed in two parts.
+fn is_crowded(slip: Slip) -> Bool {
+  has_warnings = slip.stops.any(it => it.may_not_come.size + it.unswept_above.size > 0)
+  has_warnings and slip.stops.sum(estimated_lines) > lines_in_a_column
+}
+
+// A junction and its leg take three lines, and a list has about three names to a line.
+fn estimated_lines(stop: Stop) -> Int {
+  waits = if stop.junction == :base { stop.waits_for.size / 3 } else { stop.waits_for.size }
+  warnings = [stop.may_not_come.size, stop.unswept_above.size].filter(names => names > 0)
+  3 + waits + warnings.sum(names => 2 + names / 3)
 }
 
 view StopLine(plan: Plan, names: [Text], stop: Stop, minute: Int?) {
