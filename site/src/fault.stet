@@ -1,7 +1,7 @@
 // What the leader has to mend in the routes before the sweep.
 import ./mountain { Junction }
 import ./plan { Plan }
-import ./route { Leg, Route, has_leg }
+import ./route { Leg, has_leg, stops_at }
 
 // A leg of someone's route that is a gap or a closed run.
 pub data Fault { who: Size, leg: Leg }
@@ -36,11 +36,20 @@ pub fn faults_in(plan: Plan) -> List<Fault> {
   faults
 }
 
-// Whether the route comes to this junction, and has a gap or a closed run on the way there.
-pub fn may_not_reach(plan: Plan, route: Route, junction: Junction) -> Bool {
-  legs = route.legs()
-  last = legs.find_where(leg => leg.to == junction) else return false
-  legs[..=last].any(leg => is_broken(plan, leg))
+// They stop at the junction, and one of their own faults is wholly above it.
+pub spec fn has_trouble_above(plan: Plan, who: Size, junction: Junction) -> Bool {
+  who < plan.crew.size and stops_at(plan.crew[who].route, junction) and any leg: Leg {
+    is_fault(plan, Fault { who, leg }) and leg.to.height >= junction.height
+  }
+}
+
+pub fn may_not_reach(plan: Plan, who: Size, junction: Junction) -> Bool {
+  require who < plan.crew.size
+  claim result == has_trouble_above(plan, who, junction)
+
+  legs = plan.crew[who].route.legs()
+  legs.any(leg => leg.to == junction)
+    and legs.any(leg => is_broken(plan, leg) and leg.to.height >= junction.height)
 }
 
 fn is_broken(plan: Plan, leg: Leg) -> Bool { not (leg.run is some(run) and plan.is_open(run)) }

@@ -81,8 +81,14 @@ pub fn Draft.no_open_way(self) -> List<Text> {
     if not @leads_home(run.bottom) { no_way_out.push(run.label) }
   }
 
-  if not no_way_in.is_empty() { lines.push("No open way from a lift to {listed(no_way_in)}.") }
-  if not no_way_out.is_empty() { lines.push("No open way to the base from {listed(no_way_out)}.") }
+  if not no_way_in.is_empty() {
+    lines.push("No open way from a lift to {listed(no_way_in)}.")
+  }
+
+  if not no_way_out.is_empty() {
+    lines.push("No open way to the base from {listed(no_way_out)}.")
+  }
+
   named = Set.of(no_way_in + no_way_out).size
   if named == 1 { lines.push("Close it, or open a way.") }
   if named > 1 { lines.push("Close them, or open a way.") }

@@ -48,6 +48,10 @@ pub spec fn has_leg(route: Route, leg: Leg) -> Bool {
   route.runs.has(run) and leg.from == run.top and leg.to == run.bottom
 }
 
+pub spec fn stops_at(route: Route, junction: Junction) -> Bool {
+  junction == route.lift.top or any leg: Leg { has_leg(route, leg) and leg.to == junction }
+}
+
 // The runs with the gaps between them, which make an unbroken line from the lift to the base.
 pub fn Route.legs(self) -> List<Leg> {
   claim is_descent(result, @lift.top, :base)

@@ -1,10 +1,11 @@
 // What must never happen on the hill if everyone obeys their slip. `Sheet.new` is proved to meet
 // the first `require` of each of these, so they hold for every sheet that the page can make.
+import ./fault { Fault, has_trouble_above, is_fault }
 import ./mountain { Junction, Run }
 import ./plan { Plan }
-import ./route { Leg, is_descent }
-import ./sheet { Sheet, is_right_sheet }
-import ./slip { Arrival, Slip, has_right_waits, is_right_slip }
+import ./route { Leg, has_leg, is_descent }
+import ./sheet { Sheet, is_right_sheet, warns_rightly }
+import ./slip { Arrival, Slip, has_right_waits, has_right_warnings, is_right_slip }
 
 // No guest comes down behind the patrol. Whenever someone leaves a junction, each open run that
 // feeds it has just been swept by them, or by someone they waited for, or is in the unswept box.
@@ -25,6 +26,52 @@ pub proof fn nobody_drifts_in_behind(plan: Plan, sheet: Sheet, who: Size, at: Si
   } else if slip.legs.find_where(leg => leg.run == run) is some(own) {
     stops_descend(slip, min(own + 1, at), max(own + 1, at))
   }
+}
+
+// Nobody is left waiting with no hint. If a slip waits for a colleague and doesn't warn of them,
+// then all of that colleague's faults on the leader's list are further down the hill.
+pub proof fn nobody_waits_unwarned(plan: Plan, sheet: Sheet, who: Size, at: Size, fault: Fault) {
+  require is_right_sheet(sheet, plan) and warns_rightly(sheet, plan)
+  require who < sheet.slips.size and at < sheet.slips[who].stops.size
+  require sheet.faults.has(fault)
+  require sheet.slips[who].stops[at].waits_for.any(it => it.who == fault.who)
+  claim sheet.slips[who].stops[at].may_not_come.has(fault.who)
+    or sheet.slips[who].stops[at].junction.height >= fault.leg.from.height
+
+  stop = sheet.slips[who].stops[at]
+  prove has_right_waits(stop, plan.crew, who) and has_right_warnings(stop, plan, sheet.unswept, who)
+  arrival = stop.waits_for.first_where(it => it.who == fault.who) else return
+  prove stop.waits_for.has(arrival)
+  a_fault_is_above_or_below(plan, fault, arrival.run)
+}
+
+proof fn a_fault_is_above_or_below(plan: Plan, fault: Fault, run: Run) {
+  require is_fault(plan, fault) and plan.crew[fault.who].route.runs.has(run)
+  claim has_trouble_above(plan, fault.who, run.bottom) or run.bottom.height >= fault.leg.from.height
+
+  prove has_leg(plan.crew[fault.who].route, Leg { from: run.top, to: run.bottom, run })
+  prove is_fault(plan, Fault { who: fault.who, leg: fault.leg })
+}
+
+// Nobody in trouble is forgotten. Every other slip names them at the base, even if it has no wait.
+pub proof fn trouble_is_known_at_the_base(plan: Plan, sheet: Sheet, who: Size, fault: Fault) {
+  require is_right_sheet(sheet, plan) and warns_rightly(sheet, plan)
+  require who < sheet.slips.size and sheet.faults.has(fault) and fault.who != who
+  claim sheet.slips[who].stops.last() is some(stop) and stop.may_not_come.has(fault.who)
+
+  slip = sheet.slips[who]
+  last = slip.stops[slip.legs.size]
+  prove last.junction == :base and has_right_warnings(last, plan, sheet.unswept, who)
+  a_fault_is_above_the_base(plan, fault)
+}
+
+proof fn a_fault_is_above_the_base(plan: Plan, fault: Fault) {
+  require is_fault(plan, fault)
+  claim has_trouble_above(plan, fault.who, :base)
+
+  legs = plan.crew[fault.who].route.legs()
+  prove legs.last() is some(leg) and legs.has(leg) and leg.to == :base
+  prove is_fault(plan, Fault { who: fault.who, leg: fault.leg })
 }
 
 // Nobody waits forever. Wherever the patrollers are standing, with `reached` the index of each

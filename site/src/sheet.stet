@@ -2,7 +2,7 @@
 import ./fault { Fault, faults_in, is_fault }
 import ./mountain { Run }
 import ./plan { Plan }
-import ./slip { Slip, is_right_slip }
+import ./slip { Slip, has_right_warnings, is_right_slip }
 import ./stranded { Stranded }
 
 pub data Sheet { slips: List<Slip>, unswept: List<Run>, stranded: Stranded, faults: List<Fault> }
@@ -20,8 +20,15 @@ pub spec fn is_right_sheet(sheet: Sheet, plan: Plan) -> Bool {
     }
 }
 
+pub spec fn warns_rightly(sheet: Sheet, plan: Plan) -> Bool {
+  every who, slip in sheet.slips {
+    every stop in slip.stops { has_right_warnings(stop, plan, sheet.unswept, who) }
+  }
+}
+
 pub fn Sheet.new(plan: Plan) -> Sheet {
   claim is_right_sheet(result, plan)
+  claim warns_rightly(result, plan)
 
   unswept =
     Run.all.filter(run => plan.is_open(run) and not plan.crew.any(it => it.route.runs.has(run)))

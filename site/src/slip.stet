@@ -1,8 +1,8 @@
 // A patroller's slip: their route from the lift to the base, with the waits and warnings worked in.
-import ./fault { may_not_reach }
+import ./fault { has_trouble_above, may_not_reach }
 import ./mountain { Junction, Run }
 import ./plan { Patroller, Plan }
-import ./route { Leg, is_descent }
+import ./route { Leg, is_descent, stops_at }
 
 // A colleague, by their place in the crew, and the run that they come down.
 pub data Arrival { who: Size, run: Run }
@@ -31,8 +31,20 @@ pub spec fn has_right_waits(stop: Stop, crew: [Patroller], owner: Int) -> Bool {
   }
 }
 
+// It warns of just the colleagues who have trouble above it, once each and in the crew's order, and
+// of just the unswept runs that end there.
+pub spec fn has_right_warnings(stop: Stop, plan: Plan, unswept: [Run], owner: Int) -> Bool {
+  named = stop.may_not_come
+  (every who: Size {
+    named.has(who) == (who != owner and has_trouble_above(plan, who, stop.junction))
+  })
+    and (every at in 1..named.size { named[at - 1] < named[at] })
+    and stop.unswept_above == unswept.filter(run => run.bottom == stop.junction)
+}
+
 fn Stop.new(plan: Plan, unswept: [Run], owner: Size, junction: Junction) -> Stop {
   claim result.junction == junction and has_right_waits(result, plan.crew, owner)
+  claim has_right_warnings(result, plan, unswept, owner)
 
   var stop = Stop {
     junction,
@@ -49,7 +61,7 @@ fn Stop.new(plan: Plan, unswept: [Run], owner: Size, junction: Junction) -> Stop
       stop.waits_for.push(Arrival { who, run })
     }
 
-    if may_not_reach(plan, colleague.route, junction) { stop.may_not_come.push(who) }
+    if may_not_reach(plan, who, junction) { stop.may_not_come.push(who) }
   }
 
   stop
@@ -70,8 +82,17 @@ pub spec fn is_right_slip(slip: Slip, crew: [Patroller], owner: Int) -> Bool {
 pub fn Slip.new(plan: Plan, unswept: [Run], owner: Size) -> Slip {
   require owner < plan.crew.size
   claim is_right_slip(result, plan.crew, owner)
+  claim every stop in result.stops { has_right_warnings(stop, plan, unswept, owner) }
+  claim every junction: Junction {
+    result.stops.any(stop => stop.junction == junction)
+      == stops_at(plan.crew[owner].route, junction)
+  }
 
   legs = plan.crew[owner].route.legs()
   junctions = legs.map(leg => leg.from) + [Junction.base]
+  prove every at, junction in junctions { stops_at(plan.crew[owner].route, junction) } by {
+    if at > 0 { prove legs.has(legs[at - 1]) and legs[at - 1].to == junction }
+  }
+
   Slip { legs, stops: junctions.map(junction => Stop(plan, unswept, owner, junction)) }
 }
