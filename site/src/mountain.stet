@@ -85,14 +85,31 @@ claim every junction: Junction { can_ski(:summit, junction) and can_ski(junction
 // Every chain of runs that leads from one junction down to another, whether open or not.
 pub fn ways(from: Junction, to: Junction) -> List<List<Run>> {
   claim every way in result { is_way(way, from, to) }
+  claim every way: List<Run> {
+    if is_way(way, from, to) { result.has(way) }
+  }
+
   claim result.is_empty() == not can_ski(from, to)
 
   if from == to { return [[]] }
 
   var found = List<List<Run>>()
-  for run in Run.all {
+  for at, run in Run.all {
+    invariant every way in found { is_way(way, from, to) }
+    invariant every way: List<Run> {
+      if is_way(way, from, to) and Int(way[0]) < at { found.has(way) }
+    }
+
     if run.top != from { continue }
-    for rest in ways(run.bottom, to) { found.push([run] + rest) }
+    onward = ways(run.bottom, to)
+    found += onward.map(rest => [run] + rest)
+    prove every way: List<Run> {
+      if is_way(way, from, to) and way[0] == run { found.has(way) }
+    } by {
+      rest: List<Run> = way[1..]
+      prove is_way(rest, run.bottom, to)
+      prove onward.has(rest) and way == [run] + rest
+    }
   }
 
   found

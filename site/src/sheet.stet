@@ -3,7 +3,7 @@ import ./fault { Fault, faults_in, is_fault }
 import ./mountain { Run }
 import ./plan { Plan }
 import ./slip { Slip, has_right_warnings, is_right_slip }
-import ./stranded { Stranded }
+import ./stranded { Stranded, has_right_runs }
 
 pub data Sheet { slips: List<Slip>, unswept: List<Run>, stranded: Stranded, faults: List<Fault> }
 
@@ -21,7 +21,7 @@ pub spec fn is_right_sheet(sheet: Sheet, plan: Plan) -> Bool {
 }
 
 pub spec fn warns_rightly(sheet: Sheet, plan: Plan) -> Bool {
-  every who, slip in sheet.slips {
+  has_right_runs(sheet.stranded, plan) and every who, slip in sheet.slips {
     every stop in slip.stops { has_right_warnings(stop, plan, sheet.unswept, who) }
   }
 }
@@ -33,10 +33,15 @@ pub fn Sheet.new(plan: Plan) -> Sheet {
   unswept =
     Run.all.filter(run => plan.is_open(run) and not plan.crew.any(it => it.route.runs.has(run)))
 
-  Sheet {
-    slips: List.filled_by(plan.crew.size, who => Slip(plan, unswept, who)),
-    unswept,
-    stranded: Stranded(plan),
-    faults: faults_in(plan),
+  slips = List.filled_by(plan.crew.size, who => Slip(plan, unswept, who))
+  prove every run: Run {
+    slips.any(slip => slip.legs.any(leg => leg.run == run))
+      == plan.crew.any(it => it.route.runs.has(run))
+  } by {
+    prove every who, slip in slips {
+      slip.legs.any(leg => leg.run == run) == plan.crew[who].route.runs.has(run)
+    }
   }
+
+  Sheet { slips, unswept, stranded: Stranded(plan), faults: faults_in(plan) }
 }

@@ -3,7 +3,9 @@ import ./fault { Fault, is_fault }
 import ./mountain { Run, is_way }
 import ./plan { Plan }
 import ./route { Leg, Route, has_leg, no_gap_is_missed }
-import ./sheet { Sheet, is_right_sheet }
+import ./sheet { Sheet, is_right_sheet, warns_rightly }
+import ./slip { has_right_warnings }
+import ./stranded { can_be_swept, is_open_way, is_stranded_just_when_no_route_can_have_it }
 
 pub data Verdict { is_ready: Bool, words: Text }
 
@@ -57,6 +59,41 @@ pub proof fn is_ready_just_when_sound(plan: Plan, sheet: Sheet) {
   } else {
     no_fault_is_sound(plan)
   }
+}
+
+// A sheet that's "Ready to print" has no warnings, for the leader or on any slip.
+pub proof fn a_ready_sheet_has_no_warnings(plan: Plan, sheet: Sheet) {
+  require is_right_sheet(sheet, plan) and warns_rightly(sheet, plan)
+  require Verdict(sheet).is_ready
+  claim sheet.stranded.runs().is_empty()
+  claim every slip in sheet.slips {
+    every stop in slip.stops {
+      stop.may_not_come.is_empty() and stop.unswept_above.is_empty()
+    }
+  }
+
+  if sheet.stranded.runs().first() is some(run) {
+    is_ready_just_when_sound(plan, sheet)
+    is_stranded_just_when_no_route_can_have_it(plan, sheet.stranded, run)
+    a_sound_plan_can_sweep(plan, run)
+  }
+
+  prove every who, slip in sheet.slips {
+    every stop in slip.stops {
+      stop.may_not_come.is_empty() and stop.unswept_above.is_empty()
+    }
+  } by {
+    prove has_right_warnings(stop, plan, sheet.unswept, who)
+    if stop.may_not_come.first() is some(named) { prove stop.may_not_come.has(named) }
+  }
+}
+
+proof fn a_sound_plan_can_sweep(plan: Plan, run: Run) {
+  require is_sound(plan)
+  claim plan.closed.has(run) or can_be_swept(plan, run)
+
+  sweeper = plan.crew.first_where(it => it.route.runs.has(run)) else return
+  prove is_open_way(plan, sweeper.route.runs, sweeper.route.lift.top, :base)
 }
 
 proof fn a_fault_is_unsound(plan: Plan, fault: Fault) {
