@@ -95,7 +95,6 @@ pub fn ways(from: Junction, to: Junction) -> List<List<Run>> {
 
   var found = List<List<Run>>()
   for at, run in Run.all {
-    invariant every way in found { is_way(way, from, to) }
     invariant every way: List<Run> {
       if is_way(way, from, to) and Int(way[0]) < at { found.has(way) }
     }
@@ -107,7 +106,6 @@ pub fn ways(from: Junction, to: Junction) -> List<List<Run>> {
       if is_way(way, from, to) and way[0] == run { found.has(way) }
     } by {
       rest: List<Run> = way[1..]
-      prove is_way(rest, run.bottom, to)
       prove onward.has(rest) and way == [run] + rest
     }
   }

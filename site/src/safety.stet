@@ -50,7 +50,6 @@ proof fn a_fault_is_above_or_below(plan: Plan, fault: Fault, run: Run) {
   claim has_trouble_above(plan, fault.who, run.bottom) or run.bottom.height >= fault.leg.from.height
 
   prove has_leg(plan.crew[fault.who].route, Leg { from: run.top, to: run.bottom, run })
-  prove is_fault(plan, Fault { who: fault.who, leg: fault.leg })
 }
 
 // Nobody in trouble is forgotten. Every other slip names them at the base, even if it has no wait.
@@ -71,7 +70,6 @@ proof fn a_fault_is_above_the_base(plan: Plan, fault: Fault) {
 
   legs = plan.crew[fault.who].route.legs()
   prove legs.last() is some(leg) and legs.has(leg) and leg.to == :base
-  prove is_fault(plan, Fault { who: fault.who, leg: fault.leg })
 }
 
 // Nobody waits forever. Wherever the patrollers are standing, with `reached` the index of each

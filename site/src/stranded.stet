@@ -82,7 +82,6 @@ proof fn a_route_splits_at_a_run(plan: Plan, lift: Lift, runs: [Run], run: Run) 
   require is_open_way(plan, runs, lift.top, :base) and runs.has(run)
   claim is_joined(plan, lift.top, run.top) and is_joined(plan, run.bottom, :base)
 
-  a_way_is_short(runs, lift.top, :base)
   at = runs.find(run) else return
   above: List<Run> = runs[..at]
   below: List<Run> = runs[at + 1..]
@@ -103,23 +102,12 @@ proof fn two_ways_make_a_route(plan: Plan, lift: Lift, run: Run) {
       }
     }
   } by {
-    a_way_is_short(above, lift.top, run.top)
-    a_way_is_short(below, run.bottom, :base)
     a_route_sweeps_its_runs(plan, lift, above + [run] + below, run)
   }
 }
 
+// This shows the prover which route to try for the `any` in `can_be_swept`.
 proof fn a_route_sweeps_its_runs(plan: Plan, lift: Lift, runs: List<Run>, run: Run) {
   require is_open_way(plan, runs, lift.top, :base) and runs.has(run)
   claim can_be_swept(plan, run)
-
-  a_way_is_short(runs, lift.top, :base)
-}
-
-// So two ways that are put end to end always fit in a list.
-proof fn a_way_is_short(runs: [Run], from: Junction, to: Junction) {
-  require is_way(runs, from, to)
-  claim runs.size <= from.height - to.height
-
-  if runs.first() is some(first) { a_way_is_short(runs[1..], first.bottom, to) }
 }
