@@ -2,8 +2,8 @@
 
 An editor for a ski patrol's end-of-day sweep of Mount Vesper, an invented mountain. Beside your
 edits it draws a black-and-white form, with a tear-off slip for each patroller that says where to
-stop and whom to wait for. It's a web page with no server, written in Stet. Stet's pages are
-experimental, and this one has been tried only in Chromium.
+stop, whom to wait for and what's wrong above. It's a web page with no server, written in Stet. Stet's
+pages are experimental, and this one has been tried only in Chromium.
 
     stet run --watch       # serves the page, and prints its address
     stet test              # runs the tests, some of which need Chromium
@@ -61,6 +61,11 @@ page then draws or prints, or which edit a control makes.
 | The waits never deadlock: until everyone is at the base, someone is free to go on. This takes it that a patroller gets across any gap or closed run somehow. | safety.stet |
 | The list of faults has every gap and every closed run in anyone's route, and nothing else. | fault.stet, sheet.stet |
 | The verdict is "Ready to print" exactly when every open run is on a route, no closed run is, and each route is unbroken from its lift to the base. | verdict.stet |
+| A stop warns of a colleague exactly when they stop there too, with a gap or a closed run above it on their own route. It names each once, in the crew's order, and never the slip's owner. | slip.stet, fault.stet |
+| A stop warns of a run exactly when it's in the unswept box and ends there, and keeps the box's order. | slip.stet, sheet.stet |
+| Nobody waits unwarned for a colleague who has a fault on the way there. Anyone who has a fault is warned of at the base on every other slip. | safety.stet |
+| The leader is told that an open run has no open way exactly when no unbroken route of open runs, from a lift to the base, could include it. Each of her two lines has just the runs described above. | stranded.stet |
+| A sheet that's "Ready to print" has no warnings, for the leader or on any slip. | verdict.stet |
 | One junction leads to another exactly when a chain of runs, open or not, joins them. | mountain.stet |
 | Adding a run drops just the runs that can't be skied on one descent with it, which are the ones that its offer warns of. The lift stays if it serves that run, and otherwise becomes the Summit Chair. | route.stet, advice.stet |
 | Picking a lift drops just the runs that it doesn't serve. Adding, removing and picking a lift never put a run out of its patroller's reach. | route.stet |
@@ -74,19 +79,20 @@ These are **only tested**:
 
 - **Where the proofs stop.** How a name is tidied, which names are blank or read alike, and that two
   numbered headings never do; the order of the faults and the waits, and that none is listed twice;
-  the counts in a verdict that isn't "Ready to print"; that a way is suggested when there is one, and
-  that it's the best; the sample's routes; and the exact times. The times are checked against
-  patrollers who know nothing but their slips.
+  the order of the runs in a "No open way" line; the counts in a verdict that isn't "Ready to print";
+  that a way is suggested when there is one, and that it's the best; the sample's routes; and the
+  exact times. The times are checked against patrollers who know nothing but their slips.
 - **The page:** its drawing and controls, the refusal of a closed run, the rehearsal, saving, undo
   and the change of day. paper/form.tests makes random sessions of edits to the runs, routes, lifts,
   names, crew and start, with undo, redo, reloads and new days. After each step it compares the slips,
-  the unswept box, the faults and the verdict with a plain model, in model.tests. test/crash.py checks
-  that edits outlast a browser that's killed three seconds later.
+  the unswept box, the warnings, the faults and the verdict with a plain model, in model.tests.
+  paper/warnings.tests checks the warnings' words and their order, and the choice of "it" or "them".
+  test/crash.py checks that edits outlast a browser that's killed three seconds later.
 - **The paper.** test/paper.py prints the built page to PDF in Chromium, on A4 and Letter, with crews
   of up to 14. It checks that all of the preview's text is there in black and white, that no slip is
-  split across pages, and that the first page has the faults and the unswept box, under a black
-  banner. paper/printout.tests measures that banner and the boxes for initials. No real printer has
-  been tried.
+  split across pages, and that the first page has the faults, the "No open way" lines and the unswept
+  box, under a black banner. It also checks that a slip's warnings stand out from its waits.
+  paper/printout.tests measures that banner and the boxes for initials. No real printer has been tried.
 
 One rule is **checked at run time**: a saved plan in which a route climbs is refused as it's read.
 
@@ -96,7 +102,8 @@ One rule is **checked at run time**: a saved plan in which a route climbs is ref
   runs reach it, and someone who starts partway down waits there for those above. Nobody waits for a
   colleague who only starts at a junction, or who reaches it across a gap.
 - A closed run stays on its routes, flagged, until the leader reroutes them, and colleagues still
-  wait for whoever has it. A closed run can't be added to a route.
+  wait for whoever has it. The times and the rehearsal still have them ski it. A closed run can't be
+  added to a route.
 - Adding a run, or picking a lower lift, drops the runs that can't be skied on the same descent.
   Adding one that the patroller's lift doesn't serve moves them to the Summit Chair. A notice says so.
 - All that's typed in one visit to a field is one step to undo.
@@ -122,6 +129,8 @@ One rule is **checked at run time**: a saved plan in which a route climbs is ref
   the sheet can't tell which Sam is which.
 - A heading can end in two numbers: "Sam", "Sam" and "Sam (3)" on slips 3 to 5 are printed as
   "Sam (3)", "Sam (4)" and "Sam (3) (5)".
+- A slip that's taller than a page is split. Its height is only estimated, and only one with warnings
+  is set in columns, so a dozen people on one long route, or many very long names, can still do that.
 
 ## The code
 
