@@ -45,6 +45,40 @@ box, the open runs that no route can sweep, whether or not anyone has them.
 Runs are named in the unswept box's order, and a line with no names is left off. A slip that has
 warnings and would be nearly a page tall is set across the page in columns, so that it isn't split.
 
+## Early laps
+
+A short crew skis some runs early, ropes them off, and rides back up for the sweep. Each patroller may
+have one early lap, which is a second route from a lift to the base. It's edited, undone, saved and
+carried to tomorrow as a sweep route is, and an edit to one lap never changes the other. With no early
+lap, the form has none of what follows.
+
+- **"Add an early lap"** starts it as the unbroken route of open runs that has the most unswept runs.
+  Ties go to the fewest minutes of skiing, and then to the first differing run, in the unswept box's
+  order. With no such route, it's the Summit Chair and no runs.
+- **Ropes.** An open run that's only on early laps is roped, and isn't unswept. Everyone who has it is
+  told "Rope off Tea Road" directly before it, with a box for initials. Any other open run on an early
+  lap reads "Meadow (stays open)", with no box. The map marks roped runs.
+- **A slip** stays one piece, with the early lap first. "New route" compares both laps with yesterday's.
+- **Waits** hold within each lap, so nobody waits for someone's other lap. In place of that, every slip
+  says before its sweep's first stop, "Hold until the leader radios that the early lap is down."
+- **Warnings.** "May not get here" works within each lap too, but a fault on someone's early lap counts
+  as above all their sweep stops, even the first. "Unswept above" appears on both laps.
+- **Faults** on an early lap are listed first, each beginning "Early lap: ". The verdict counts both
+  laps, and a closed run once.
+- **Times.** The sweep's come from sweep routes alone. The early lap is timed the same way, but ends at
+  the start time less the longest ride that anyone on it then takes to their sweep. The Summit Chair
+  takes 12 minutes, the Raven Chair 9 and the Larch T-bar 6. A gap on either lap leaves off all times.
+- **The rehearsal** plays the early lap first, and no guest passes a rope once it's up.
+
+The leader's part has these lines after the faults. One with nothing to name is left off.
+
+- **"Early lap: Bashir and Esme, 15:22 to 15:48"**, in the crew's order.
+- **"Roped: Tea Road 15:31 and Snowshoe 15:37"**, in the unswept box's order, with the early lap's time
+  at each top.
+- **"Shut the Larch T-bar to guests by 15:25."** This is for each lift whose top has open runs leaving
+  it, all of them roped. The time is the early lap's there, less the ride. Without times it's "Shut the
+  Larch T-bar to guests early."
+
 ## The rules
 
 These are **proved** of what the sheet is worked out to say, for every plan. No proof covers what the
