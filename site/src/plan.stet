@@ -5,7 +5,10 @@ import ./mountain { Run }
 import ./names { as_read, earlier_place, is_same_person, tidied, told_apart }
 import ./route { Route }
 
-pub data Patroller { name: Text, route: Route }
+// A short crew skis some runs early, ropes them off, and rides back up for the sweep.
+pub type Lap = early | sweep
+
+pub data Patroller { name: Text, route: Route, early_lap: Route? = none }
 
 // A patroller is known by their place in `crew`, since names may be blank or the same.
 pub data Plan { crew: List<Patroller>, closed: List<Run>, start: TimeOfDay }
@@ -34,6 +37,17 @@ pub fn Plan.sample() -> Plan {
   }
 }
 
+pub fn Patroller.route_on(self, lap: Lap) -> read Route? {
+  match lap {
+    :early => @early_lap
+    :sweep => @route
+  }
+}
+
+pub fn Patroller.skis(self, lap: Lap, run: Run) -> Bool {
+  @route_on(lap) is some(route) and route.runs.has(run)
+}
+
 pub fn Plan.is_open(self, run: Run) -> Bool { not @closed.has(run) }
 
 // Closing a run takes it off nobody's route. The sheet flags it there, and the leader decides.
@@ -45,6 +59,12 @@ pub fn Plan.set_open(edit self, run: Run, is_open: Bool) {
   claim identical(self, Plan { ..old self, closed: @closed })
 
   @closed = Run.all.filter(other => if other == run { not is_open } else { @closed.has(other) })
+}
+
+pub fn Plan.is_skied(self, lap: Lap, run: Run) -> Bool { @crew.any(it => it.skis(lap, run)) }
+
+pub fn Plan.is_unswept(self, run: Run) -> Bool {
+  @is_open(run) and not @is_skied(:sweep, run) and not @is_skied(:early, run)
 }
 
 // Who has this run on their route.
@@ -85,7 +105,7 @@ pub fn Plan.names(self) -> List<Text> {
 }
 
 // People ski their route from habit, so a slip is stamped "New route" unless its owner can be
-// picked out on yesterday's sheet, and had the same route there.
+// picked out on yesterday's sheet, and had the same routes there, on both laps.
 pub fn Plan.stamps(self, yesterday: Plan) -> List<Bool> {
   claim result.size == @crew.size
   claim every who, patroller in @crew {
@@ -93,6 +113,7 @@ pub fn Plan.stamps(self, yesterday: Plan) -> List<Bool> {
       is_same_person(@readings(), who, yesterday.readings(), then)
         and earlier.route.lift == patroller.route.lift
         and earlier.route.runs == patroller.route.runs
+        and earlier.early_lap == patroller.early_lap
     }
   }
 
@@ -100,6 +121,7 @@ pub fn Plan.stamps(self, yesterday: Plan) -> List<Bool> {
   List.filled_by(@crew.size, who => {
     then = earlier_place(readings, who, earlier_readings) else return true
     yesterday.crew[then].route != @crew[who].route
+      or yesterday.crew[then].early_lap != @crew[who].early_lap
   })
 }
 

@@ -93,3 +93,12 @@ test "a name in any script is printed as it was typed, joiners and all" {
   expect printed([name]) == [name]
   expect printed(["Mary\tAnn"]) == ["Mary Ann"]
 }
+
+test "an early lap that's added, changed or removed stamps just its owner's slip" {
+  laps: List<Route?> = [none, Route(:summit_chair), Route(:larch_tow), Route(:larch_tow, [:meadow])]
+  (before, after) = (each(0..4), each(0..4))
+  var yesterday = Plan.sample(), today = Plan.sample()
+  yesterday.crew[1].early_lap = laps[before]
+  today.crew[1].early_lap = laps[after]
+  expect today.stamps(yesterday) == [false, before != after, false, false, false, false]
+}
