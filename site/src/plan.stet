@@ -6,7 +6,10 @@ import ./names { as_read, earlier_place, is_same_person, tidied, told_apart }
 import ./route { Route }
 
 // A short crew skis some runs early, ropes them off, and rides back up for the sweep.
-pub type Lap = early | sweep
+pub table Lap | route_label: Str {
+  early | "early lap"
+  sweep | "route"
+}
 
 pub data Patroller { name: Text, route: Route, early_lap: Route? = none }
 
@@ -46,6 +49,13 @@ pub fn Patroller.route_on(self, lap: Lap) -> read Route? {
 
 pub fn Patroller.skis(self, lap: Lap, run: Run) -> Bool {
   @route_on(lap) is some(route) and route.runs.has(run)
+}
+
+pub fn Patroller.set_route(edit self, lap: Lap, route: Route) {
+  match lap {
+    :early => @early_lap = route
+    :sweep => @route = route
+  }
 }
 
 pub fn Plan.is_open(self, run: Run) -> Bool { not @closed.has(run) }

@@ -1,5 +1,6 @@
 // Helpers that read the page back, for the page tests.
 import test_tabs { BrowserTab, css, role }
+import ./plan { Lap }
 
 // Each line of the slip that has this number.
 pub fn slip_lines(tab: BrowserTab, number: Int) -> List<Text> {
@@ -39,7 +40,9 @@ pub fn faults(tab: BrowserTab) -> List<Text> { tab.texts(css(".faults li")) }
 
 pub fn verdict(tab: BrowserTab) -> Text { tab.texts(css(".verdict")).join("") }
 
-pub fn chain(tab: BrowserTab, number: Int) -> List<Text> { tab.texts(css("#chain-{number} > li")) }
+pub fn chain(tab: BrowserTab, number: Int) -> List<Text> { tab.texts(css("#chain-sweep-{number} > li")) }
+
+pub fn early_chain(tab: BrowserTab, number: Int) -> List<Text> { tab.texts(css("#chain-early-{number} > li")) }
 
 // Opens a closed run or closes an open one, and goes back to the routes.
 pub fn flip_run(tab: BrowserTab, run: Str) {
@@ -48,7 +51,13 @@ pub fn flip_run(tab: BrowserTab, run: Str) {
   tab.click("Edit routes")
 }
 
-pub fn pick_lift(tab: BrowserTab, name: Str, lift: Str) {
-  tab.click("{name}’s lift")
+pub fn pick_lift(tab: BrowserTab, name: Str, lift: Str, lap: Lap = :sweep) {
+  tab.click(if lap == :early { "{name}’s early lift" } else { "{name}’s lift" })
   tab.click(role(:option, lift))
+}
+
+// From the sample, this has Anouk rope off Tea Road and Snowshoe.
+pub fn cover_for_finn(tab: BrowserTab) {
+  tab.click("Take Finn off the sweep")
+  tab.click("Add an early lap for Anouk")
 }

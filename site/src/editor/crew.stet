@@ -1,8 +1,9 @@
 // Whose route is being edited, and the edits that the list of routes and the map share.
 import widgets/toasts
+import ../advice
 import ../desk
 import ../mountain { Lift, Run }
-import ../plan { Patroller }
+import ../plan { Lap, Patroller }
 import ../route { Route }
 import ../words { run_names }
 
@@ -11,6 +12,7 @@ const colors: [Literal; 8] = [
 ]
 
 var last_chosen: Size = 0
+var last_lap = Lap.sweep
 
 // The crew can shrink under the choice, which then falls to the last of them.
 pub live chosen: Size? = if desk.plan.crew.is_empty() {
@@ -19,68 +21,97 @@ pub live chosen: Size? = if desk.plan.crew.is_empty() {
   min(@last_chosen, desk.plan.crew.size - 1)
 }
 
+// An early lap can go too, and then the choice falls to the sweep.
+pub live chosen_lap: Lap = if @chosen is some(who) and desk.plan.crew[who].early_lap is not none {
+  @last_lap
+} else {
+  :sweep
+}
+
 pub fn color(who: Size) -> Literal { colors[who % colors.size] }
 
-pub fn choose(who: Size) { @last_chosen = who }
+pub fn choose(who: Size, lap: Lap) {
+  @last_chosen = who
+  @last_lap = lap
+}
+
+pub fn is_chosen(who: Size, lap: Lap) -> Bool { @chosen == who and @chosen_lap == lap }
 
 pub fn add_patroller() {
   desk.change(it => it.crew.push(Patroller { name: "", route: Route(:summit_chair) }))
-  choose(desk.plan.crew.size - 1)
+  choose(desk.plan.crew.size - 1, :sweep)
   Window.focus("name-{@last_chosen}")
 }
 
 pub fn remove_patroller(who: Size) {
   toasts.show("{desk.names[who]} is off the sweep.")
+  if @chosen == who { @last_lap = :sweep }
   if who < @last_chosen { @last_chosen -= 1 }
   desk.change(it => _ = it.crew.remove(who))
 }
 
+pub fn add_early_lap(who: Size) {
+  choose(who, :early)
+  route = advice.best_early_lap(desk.plan)
+  desk.change(it => it.crew[who].set_route(:early, route))
+  Window.focus("early-lap-{who}")
+}
+
+pub fn remove_early_lap(who: Size) { desk.change(it => it.crew[who].early_lap = none) }
+
 pub fn rename(who: Size, name: Str) {
-  choose(who)
+  choose(who, :sweep)
   desk.type_in(it => it.crew[who].name = name)
 }
 
-// Puts a run on the chosen patroller's route, or takes it off if it's there already.
+// Puts a run on the chosen route, or takes it off if it's there already.
 pub fn toggle_run(run: Run) {
   who = @chosen else return toasts.show("Add a patroller first.")
-  if desk.plan.crew[who].route.runs.has(run) {
-    remove_run(who, run)
+  lap = @chosen_lap
+  if desk.plan.crew[who].skis(lap, run) {
+    remove_run(who, lap, run)
   } else if desk.plan.is_open(run) {
-    add_runs(who, [run])
+    add_runs(who, lap, [run])
   } else {
     toasts.show("{run.label} is closed. Open it first.")
   }
 }
 
-pub fn remove_run(who: Size, run: Run) { change_route(who, it => it.remove(run)) }
+pub fn remove_run(who: Size, lap: Lap, run: Run) { change_route(who, lap, it => it.remove(run)) }
 
-pub fn add_runs(who: Size, runs: [Run]) {
-  before = copy desk.plan.crew[who].route
-  change_route(who, it => {
+pub fn add_runs(who: Size, lap: Lap, runs: [Run]) {
+  before = route_of(who, lap)
+  change_route(who, lap, it => {
     for run in runs { it.add(run) }
   })
 
-  tell_of_dropped_runs(who, before)
+  tell_of_dropped_runs(who, lap, before)
 
-  lift = desk.plan.crew[who].route.lift
-  if lift != before.lift { toasts.show("{desk.names[who]} now rides the {lift.label}.") }
+  lift = route_of(who, lap).lift
+  purpose = if lap == :early { " to the early lap" } else { "" }
+  if lift != before.lift { toasts.show("{desk.names[who]} now rides the {lift.label}{purpose}.") }
 }
 
-pub fn ride(who: Size, lift: Lift) {
-  before = copy desk.plan.crew[who].route
-  change_route(who, it => it.ride(lift))
-  tell_of_dropped_runs(who, before)
+pub fn ride(who: Size, lap: Lap, lift: Lift) {
+  before = route_of(who, lap)
+  change_route(who, lap, it => it.ride(lift))
+  tell_of_dropped_runs(who, lap, before)
 }
 
-fn change_route(who: Size, make_change: fn(edit Route)) {
-  choose(who)
-  desk.change(it => make_change(edit it.crew[who].route))
+fn route_of(who: Size, lap: Lap) -> Route {
+  desk.plan.crew[who].route_on(lap) else panic("only a lap that's there has controls")
 }
 
-fn tell_of_dropped_runs(who: Size, before: Route) {
-  kept = desk.plan.crew[who].route.runs
-  dropped = before.runs.filter(run => not kept.has(run))
+fn change_route(who: Size, lap: Lap, make_change: fn(edit Route)) {
+  choose(who, lap)
+  var route = route_of(who, lap)
+  make_change(edit route)
+  desk.change(it => it.crew[who].set_route(lap, route))
+}
+
+fn tell_of_dropped_runs(who: Size, lap: Lap, before: Route) {
+  dropped = before.runs.filter(run => not desk.plan.crew[who].skis(lap, run))
   if not dropped.is_empty() {
-    toasts.show("{run_names(dropped)} came off {desk.names[who]}’s route.")
+    toasts.show("{run_names(dropped)} came off {desk.names[who]}’s {lap.route_label}.")
   }
 }

@@ -4,7 +4,7 @@ import widgets/menus { Menu, MenuItem }
 import ../advice
 import ../desk
 import ../mountain { Lift, Run }
-import ../plan { Patroller }
+import ../plan { Lap, Patroller }
 import ../route { Leg, Route }
 import ../words { run_names }
 import ./crew
@@ -14,15 +14,26 @@ pub view RoutesPanel() {
   <p class="hint">
     if crew.chosen is some(who) {
       "Click a run on the map to put it on "
-      <b>"{desk.names[who]}’s"</b>
-      " route, or take it off. Pick a number to edit another."
+      if crew.chosen_lap == :early {
+        <b>"{desk.names[who]}’s early lap"</b>
+      } else if desk.plan.crew[who].early_lap is not none {
+        <b>"{desk.names[who]}’s sweep"</b> " route"
+      } else {
+        <b>"{desk.names[who]}’s"</b> " route"
+      }
+      ", or take it off. Pick a number to edit another."
     } else {
       "Nobody is on the sweep yet."
     }
   </p>
   <ol class="routes" tabindex="-1">
     for who, patroller in desk.plan.crew key who {
-      <RouteRow who={who} patroller={patroller} name={desk.names[who]}/>
+      <li class="route" style.--own={crew.color(who)} tabindex="-1">
+        <SweepRow who={who} patroller={patroller} name={desk.names[who]}/>
+        if patroller.early_lap is some(route) {
+          <EarlyRow who={who} route={route} name={desk.names[who]}/>
+        }
+      </li>
     }
   </ol>
   <footer>
@@ -42,19 +53,19 @@ pub view RoutesPanel() {
 }
 
 // The focus doesn't choose a row, since it passes through others on its way to the map.
-view RouteRow(who: Size, patroller: Patroller, name: Text) {
-  <li
-    class="route"
-    class.chosen={crew.chosen == who}
-    style.--own={crew.color(who)}
+view SweepRow(who: Size, patroller: Patroller, name: Text) {
+  // A double click on "Add an early lap" leaves the new lap chosen.
+  <div
+    class="lap sweep"
+    class.chosen={crew.is_chosen(who, :sweep)}
     tabindex="-1"
-    on.mousedown={crew.choose(who)}
+    on.mousedown={if event.click_count < 2 { crew.choose(who, :sweep) }}
   >
     <button
       class="plain bib"
       aria-label="Edit {name}’s route"
-      aria-pressed={crew.chosen == who}
-      on.click={crew.choose(who)}
+      aria-pressed={crew.is_chosen(who, :sweep)}
+      on.click={crew.choose(who, :sweep)}
     >
       "{who + 1}"
     </button>
@@ -68,23 +79,19 @@ view RouteRow(who: Size, patroller: Patroller, name: Text) {
       on.focus={desk.enter_field()}
       on.input={crew.rename(who, value)}
     />
-    // A plain <select> would ride each lift that the arrow keys pass, and drop runs for it.
-    <menus.Select class="lift" aria-label="{name}’s lift">
-      view label() { {patroller.route.lift.label} }
-      for lift in Lift.all {
-        <menus.Option selected={lift == patroller.route.lift} on.click={crew.ride(who, lift)}>
-          {lift.label}
-        </menus.Option>
-      }
-    </menus.Select>
-    <ol class="chain" id="chain-{who + 1}" aria-label="{name}’s route" tabindex="-1">
-      for leg in patroller.route.legs() key leg.from {
-        <Link who={who} name={name} route={patroller.route} leg={leg}/>
-      }
-    </ol>
+    <RouteControls who={who} lap={:sweep} name={name} route={patroller.route}/>
+    if patroller.early_lap is none {
+      <button
+        class="ghost add-lap"
+        aria-label="Add an early lap for {name}"
+        on.click={if event.click_count < 2 { crew.add_early_lap(who) }}
+      >
+        "Add an early lap"
+      </button>
+    }
     // This doesn't choose the row. The second half of a double click would land on the next one.
     <button
-      class="ghost icon small"
+      class="ghost icon small take-off"
       aria-label="Take {name} off the sweep"
       data-tip="Take off the sweep"
       on.mousedown={event.stop_propagation()}
@@ -92,42 +99,97 @@ view RouteRow(who: Size, patroller: Patroller, name: Text) {
     >
       <Icon name={icons.user_minus}/>
     </button>
-  </li>
+  </div>
 }
 
-view Link(who: Size, name: Text, route: Route, leg: Leg) {
+view EarlyRow(who: Size, route: Route, name: Text) {
+  <div
+    class="lap early"
+    class.chosen={crew.is_chosen(who, :early)}
+    tabindex="-1"
+    on.mousedown={crew.choose(who, :early)}
+  >
+    <button
+      class="plain lap-name"
+      id="early-lap-{who}"
+      aria-label="Edit {name}’s early lap"
+      aria-pressed={crew.is_chosen(who, :early)}
+      on.click={crew.choose(who, :early)}
+    >
+      <Icon name={icons.corner_down_right}/>"Early lap"
+    </button>
+    <RouteControls who={who} lap={:early} name={name} route={route}/>
+    <button
+      class="ghost icon small take-off"
+      aria-label="Remove {name}’s early lap"
+      data-tip="Remove the early lap"
+      on.mousedown={event.stop_propagation()}
+      on.click={if event.click_count < 2 { crew.remove_early_lap(who) }}
+    >
+      <Icon name={icons.trash_2}/>
+    </button>
+  </div>
+}
+
+view RouteControls(who: Size, lap: Lap, name: Text, route: Route) {
+  // A plain <select> would ride each lift that the arrow keys pass, and drop runs for it.
+  <menus.Select class="lift" aria-label="{whose(name, lap)} lift">
+    view label() { {route.lift.label} }
+    for lift in Lift.all {
+      <menus.Option selected={lift == route.lift} on.click={crew.ride(who, lap, lift)}>
+        {lift.label}
+      </menus.Option>
+    }
+  </menus.Select>
+  <ol
+    class="chain"
+    id="chain-{lap.name}-{who + 1}"
+    aria-label="{name}’s {lap.route_label}"
+    tabindex="-1"
+  >
+    for leg in route.legs() key leg.from {
+      <Link who={who} lap={lap} name={name} route={route} leg={leg}/>
+    }
+  </ol>
+}
+
+fn whose(name: Str, lap: Lap) -> Text {
+  if lap == :early { "{name}’s early" } else { "{name}’s" }
+}
+
+view Link(who: Size, lap: Lap, name: Text, route: Route, leg: Leg) {
   if leg.run is some(run) {
     is_open = desk.plan.is_open(run)
     <li class="chain-link" class.broken={not is_open}>
-      <Menu class="plain" aria-label="Swap {run.label} on {name}’s route">
+      <Menu class="plain" aria-label="Swap {run.label} on {name}’s {lap.route_label}">
         view label() {
           if is_open { {run.label} } else { "Closed: " <s>{run.label}</s> }
         }
-        <NextRuns who={who} route={route} leg={leg}/>
+        <NextRuns who={who} lap={lap} route={route} leg={leg}/>
       </Menu>
       <button
         class="plain remove"
-        aria-label="Remove {run.label} from {name}’s route"
-        on.click={crew.remove_run(who, run)}
+        aria-label="Remove {run.label} from {name}’s {lap.route_label}"
+        on.click={crew.remove_run(who, lap, run)}
       >
         <Icon name={icons.x}/>
       </button>
     </li>
   } else {
     <li class="chain-link broken">
-      <Menu class="plain" aria-label="Fill {name}’s gap from {leg.from.label}">
+      <Menu class="plain" aria-label="Fill {whose(name, lap)} gap from {leg.from.label}">
         view label() {
           "Gap: {leg.from.label} to {leg.to.label}" <Icon name={icons.chevron_down}/>
         }
-        <NextRuns who={who} route={route} leg={leg}/>
-        <WholeWay who={who} gap={leg}/>
+        <NextRuns who={who} lap={lap} route={route} leg={leg}/>
+        <WholeWay who={who} lap={lap} gap={leg}/>
       </Menu>
     </li>
   }
 }
 
 // The open runs that could take a leg's place, each with what choosing it would cost.
-view NextRuns(who: Size, route: Route, leg: Leg) {
+view NextRuns(who: Size, lap: Lap, route: Route, leg: Leg) {
   live runs =
     Run.all.filter(run => run.top == leg.from and leg.run != run and desk.plan.is_open(run))
 
@@ -138,7 +200,7 @@ view NextRuns(who: Size, route: Route, leg: Leg) {
   }
   for run in @runs {
     displaced = advice.displaced(route, run)
-    <MenuItem on.click={crew.add_runs(who, [run])}>
+    <MenuItem on.click={crew.add_runs(who, lap, [run])}>
       <span class="offer">
         <GradeMark grade={run.grade}/><b>{run.label}</b>
         if desk.sheet.unswept.has(run) { " " <em>"unswept"</em> }
@@ -151,11 +213,11 @@ view NextRuns(who: Size, route: Route, leg: Leg) {
   }
 }
 
-view WholeWay(who: Size, gap: Leg) {
+view WholeWay(who: Size, lap: Lap, gap: Leg) {
   match advice.best_way(desk.plan, gap) {
     none => <p class="menu-note">"No open runs lead on to {gap.to.label}."</p>
     some(way) => if way.size > 1 {
-      <MenuItem on.click={crew.add_runs(who, way)}>
+      <MenuItem on.click={crew.add_runs(who, lap, way)}>
         <span class="offer"><b>"Fill the whole gap"</b><small>{run_names(way)}</small></span>
       </MenuItem>
     }

@@ -1,6 +1,7 @@
 import test_tabs { css, open_tab }
 import ../reading {
-  chain, faults, flip_run, pick_lift, slip_legs, slip_lines, slip_names, unswept, verdict,
+  chain, cover_for_finn, early_chain, faults, flip_run, pick_lift, slip_legs, slip_lines,
+  slip_names, unswept, verdict,
 }
 
 with test_tabs
@@ -134,4 +135,47 @@ test "a patroller is picked by a click in their row, or by an edit to it from th
   tab.focus("Anouk’s lift")
   for key in ["down", "down", "enter"] { tab.press(key) }
   expect tab.texts(css(".hint b")) == ["Anouk’s"]
+}
+
+test "an early lap is edited in all the same ways, and neither lap's edits reach the other" {
+  tab = open_tab("/")
+  sweep = chain(tab, 1)
+  cover_for_finn(tab)
+  expect early_chain(tab, 1) == ["Tea Road", "Snowshoe", "Meadow"]
+  expect tab.texts(css(".early .lift")) == ["Larch T-bar"]
+  expect not tab.is_visible("Add an early lap for Anouk")
+
+  tab.click("Swap Snowshoe on Anouk’s early lap")
+  tab.click(css(".offer b", text: "Main Street"))
+  expect tab.is_visible("Snowshoe and Meadow came off Anouk’s early lap.")
+  tab.click("High Road on the map")
+  expect tab.is_visible("Anouk now rides the Summit Chair to the early lap.")
+  pick_lift(tab, "Anouk", "Raven Chair", lap: :early)
+  tab.click("Fill Anouk’s early gap from Raven Knob")
+  tab.click(css(".offer b", text: "Fill the whole gap"))
+  tab.click("Remove Lantern from Anouk’s early lap")
+  early = early_chain(tab, 1)
+  expect early == ["Wingtip", "Gap: Bowl Floor to Midway Hut", "Main Street"]
+  expect chain(tab, 1) == sweep
+
+  pick_lift(tab, "Anouk", "Larch T-bar")
+  tab.click("Main Street on the map")
+  expect chain(tab, 1) == ["Gap: Larch Top to Midway Hut", "Main Street"]
+  expect early_chain(tab, 1) == early
+}
+
+test "the page says which lap the map edits, which is the sweep once the early lap has gone" {
+  tab = open_tab("/")
+  tab.double_click("Add an early lap for Cleo")
+  expect tab.texts(css(".hint b")) == ["Cleo’s early lap"]
+  tab.click("Edit Cleo’s route")
+  expect tab.texts(css(".hint b")) == ["Cleo’s sweep"] and tab.count(css(".lap.early.chosen")) == 0
+  tab.press_in("Edit Cleo’s early lap", "enter")
+  expect tab.count(css(".lap.early.chosen")) == 1 and tab.count(css(".lap.sweep.chosen")) == 0
+  expect tab.texts(css(".piste[aria-pressed=true] .run-name")) == ["Tea Road", "Main Street"]
+
+  tab.click(each("Undo", "Remove Cleo’s early lap"))
+  expect tab.texts(css(".hint b")) == ["Cleo’s"]
+  tab.press_in("Home Run on the map", "enter")
+  expect chain(tab, 3) == ["Headwall", "The Gully", "Gap: Creek Bridge to Base"]
 }

@@ -24,7 +24,7 @@ pub view TrailMap(step: Step) {
 
 view Piste(run: Run, step: Step) {
   live is_open = desk.plan.is_open(run)
-  live is_on_route = crew.chosen is some(who) and desk.plan.crew[who].route.runs.has(run)
+  live is_on_route = crew.chosen is some(who) and desk.plan.crew[who].skis(crew.chosen_lap, run)
   live path = Curve(run).path()
 
   // Doing this twice doesn't bring back the runs that were dropped, so repeats are ignored.
