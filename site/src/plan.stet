@@ -7,8 +7,8 @@ import ./route { Route }
 
 // A short crew skis some runs early, ropes them off, and rides back up for the sweep.
 pub table Lap | route_label: Str {
-  early | "early lap"
-  sweep | "route"
+  early       | "early lap"
+  sweep       | "route"
 }
 
 pub data Patroller { name: Text, route: Route, early_lap: Route? = none }

@@ -40,9 +40,13 @@ pub fn faults(tab: BrowserTab) -> List<Text> { tab.texts(css(".faults li")) }
 
 pub fn verdict(tab: BrowserTab) -> Text { tab.texts(css(".verdict")).join("") }
 
-pub fn chain(tab: BrowserTab, number: Int) -> List<Text> { tab.texts(css("#chain-sweep-{number} > li")) }
+pub fn chain(tab: BrowserTab, number: Int) -> List<Text> {
+  tab.texts(css("#chain-sweep-{number} > li"))
+}
 
-pub fn early_chain(tab: BrowserTab, number: Int) -> List<Text> { tab.texts(css("#chain-early-{number} > li")) }
+pub fn early_chain(tab: BrowserTab, number: Int) -> List<Text> {
+  tab.texts(css("#chain-early-{number} > li"))
+}
 
 // Opens a closed run or closes an open one, and goes back to the routes.
 pub fn flip_run(tab: BrowserTab, run: Str) {

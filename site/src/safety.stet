@@ -47,7 +47,8 @@ pub proof fn nobody_waits_unwarned(plan: Plan, sheet: Sheet, who: Size, at: Size
 
 proof fn a_fault_is_above_or_below(plan: Plan, fault: Fault, run: Run) {
   require is_fault(plan, fault) and plan.crew[fault.who].route.runs.has(run)
-  claim has_trouble_above(plan, fault.who, run.bottom) or run.bottom.height >= fault.leg.from.height
+  claim has_trouble_above(plan, fault.who, :sweep, run.bottom)
+    or run.bottom.height >= fault.leg.from.height
 
   prove has_leg(plan.crew[fault.who].route, Leg { from: run.top, to: run.bottom, run })
 }
@@ -66,7 +67,7 @@ pub proof fn trouble_is_known_at_the_base(plan: Plan, sheet: Sheet, who: Size, f
 
 proof fn a_fault_is_above_the_base(plan: Plan, fault: Fault) {
   require is_fault(plan, fault)
-  claim has_trouble_above(plan, fault.who, :base)
+  claim has_trouble_above(plan, fault.who, :sweep, :base)
 
   legs = plan.crew[fault.who].route.legs()
   prove legs.last() is some(leg) and legs.has(leg) and leg.to == :base

@@ -30,9 +30,7 @@ pub fn Sheet.new(plan: Plan) -> Sheet {
   claim is_right_sheet(result, plan)
   claim warns_rightly(result, plan)
 
-  unswept =
-    Run.all.filter(run => plan.is_open(run) and not plan.crew.any(it => it.route.runs.has(run)))
-
+  unswept = Run.all.filter(run => plan.is_unswept(run))
   slips = List.filled_by(plan.crew.size, who => Slip(plan, unswept, who))
   prove every run: Run {
     slips.any(slip => slip.legs.any(leg => leg.run == run))

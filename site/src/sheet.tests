@@ -23,8 +23,8 @@ test "gaps and closed runs are faults of each route that has them" {
   plan.crew[5].route.remove(:meadow)
   skyline = Leg { from: :summit, to: :saddle, run: :skyline }
   expect Sheet(plan).faults == [
-    Fault { who: 0, leg: skyline },
-    Fault { who: 1, leg: skyline },
-    Fault { who: 5, leg: Leg { from: :beaver_pond, to: :base } },
+    Fault { who: 0, lap: :sweep, leg: skyline },
+    Fault { who: 1, lap: :sweep, leg: skyline },
+    Fault { who: 5, lap: :sweep, leg: Leg { from: :beaver_pond, to: :base } },
   ]
 }

@@ -36,7 +36,7 @@ pub spec fn has_right_waits(stop: Stop, crew: [Patroller], owner: Int) -> Bool {
 pub spec fn has_right_warnings(stop: Stop, plan: Plan, unswept: [Run], owner: Int) -> Bool {
   named = stop.may_not_come
   (every who: Size {
-    named.has(who) == (who != owner and has_trouble_above(plan, who, stop.junction))
+    named.has(who) == (who != owner and has_trouble_above(plan, who, :sweep, stop.junction))
   })
     and (every at in 1..named.size { named[at - 1] < named[at] })
     and stop.unswept_above == unswept.filter(run => run.bottom == stop.junction)
@@ -61,7 +61,7 @@ fn Stop.new(plan: Plan, unswept: [Run], owner: Size, junction: Junction) -> Stop
       stop.waits_for.push(Arrival { who, run })
     }
 
-    if may_not_reach(plan, who, junction) { stop.may_not_come.push(who) }
+    if may_not_reach(plan, who, :sweep, junction) { stop.may_not_come.push(who) }
   }
 
   stop

@@ -117,12 +117,16 @@ proof fn no_fault_is_sound(plan: Plan) {
     prove every leg: Leg {
       if leg.run is none { not has_leg(it.route, leg) }
     } by {
-      prove not is_fault(plan, Fault { who, leg })
+      prove not is_fault(plan, Fault { who, lap: :sweep, leg })
     }
 
     is_whole_without_gaps(it.route)
     prove every run in it.route.runs { not plan.closed.has(run) } by {
-      prove not is_fault(plan, Fault { who, leg: Leg { from: run.top, to: run.bottom, run } })
+      prove not is_fault(plan, Fault {
+        who,
+        lap: :sweep,
+        leg: Leg { from: run.top, to: run.bottom, run },
+      })
     }
   }
 }

@@ -89,7 +89,9 @@ pub fn add_runs(who: Size, lap: Lap, runs: [Run]) {
 
   lift = route_of(who, lap).lift
   purpose = if lap == :early { " to the early lap" } else { "" }
-  if lift != before.lift { toasts.show("{desk.names[who]} now rides the {lift.label}{purpose}.") }
+  if lift != before.lift {
+    toasts.show("{desk.names[who]} now rides the {lift.label}{purpose}.")
+  }
 }
 
 pub fn ride(who: Size, lap: Lap, lift: Lift) {

@@ -97,6 +97,7 @@ view Faults(names: [Text], faults: [Fault]) {
       for at, fault in faults key at {
         name = names[fault.who]
         <li>
+          if fault.lap == :early { "Early lap: " }
           if fault.leg.run is some(run) {
             "{name} is sent down {run.label}, which is closed."
           } else {
