@@ -17,11 +17,11 @@ pub table Junction | label: Str     | height: Int {
   base             | "Base"         | 1520
 }
 
-// A patroller rides one of these to the start of a route.
-pub table Lift | label: Str     | top: Junction {
-  summit_chair | "Summit Chair" | :summit
-  raven_chair  | "Raven Chair"  | :raven_knob
-  larch_tow    | "Larch T-bar"  | :larch_top
+// A patroller rides one of these to the start of a route. `minutes` is how long the ride takes.
+pub table Lift | label: Str     | top: Junction | minutes: Int {
+  summit_chair | "Summit Chair" | :summit       | 12
+  raven_chair  | "Raven Chair"  | :raven_knob   | 9
+  larch_tow    | "Larch T-bar"  | :larch_top    | 6
 }
 
 pub table Grade | label: Str     | symbol: Str {

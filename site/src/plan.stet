@@ -77,6 +77,12 @@ pub fn Plan.is_unswept(self, run: Run) -> Bool {
   @is_open(run) and not @is_skied(:sweep, run) and not @is_skied(:early, run)
 }
 
+pub fn Plan.is_roped(self, run: Run) -> Bool {
+  @is_open(run) and not @is_skied(:sweep, run) and @is_skied(:early, run)
+}
+
+pub fn Plan.has_early_lap(self) -> Bool { @crew.any(it => it.early_lap is not none) }
+
 // Who has this run on their route.
 pub fn Plan.sweepers(self, run: Run) -> List<Size> {
   claim every who: Size {

@@ -38,6 +38,8 @@ pub fn no_open_way(tab: BrowserTab) -> List<Text> { tab.texts(css(".stranded p")
 
 pub fn faults(tab: BrowserTab) -> List<Text> { tab.texts(css(".faults li")) }
 
+pub fn early_lap_lines(tab: BrowserTab) -> List<Text> { tab.texts(css(".early-lap p")) }
+
 pub fn verdict(tab: BrowserTab) -> Text { tab.texts(css(".verdict")).join("") }
 
 pub fn chain(tab: BrowserTab, number: Int) -> List<Text> {
@@ -64,4 +66,15 @@ pub fn pick_lift(tab: BrowserTab, name: Str, lift: Str, lap: Lap = :sweep) {
 pub fn cover_for_finn(tab: BrowserTab) {
   tab.click("Take Finn off the sweep")
   tab.click("Add an early lap for Anouk")
+}
+
+// From the sample, this has Bashir and Esme rope off five runs, and both ways down from Larch Top.
+pub fn cover_for_two(tab: BrowserTab) {
+  for name in ["Anouk", "Finn"] { tab.press_in("Take {name} off the sweep", "enter") }
+  for name in ["Bashir", "Esme"] { tab.press_in("Add an early lap for {name}", "enter") }
+}
+
+pub fn rope_off_keyhole(tab: BrowserTab) {
+  flip_run(tab, "Keyhole")
+  tab.click("Add an early lap for Finn")
 }

@@ -9,11 +9,11 @@ pub type Whereabouts = skiing(Run) | waiting(Junction, List<Size>) | done
 
 pub fn whereabouts(slip: Slip, times: Timetable, minute: F64) -> Whereabouts {
   for at, stop in slip.stops {
-    to_come = stop.waits_for.filter(it => minute < F64(times.finishes(it.run)))
+    to_come = stop.waits_for.filter(it => minute < F64(times.finishes(:sweep, it.run)))
     if not to_come.is_empty() { return :waiting(stop.junction, to_come.map(it => it.who)) }
 
     leg = slip.legs.get(at) else break
-    if leg.run is some(run) and minute < F64(times.finishes(run)) { return :skiing(run) }
+    if leg.run is some(run) and minute < F64(times.finishes(:sweep, run)) { return :skiing(run) }
   }
 
   :done
@@ -21,7 +21,7 @@ pub fn whereabouts(slip: Slip, times: Timetable, minute: F64) -> Whereabouts {
 
 // How much of a run is behind its sweepers, from 0 to 1.
 pub fn share_swept(run: Run, times: Timetable, minute: F64) -> F64 {
-  ((minute - F64(times.all_in(run.top))) / F64(run.minutes)).clamp(0.0, 1.0)
+  ((minute - F64(times.all_in(:sweep, run.top))) / F64(run.minutes)).clamp(0.0, 1.0)
 }
 
 // The swept runs that a guest who was left on an unswept one could still come down.

@@ -1,11 +1,19 @@
 // All that the printed form says about a plan.
 import ./fault { Fault, faults_in, is_fault }
-import ./mountain { Run }
+import ./mountain { Lift, Run }
 import ./plan { Plan }
 import ./slip { Slip, has_right_warnings, is_right_slip }
 import ./stranded { Stranded, has_right_runs }
 
-pub data Sheet { slips: List<Slip>, unswept: List<Run>, stranded: Stranded, faults: List<Fault> }
+pub data Sheet {
+  slips: List<Slip>,
+  unswept: List<Run>,
+  roped: List<Run>,
+  // A guest who rode one of these would find a rope across every open way down.
+  lifts_to_shut: List<Lift>,
+  stranded: Stranded,
+  faults: List<Fault>,
+}
 
 // Everyone has a slip, and a run is in the unswept box exactly when it's open and on no slip.
 // The list of faults has all of the plan's, and no others.
@@ -41,5 +49,12 @@ pub fn Sheet.new(plan: Plan) -> Sheet {
     }
   }
 
-  Sheet { slips, unswept, stranded: Stranded(plan), faults: faults_in(plan) }
+  roped = Run.all.filter(run => plan.is_roped(run))
+  lifts_to_shut = Lift.all.filter(lift => is_roped_in(plan, lift))
+  Sheet { slips, unswept, roped, lifts_to_shut, stranded: Stranded(plan), faults: faults_in(plan) }
+}
+
+fn is_roped_in(plan: Plan, lift: Lift) -> Bool {
+  ways_down = Run.all.filter(run => run.top == lift.top and plan.is_open(run))
+  not ways_down.is_empty() and ways_down.all(run => plan.is_roped(run))
 }

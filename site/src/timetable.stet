@@ -1,49 +1,80 @@
-// When the sweep should reach each junction, in minutes after it starts.
+// When each lap should reach each junction, in minutes after the sweep starts. The early lap's are
+// below zero.
 import ./mountain { Junction, Run }
-import ./plan { Plan }
+import ./plan { Lap, Plan }
 import ./route { Leg, has_leg }
 
 // Everyone at a junction waits for its last arrival, so one time serves all who pass through it.
-pub type Timetable { minutes: List<Int> }
+pub type Timetable { early: List<Int>, sweep: List<Int> }
 
 // There's none for an empty crew, or while a route has a gap, which could take any time to cross.
 pub fn Timetable.of(plan: Plan) -> Timetable? {
   claim (result is none)
-    == (plan.crew.is_empty() or any patroller in plan.crew {
-      any leg: Leg { leg.run is none and has_leg(patroller.route, leg) }
+    == (plan.crew.is_empty() or any lap: Lap {
+      any patroller in plan.crew {
+        patroller.route_on(lap) is some(route)
+          and any leg: Leg { leg.run is none and has_leg(route, leg) }
+      }
     })
 
   // Nobody is due to leave a junction before a colleague could have come down into it.
   claim if result is some(times) {
-    times.minutes.size == Junction.all.size and every patroller in plan.crew {
-      every run in patroller.route.runs {
-        times.all_in(run.top) + run.minutes <= times.all_in(run.bottom)
+    times.early.size == Junction.all.size
+      and times.sweep.size == Junction.all.size
+      and every lap: Lap {
+        every run: Run {
+          if plan.is_skied(lap, run) {
+            times.all_in(lap, run.top) + run.minutes <= times.all_in(lap, run.bottom)
+          }
+        }
       }
-    }
   }
 
-  has_gap = plan.crew.any(it => it.route.legs().any(leg => leg.run is none))
-  if has_gap or plan.crew.is_empty() { return none }
+  if has_a_gap(plan, :early) or has_a_gap(plan, :sweep) or plan.crew.is_empty() { return none }
 
+  early = minutes_into(plan, :early)
+  head_start = early[Int(Junction.base)] + longest_ride_back(plan)
+  Timetable { early: early.map(minute => minute - head_start), sweep: minutes_into(plan, :sweep) }
+}
+
+fn has_a_gap(plan: Plan, lap: Lap) -> Bool {
+  plan.crew.any(it => it.route_on(lap) is some(route) and route.legs().any(leg => leg.run is none))
+}
+
+fn longest_ride_back(plan: Plan) -> Int {
+  plan.crew.filter(it => it.early_lap is not none).map(it => it.route.lift.minutes).max() else 0
+}
+
+// For each junction, how long after the lap begins its last arrival comes.
+fn minutes_into(plan: Plan, lap: Lap) -> List<Int> {
   // Junctions are listed from the top down, so the time at a run's top is always known already.
-  var timetable = Timetable { minutes: [] }
+  var minutes = List<Int>()
   for at, junction in Junction.all {
-    invariant timetable.minutes.size == at
+    invariant minutes.size == at
     invariant every run: Run {
-      if Int(run.bottom) < at and plan.crew.any(it => it.route.runs.has(run)) {
-        timetable.minutes[Int(run.top)] + run.minutes <= timetable.minutes[Int(run.bottom)]
+      if Int(run.bottom) < at and plan.is_skied(lap, run) {
+        minutes[Int(run.top)] + run.minutes <= minutes[Int(run.bottom)]
       }
     }
 
-    feeders = Run.all.filter(run => run.bottom == junction and not plan.sweepers(run).is_empty())
-    last_in = feeders.map(run => timetable.finishes(run)).max() else 0
-    timetable.minutes.push(last_in)
+    feeders = Run.all.filter(run => run.bottom == junction and plan.is_skied(lap, run))
+    last_in = feeders.map(run => minutes[Int(run.top)] + run.minutes).max() else 0
+    minutes.push(last_in)
   }
 
-  timetable
+  minutes
 }
 
 // When everyone who's awaited at the junction has come, so that those there can leave.
-pub fn Timetable.all_in(self, junction: Junction) -> Int { @minutes[Int(junction)] }
+pub fn Timetable.all_in(self, lap: Lap, junction: Junction) -> Int {
+  match lap {
+    :early => @early[Int(junction)]
+    :sweep => @sweep[Int(junction)]
+  }
+}
 
-pub fn Timetable.finishes(self, run: Run) -> Int { @all_in(run.top) + run.minutes }
+pub fn Timetable.finishes(self, lap: Lap, run: Run) -> Int { @all_in(lap, run.top) + run.minutes }
+
+// When the first patroller sets off, which is 0 if there's no early lap. Nothing comes down into
+// the summit, so that's the time there, even if nobody starts from it.
+pub fn Timetable.begins(self) -> Int { @all_in(:early, :summit) }

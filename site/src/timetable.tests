@@ -4,7 +4,7 @@ import ./route { Route }
 import ./sheet { Sheet }
 
 test "the sample's times, worked out by hand" {
-  expect Timetable.of(Plan.sample())?.minutes == some([0, 4, 5, 9, 9, 11, 15, 20, 18, 26])
+  expect Timetable.of(Plan.sample())?.sweep == some([0, 4, 5, 9, 9, 11, 15, 20, 18, 26])
 }
 
 test "a plan with a gap, or with no crew, has no times" {
@@ -50,7 +50,7 @@ test "people who obey their slips keep to the timetable, and never get ahead of 
 
   expect set_off.size == crew.sum(it => it.route.runs.size)
   for (_, run), minute in set_off {
-    expect minute == timetable.all_in(run.top)
+    expect minute == timetable.all_in(:sweep, run.top)
     expect set_off.all((key, began) => key.1.bottom != run.top or began + key.1.minutes <= minute)
   }
 }

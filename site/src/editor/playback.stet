@@ -6,7 +6,7 @@ const minutes_a_second = 1.4
 var position = 0.0
 pub var is_playing = false
 
-pub live length = F64(desk.times?.all_in(:base) else 0)
+pub live length = F64(desk.times?.all_in(:sweep, :base) else 0)
 
 // An undo can shorten the sweep while it's being watched.
 pub live minute = min(@position, @length)

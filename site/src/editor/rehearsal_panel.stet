@@ -64,7 +64,7 @@ view Controls() {
 }
 
 view Timeline(who: Size, slip: Slip, times: Timetable) {
-  live percent_a_minute = 100.0 / F64(times.all_in(:base))
+  live percent_a_minute = 100.0 / F64(times.all_in(:sweep, :base))
   live place = whereabouts(slip, times, playback.minute)
 
   <div class="timeline" style.--own={crew.color(who)}>
@@ -74,7 +74,7 @@ view Timeline(who: Size, slip: Slip, times: Timetable) {
       for run in slip.legs.filter_map(leg => leg.run) {
         <span
           title={run.label}
-          style.left="{F64(times.all_in(run.top)) * @percent_a_minute}%"
+          style.left="{F64(times.all_in(:sweep, run.top)) * @percent_a_minute}%"
           style.width="{F64(run.minutes) * @percent_a_minute}%"
         ></span>
       }

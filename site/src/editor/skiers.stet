@@ -14,7 +14,7 @@ pub view Progress(times: Timetable) {
   for run in Run.all.filter(it => desk.plan.is_open(it)) {
     is_unswept = desk.sheet.unswept.has(run)
     swept = if is_unswept { 0.0 } else { share_swept(run, times, playback.minute) }
-    shut: Int? = if is_unswept or @exposed.has(run) { none } else { times.all_in(run.top) }
+    shut: Int? = if is_unswept or @exposed.has(run) { none } else { times.all_in(:sweep, run.top) }
     <path class="swept" d={Curve(run).path()} pathLength="1" stroke-dasharray="{swept} 2"/>
     for at, share in guests(run, playback.minute, shut) key at {
       point = Curve(run).at(share)

@@ -1,6 +1,9 @@
 // What the form says of an early lap. Each test starts from the sample plan.
-import test_tabs { open_tab }
-import ../reading { cover_for_finn, early_chain, faults, flip_run, slip_warnings, verdict }
+import test_tabs { css, open_tab }
+import ../reading {
+  cover_for_finn, cover_for_two, early_chain, early_lap_lines, faults, flip_run, rope_off_keyhole,
+  slip_warnings, verdict,
+}
 
 with test_tabs
 
@@ -10,6 +13,9 @@ test "a gap on an early lap is a fault, and is above all of its owner's sweep st
   tab.click("Remove Snowshoe from Anouk’s early lap")
   expect early_chain(tab, 1) == ["Tea Road", "Gap: Midway Hut to Beaver Pond", "Meadow"]
   expect faults(tab) == ["Early lap: Anouk has a gap from Midway Hut to Beaver Pond."]
+  expect verdict(tab) == "1 run unswept, 1 gap"
+  expect early_lap_lines(tab) == ["Early lap: Anouk", "Roped: Tea Road"]
+  expect tab.count(css(".slip time")) == 0 and tab.texts(css(".facts dd"))[2] == "–"
 
   warned = slip_warnings(tab).filter(it => it.2 == "Anouk may not get here. Radio the leader.")
   expect warned.map(it => "{it.0}, {it.1}") == [
@@ -28,4 +34,51 @@ test "early faults are listed first, and a closed run that's on both laps is cou
     "Early lap: Anouk is sent down Meadow, which is closed.",
     "Anouk is sent down Meadow, which is closed.",
   ]
+  expect early_lap_lines(tab) == ["Early lap: Anouk, 15:31 to 15:48", "Roped: Snowshoe 15:37"]
+  expect tab.count(css(".faults + .early-lap")) == 1
+}
+
+test "the leader is told who skis early and when each rope goes up, before midnight too" {
+  tab = open_tab("/")
+  expect early_lap_lines(tab).is_empty()
+  cover_for_finn(tab)
+  expect verdict(tab) == "Ready to print" and tab.texts(css(".facts dd"))[2] == "16:24"
+  expect early_lap_lines(tab)
+    == ["Early lap: Anouk, 15:31 to 15:48", "Roped: Tea Road 15:31 and Snowshoe 15:37"]
+  tab.type("Sweep starts", "00:10")
+  tab.press("enter")
+  expect early_lap_lines(tab)[0] == "Early lap: Anouk, 23:41 to 23:58"
+}
+
+test "a lift is shut while it has open runs and all of them are roped" {
+  tab = open_tab("/")
+  cover_for_two(tab)
+  expect early_lap_lines(tab) == [
+    "Early lap: Bashir and Esme, 15:22 to 15:48",
+    "Roped: High Road 15:26, Larch Glade 15:31, Tea Road 15:31, Snowshoe 15:37 and Meadow 15:42",
+    "Shut the Larch T-bar to guests by 15:25.",
+  ]
+
+  tab.click("Remove Larch Glade from Esme’s early lap")
+  expect early_lap_lines(tab).size == 2
+  flip_run(tab, "Larch Glade")
+  expect early_lap_lines(tab)[2..] == ["Shut the Larch T-bar to guests early."]
+  flip_run(tab, "Tea Road")
+  expect early_lap_lines(tab).size == 2
+}
+
+test "a run is roped once it's off every sweep route, and a gap there takes the early times too" {
+  tab = open_tab("/")
+  rope_off_keyhole(tab)
+  expect early_lap_lines(tab) == ["Early lap: Finn, 15:32 to 15:54", "Roped: Keyhole 15:36"]
+  tab.click("Remove Lantern from Esme’s route")
+  expect early_chain(tab, 6) == ["Skyline", "Keyhole", "Lantern", "Main Street"]
+  expect verdict(tab) == "1 gap" and tab.count(css(".slip time")) == 0
+  expect early_lap_lines(tab) == ["Early lap: Finn", "Roped: Keyhole and Lantern"]
+}
+
+test "an early lap that ropes nothing has no line on ropes" {
+  tab = open_tab("/")
+  tab.click("Add an early lap for Esme")
+  expect early_lap_lines(tab) == ["Early lap: Esme, 15:38 to 15:51"]
 }

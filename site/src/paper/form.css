@@ -32,6 +32,7 @@ header p::first-line { font-weight: 700 }
 
 .stranded, .faults { padding: 6px 8px; border: 2px solid #000; border-left-width: 12px }
 .faults h3 { font-size: 12px }
+.early-lap { padding: 6px 8px; border: 2px solid #000 }
 
 .roll ul { display: grid; grid-template-columns: repeat(auto-fit, minmax(96px, 1fr)); margin-top: 3px; padding: 1px 0 0 1px }
 .roll li { min-height: 38px; margin: -1px 0 0 -1px; padding: 2px 5px; border: var(--rule); font-size: 10.5px }

@@ -7,7 +7,7 @@ import ../plan { Plan }
 import ../sheet { Sheet }
 import ../stranded { Stranded }
 import ../timetable { Timetable }
-import ../words { clock_time, run_names }
+import ../words { clock_time, crew_names, in_a_list, run_names }
 import ./tear_off { TearOff }
 
 pub view Form(plan: Plan, yesterday: Plan, sheet: Sheet, day: Date) {
@@ -24,7 +24,8 @@ pub view Form(plan: Plan, yesterday: Plan, sheet: Sheet, day: Date) {
       <div><dt>"Date"</dt><dd>{locale.date(day)}</dd></div>
       <div><dt>"Start"</dt><dd>{clock_time(plan, 0)}</dd></div>
       <div>
-        <dt>"Due down"</dt><dd>{@times.map(it => clock_time(plan, it.all_in(:base))) else "–"}</dd>
+        <dt>"Due down"</dt>
+        <dd>{@times.map(it => clock_time(plan, it.all_in(:sweep, :base))) else "–"}</dd>
       </div>
       <div class="closed-runs">
         <dt>"Closed runs"</dt>
@@ -37,6 +38,9 @@ pub view Form(plan: Plan, yesterday: Plan, sheet: Sheet, day: Date) {
     <UnsweptBox plan={plan} unswept={sheet.unswept}/>
     if not sheet.stranded.runs().is_empty() { <NoOpenWay stranded={sheet.stranded}/> }
     if not sheet.faults.is_empty() { <Faults names={@names} faults={sheet.faults}/> }
+    if plan.has_early_lap() {
+      <EarlyLap plan={plan} sheet={sheet} names={@names} times={@times}/>
+    }
     if not plan.crew.is_empty() { <Roll names={@names}/> }
     <div class="slips">
       for who, slip in sheet.slips key who {
@@ -106,6 +110,30 @@ view Faults(names: [Text], faults: [Fault]) {
         </li>
       }
     </ul>
+  </section>
+}
+
+view EarlyLap(plan: Plan, sheet: Sheet, names: [Text], times: Timetable?) {
+  everyone = List.filled_by(plan.crew.size, who => Size(who))
+  people = everyone.filter(who => plan.crew[who].early_lap is not none)
+  ropes = sheet.roped.map(run => match times {
+    some(due) => "{run.label} {clock_time(plan, due.all_in(:early, run.top))}"
+    none => "{run.label}"
+  })
+
+  <section class="early-lap">
+    <p>
+      <b>"Early lap:"</b> " {crew_names(names, people)}"
+      if times is some(due) {
+        ", {clock_time(plan, due.begins())} to {clock_time(plan, due.all_in(:early, :base))}"
+      }
+    </p>
+    if not ropes.is_empty() { <p><b>"Roped:"</b> " {in_a_list(ropes)}"</p> }
+    for lift in sheet.lifts_to_shut {
+      deadline =
+        times.map(due => "by {clock_time(plan, due.all_in(:early, lift.top) - lift.minutes)}")
+      <p><b>"Shut the {lift.label} to guests {deadline else "early"}."</b></p>
+    }
   </section>
 }
 

@@ -33,7 +33,12 @@ pub view TearOff(
     </p>
     <ol>
       for at, stop in slip.stops key at {
-        <StopLine plan={plan} names={names} stop={stop} minute={times?.all_in(stop.junction)}/>
+        <StopLine
+          plan={plan}
+          names={names}
+          stop={stop}
+          minute={times?.all_in(:sweep, stop.junction)}
+        />
         if slip.legs.get(at) is some(leg) { <LegLine plan={plan} leg={leg}/> }
       }
     </ol>
