@@ -1,5 +1,5 @@
 import test_tabs { BrowserTab, css, open_blank_tab, open_tab, wait }
-import ./reading { chain, flip_run, slip_names, stamped, unswept }
+import ./reading { chain, flip_run, slip_lines, slip_names, stamped, unswept }
 
 with test_tabs
 
@@ -85,6 +85,24 @@ test "a plan that an earlier version saved is taken up, and doesn't come back ov
   expect chain(tab, 1) == ["Skyline", "Gap: The Saddle to Base"]
   tab.click("Back to yesterday’s plan")
   expect chain(tab, 1) == ["Skyline", "Sundog", "Gap: Midway Hut to Base"]
+}
+
+test "a plan that was saved before there were early laps opens with none" {
+  tab = open_tab("/")
+  tab.store(:unsent, "logbook", saved_logbook(`"skyline","sundog","main_street"`))
+  tab.reload()
+  expect slip_lines(tab, 1) == [
+    "Summit",
+    "Skyline",
+    "The Saddle",
+    "Sundog",
+    "Midway Hut",
+    "Unswept above: Lantern and Tea Road",
+    "Main Street",
+    "Base",
+    "Unswept above: Last Light, Meadow and Home Run",
+  ]
+  expect stamped(tab).is_empty() and tab.is_visible("Add an early lap for Greta")
 }
 
 test "a saved route that climbs is refused, and the page says so until there's a new plan" {

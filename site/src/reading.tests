@@ -7,6 +7,12 @@ pub fn slip_lines(tab: BrowserTab, number: Int) -> List<Text> {
   tab.texts(css("#slip-{number} li p"))
 }
 
+// One lap of a slip: its lift and each of its lines, with a stop's time before its name.
+pub fn lap_lines(tab: BrowserTab, number: Int, lap: Lap) -> List<Text> {
+  part = "#slip-{number} .lap-{lap.name}"
+  tab.texts(css("{part} .ride b, {part} time, {part} li p"))
+}
+
 pub fn slip_legs(tab: BrowserTab, number: Int) -> List<Text> {
   tab.texts(css("#slip-{number} .leg p"))
 }
@@ -15,11 +21,14 @@ pub fn slip_legs(tab: BrowserTab, number: Int) -> List<Text> {
 pub fn slip_warnings(tab: BrowserTab) -> List<(Text, Text, Text)> {
   var warnings = List<(Text, Text, Text)>()
   for who, name in slip_names(tab) {
-    for row in 1..=tab.count(css("#slip-{who + 1} li")) by 2 {
-      stop = "#slip-{who + 1} li:nth-child({row})"
-      for line in tab.texts(css("{stop} .caution")) {
-        place = tab.texts(css("{stop} .place")).join("").replace("Wait ", "")
-        warnings.push((name, place, line))
+    for lap in Lap.all {
+      rows = "#slip-{who + 1} .lap-{lap.name} li"
+      for row in 1..=tab.count(css(rows)) {
+        stop = "{rows}:nth-child({row})"
+        for line in tab.texts(css("{stop} .caution")) {
+          place = tab.texts(css("{stop} .place")).join("").replace("Wait ", "")
+          warnings.push((name, place, line))
+        }
       }
     }
   }

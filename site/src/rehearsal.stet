@@ -8,11 +8,11 @@ import ./timetable { Timetable }
 pub type Whereabouts = skiing(Run) | waiting(Junction, List<Size>) | done
 
 pub fn whereabouts(slip: Slip, times: Timetable, minute: F64) -> Whereabouts {
-  for at, stop in slip.stops {
+  for at, stop in slip.sweep.stops {
     to_come = stop.waits_for.filter(it => minute < F64(times.finishes(:sweep, it.run)))
     if not to_come.is_empty() { return :waiting(stop.junction, to_come.map(it => it.who)) }
 
-    leg = slip.legs.get(at) else break
+    leg = slip.sweep.legs.get(at) else break
     if leg.run is some(run) and minute < F64(times.finishes(:sweep, run)) { return :skiing(run) }
   }
 

@@ -1,8 +1,8 @@
 // All that the printed form says about a plan.
 import ./fault { Fault, faults_in, is_fault }
 import ./mountain { Lift, Run }
-import ./plan { Plan }
-import ./slip { Slip, has_right_warnings, is_right_slip }
+import ./plan { Lap, Plan }
+import ./slip { Slip, is_right_lap, warns_rightly_on }
 import ./stranded { Stranded, has_right_runs }
 
 pub data Sheet {
@@ -15,22 +15,34 @@ pub data Sheet {
   faults: List<Fault>,
 }
 
+// Some slip has the run on this lap.
+pub spec fn is_on_a_slip(slips: [Slip], lap: Lap, run: Run) -> Bool {
+  slips.any(slip => has_run(slip, lap, run))
+}
+
+pub spec fn has_run(slip: Slip, lap: Lap, run: Run) -> Bool {
+  slip.descent(lap) is some(descent) and descent.legs.any(leg => leg.run == run)
+}
+
 // Everyone has a slip, and a run is in the unswept box exactly when it's open and on no slip.
 // The list of faults has all of the plan's, and no others.
 pub spec fn is_right_sheet(sheet: Sheet, plan: Plan) -> Bool {
   sheet.slips.size == plan.crew.size
-    and (every who, slip in sheet.slips { is_right_slip(slip, plan.crew, who) })
+    and (every who, slip in sheet.slips {
+      every lap: Lap { is_right_lap(slip, plan.crew, who, lap) }
+    })
     and (every fault: Fault { sheet.faults.has(fault) == is_fault(plan, fault) })
     and every run: Run {
       sheet.unswept.has(run)
         == (not plan.closed.has(run)
-          and not sheet.slips.any(slip => slip.legs.any(leg => leg.run == run)))
+          and not is_on_a_slip(sheet.slips, :early, run)
+          and not is_on_a_slip(sheet.slips, :sweep, run))
     }
 }
 
 pub spec fn warns_rightly(sheet: Sheet, plan: Plan) -> Bool {
   has_right_runs(sheet.stranded, plan) and every who, slip in sheet.slips {
-    every stop in slip.stops { has_right_warnings(stop, plan, sheet.unswept, who) }
+    every lap: Lap { warns_rightly_on(slip, plan, sheet.unswept, who, lap) }
   }
 }
 
@@ -40,15 +52,6 @@ pub fn Sheet.new(plan: Plan) -> Sheet {
 
   unswept = Run.all.filter(run => plan.is_unswept(run))
   slips = List.filled_by(plan.crew.size, who => Slip(plan, unswept, who))
-  prove every run: Run {
-    slips.any(slip => slip.legs.any(leg => leg.run == run))
-      == plan.crew.any(it => it.route.runs.has(run))
-  } by {
-    prove every who, slip in slips {
-      slip.legs.any(leg => leg.run == run) == plan.crew[who].route.runs.has(run)
-    }
-  }
-
   roped = Run.all.filter(run => plan.is_roped(run))
   lifts_to_shut = Lift.all.filter(lift => is_roped_in(plan, lift))
   Sheet { slips, unswept, roped, lifts_to_shut, stranded: Stranded(plan), faults: faults_in(plan) }

@@ -3,7 +3,7 @@ import ./route { Route }
 import ./sheet { Sheet }
 
 fn read_out(plan: Plan, owner: Size) -> List<Text> {
-  slip = Sheet(plan).slips[owner]
+  slip = Sheet(plan).slips[owner].sweep
   var lines = List<Text>()
   for at, stop in slip.stops {
     lines.push(stop.junction.label + stop.waits_for.map(it => " +{plan.names()[it.who]}").join(""))

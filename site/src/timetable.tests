@@ -19,9 +19,9 @@ fn act_out(sheet: Sheet) -> Map<(Size, Run), Int> {
   var set_off = Map<(Size, Run), Int>()
   for now in 0..60 {
     for who, slip in sheet.slips {
-      for at, run in slip.legs.filter_map(leg => leg.run) {
+      for at, run in slip.sweep.legs.filter_map(leg => leg.run) {
         if is_down(set_off, who, run, now) { continue }
-        may_go = slip.stops[at].waits_for.all(it => is_down(set_off, it.who, it.run, now))
+        may_go = slip.sweep.stops[at].waits_for.all(it => is_down(set_off, it.who, it.run, now))
         if may_go and not set_off.has((who, run)) { set_off[(who, run)] = now }
         break
       }

@@ -67,7 +67,7 @@ pub proof fn a_ready_sheet_has_no_warnings(plan: Plan, sheet: Sheet) {
   require Verdict(sheet).is_ready
   claim sheet.stranded.runs().is_empty()
   claim every slip in sheet.slips {
-    every stop in slip.stops {
+    every stop in slip.sweep.stops {
       stop.may_not_come.is_empty() and stop.unswept_above.is_empty()
     }
   }
@@ -79,11 +79,11 @@ pub proof fn a_ready_sheet_has_no_warnings(plan: Plan, sheet: Sheet) {
   }
 
   prove every who, slip in sheet.slips {
-    every stop in slip.stops {
+    every stop in slip.sweep.stops {
       stop.may_not_come.is_empty() and stop.unswept_above.is_empty()
     }
   } by {
-    prove has_right_warnings(stop, plan, sheet.unswept, who)
+    prove has_right_warnings(stop, plan, sheet.unswept, who, :sweep)
     if stop.may_not_come.first() is some(named) { prove stop.may_not_come.has(named) }
   }
 }

@@ -71,7 +71,7 @@ view Timeline(who: Size, slip: Slip, times: Timetable) {
     <span class="bib">"{who + 1}"</span>
     <b>{desk.names[who]}</b>
     <div class="bars" id="bars-{who + 1}" aria-hidden="true">
-      for run in slip.legs.filter_map(leg => leg.run) {
+      for run in slip.sweep.legs.filter_map(leg => leg.run) {
         <span
           title={run.label}
           style.left="{F64(times.all_in(:sweep, run.top)) * @percent_a_minute}%"

@@ -85,7 +85,7 @@ view Tracks(run: Run) {
 view Signpost(junction: Junction, step: Step) {
   live has_wait = step == :routes
     and crew.chosen is some(who)
-    and desk.sheet.slips[who].stops.any(
+    and desk.sheet.slips[who].sweep.stops.any(
       it => it.junction == junction and not it.waits_for.is_empty()
     )
 

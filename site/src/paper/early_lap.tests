@@ -1,11 +1,13 @@
 // What the form says of an early lap. Each test starts from the sample plan.
-import test_tabs { css, open_tab }
+import test_tabs { css, open_tab, wait }
 import ../reading {
-  cover_for_finn, cover_for_two, early_chain, early_lap_lines, faults, flip_run, rope_off_keyhole,
-  slip_warnings, verdict,
+  cover_for_finn, cover_for_two, early_chain, early_lap_lines, faults, flip_run, lap_lines, stamped,
+  unswept, rope_off_keyhole, slip_warnings, verdict,
 }
 
 with test_tabs
+
+const hold = "Hold until the leader radios that the early lap is down."
 
 test "a gap on an early lap is a fault, and is above all of its owner's sweep stops" {
   tab = open_tab("/")
@@ -16,6 +18,9 @@ test "a gap on an early lap is a fault, and is above all of its owner's sweep st
   expect verdict(tab) == "1 run unswept, 1 gap"
   expect early_lap_lines(tab) == ["Early lap: Anouk", "Roped: Tea Road"]
   expect tab.count(css(".slip time")) == 0 and tab.texts(css(".facts dd"))[2] == "–"
+
+  at_the_pond: (Text, Text, Text) = ("Anouk", "Beaver Pond", "Unswept above: Snowshoe")
+  expect slip_warnings(tab).filter(it => it.0 == "Anouk") == [at_the_pond, at_the_pond]
 
   warned = slip_warnings(tab).filter(it => it.2 == "Anouk may not get here. Radio the leader.")
   expect warned.map(it => "{it.0}, {it.1}") == [
@@ -75,10 +80,109 @@ test "a run is roped once it's off every sweep route, and a gap there takes the 
   expect early_chain(tab, 6) == ["Skyline", "Keyhole", "Lantern", "Main Street"]
   expect verdict(tab) == "1 gap" and tab.count(css(".slip time")) == 0
   expect early_lap_lines(tab) == ["Early lap: Finn", "Roped: Keyhole and Lantern"]
+  expect tab.texts(css("#slip-6 .rope")) == ["Rope off Keyhole", "Rope off Lantern"]
 }
 
 test "an early lap that ropes nothing has no line on ropes" {
   tab = open_tab("/")
   tab.click("Add an early lap for Esme")
   expect early_lap_lines(tab) == ["Early lap: Esme, 15:38 to 15:51"]
+}
+
+test "a slip has the early lap first, with a box for each rope, and every slip has the hold" {
+  tab = open_tab("/")
+  cover_for_finn(tab)
+  expect tab.texts(css(".slip h4")) == ["First: early lap", "Then: sweep"]
+  expect lap_lines(tab, 1, :early) == [
+    "Larch T-bar", "15:31", "Larch Top", "Rope off Tea Road", "Tea Road", "15:37", "Midway Hut",
+    "Rope off Snowshoe", "Snowshoe", "15:42", "Beaver Pond", "Meadow (stays open)", "15:48", "Base",
+  ]
+  expect tab.texts(css(".lap-early li:has(.initials) p"))
+    == ["Rope off Tea Road", "Tea Road", "Rope off Snowshoe", "Snowshoe"]
+  expect lap_lines(tab, 1, :sweep)[..4] == ["Summit Chair", hold, "16:00", "Summit"]
+  expect tab.texts(css("#slip-1 .lap-sweep li:has(.initials) p"))
+    == ["Skyline", "High Road", "Larch Glade", "Meadow"]
+  expect stamped(tab) == ["Anouk"] and tab.count(css(".lap-sweep li:first-child", text: hold)) == 5
+  expect lap_lines(tab, 2, :sweep)[10..13]
+    == ["Wait Midway Hut", "for Esme off Lantern", "Main Street"]
+}
+
+test "two on the early lap wait for each other, and both rope off a run that they share" {
+  tab = open_tab("/")
+  cover_for_two(tab)
+  expect lap_lines(tab, 1, :early) == [
+    "Summit Chair",
+    "15:22",
+    "Summit",
+    "Skyline (stays open)",
+    "15:26",
+    "The Saddle",
+    "Rope off High Road",
+    "High Road",
+    "15:31",
+    "Larch Top",
+    "Rope off Tea Road",
+    "Tea Road",
+    "15:37",
+    "Midway Hut",
+    "Rope off Snowshoe",
+    "Snowshoe",
+    "15:42",
+    "Wait Beaver Pond",
+    "for Esme off Larch Glade",
+    "Rope off Meadow",
+    "Meadow",
+    "15:48",
+    "Wait Base",
+    "for Esme",
+  ]
+  expect lap_lines(tab, 4, :early) == [
+    "Larch T-bar",
+    "15:31",
+    "Wait Larch Top",
+    "for Bashir off High Road",
+    "Rope off Larch Glade",
+    "Larch Glade",
+    "15:42",
+    "Wait Beaver Pond",
+    "for Bashir off Snowshoe",
+    "Rope off Meadow",
+    "Meadow",
+    "15:48",
+    "Wait Base",
+    "for Bashir",
+  ]
+}
+
+test "an early lap adds only the hold to each sweep" {
+  tab = open_tab("/")
+  sample = List.filled_by(6, who => lap_lines(tab, who + 1, :sweep))
+  rope_off_keyhole(tab)
+  for who, lines in sample {
+    expect lap_lines(tab, who + 1, :sweep).filter(line => line != hold) == lines
+  }
+
+  expect tab.texts(css(".lap-early .leg p"))
+    == ["Skyline (stays open)", "Keyhole", "Lantern (stays open)", "Main Street (stays open)"]
+}
+
+test "an early lap is undone, saved and carried to tomorrow, and goes with its owner" {
+  tab = open_tab("/")
+  cover_for_finn(tab)
+  form = tab.texts(css(".form"))
+  tab.click("Remove Anouk’s early lap")
+  expect unswept(tab) == ["Tea Road", "Snowshoe"]
+  expect stamped(tab).is_empty() and not tab.is_visible(hold)
+  tab.click("Undo")
+  tab.reload()
+  expect tab.texts(css(".form")) == form
+
+  wait(24h)
+  expect early_chain(tab, 1) == ["Tea Road", "Snowshoe", "Meadow"] and stamped(tab).is_empty()
+  tab.click("Remove Anouk’s early lap")
+  expect stamped(tab) == ["Anouk"]
+  tab.click("Undo")
+  tab.click("Take Anouk off the sweep")
+  expect unswept(tab) == ["High Road", "Larch Glade", "Tea Road", "Snowshoe", "Meadow"]
+  expect early_lap_lines(tab).is_empty() and not tab.is_visible(hold)
 }

@@ -49,6 +49,7 @@ pub view Form(plan: Plan, yesterday: Plan, sheet: Sheet, day: Date) {
           names={@names}
           who={who}
           slip={slip}
+          roped={sheet.roped}
           times={@times}
           day={day}
           is_new={@stamps[who]}

@@ -2,14 +2,18 @@
 import icons { Icon }
 import locale
 import time { Date }
-import ../plan { Plan }
+import ../mountain { Run }
+import ../plan { Lap, Plan }
 import ../route { Leg }
-import ../slip { Slip, Stop }
+import ../slip { Descent, Slip, Stop }
 import ../timetable { Timetable }
 import ../words { clock_time, crew_names, run_names }
 
 // A Letter page has room for about 54 lines of stops and legs. This leaves some for long names.
 const lines_in_a_column = 45
+
+// This counts a lap's heading too.
+const lines_for_the_hold = 4
 
 // People ski their route from habit, so one that `is_new` since yesterday gets a stamp.
 pub view TearOff(
@@ -17,39 +21,73 @@ pub view TearOff(
   names: [Text],
   who: Size,
   slip: Slip,
+  roped: [Run],
   times: Timetable?,
   day: Date,
   is_new: Bool,
 ) {
-  <section class="slip" class.crowded={is_crowded(slip)} id="slip-{who + 1}">
+  <section
+    class="slip"
+    class.two-laps={slip.early is not none}
+    class.crowded={is_crowded(slip, roped)}
+    id="slip-{who + 1}"
+  >
     <span class="scissors"><Icon name={icons.scissors}/></span>
     <header>
       <span class="slip-number">"{who + 1}"</span>
       <h3>{names[who]}</h3>
       if is_new { <span class="stamp">"New route"</span> }
     </header>
-    <p class="ride">
-      <span>"Ride " <b>{plan.crew[who].route.lift.label}</b></span> <small>"Initials"</small>
-    </p>
-    <ol>
-      for at, stop in slip.stops key at {
-        <StopLine
-          plan={plan}
-          names={names}
-          stop={stop}
-          minute={times?.all_in(:sweep, stop.junction)}
-        />
-        if slip.legs.get(at) is some(leg) { <LegLine plan={plan} leg={leg}/> }
+    <div class="laps">
+      for lap in Lap.all {
+        descent = slip.descent(lap) else continue
+        <div class="lap-{lap.name}">
+          if slip.early is not none { <h4>{heading(lap)}</h4> }
+          <p class="ride">
+            <span>"Ride " <b>{descent.lift.label}</b></span> <small>"Initials"</small>
+          </p>
+          <ol>
+            if lap == :sweep and slip.holds {
+              <li class="hold">
+                <p>"Hold until the leader radios that the early lap is down."</p>
+              </li>
+            }
+            for at, stop in descent.stops key at {
+              <StopLine
+                plan={plan}
+                names={names}
+                stop={stop}
+                minute={times?.all_in(lap, stop.junction)}
+              />
+              if descent.legs.get(at) is some(leg) {
+                <LegLines plan={plan} roped={roped} lap={lap} leg={leg}/>
+              }
+            }
+          </ol>
+        </div>
       }
-    </ol>
+    </div>
     <footer><span>"Go by sight, not by the clock."</span> <span>{locale.date(day)}</span></footer>
   </section>
 }
 
-// Warnings can make a narrow slip taller than the page, and then it would be printed in two parts.
-fn is_crowded(slip: Slip) -> Bool {
-  has_warnings = slip.stops.any(it => it.may_not_come.size + it.unswept_above.size > 0)
-  has_warnings and slip.stops.sum(estimated_lines) > lines_in_a_column
+table heading(lap: Lap) -> Str {
+  :early => "First: early lap"
+  :sweep => "Then: sweep"
+}
+
+// Warnings, ropes and the hold can make a narrow slip taller than the page, and then it would be
+// printed in two parts.
+fn is_crowded(slip: Slip, roped: [Run]) -> Bool {
+  has_warnings = slip.sweep.stops.any(it => it.may_not_come.size + it.unswept_above.size > 0)
+  room = lines_in_a_column - if slip.holds { lines_for_the_hold } else { 0 }
+  (has_warnings or slip.holds)
+    and Lap.all.any(lap => slip.descent(lap) is some(descent) and lines_of(descent, roped) > room)
+}
+
+fn lines_of(descent: Descent, roped: [Run]) -> Int {
+  ropes = descent.legs.count(leg => leg.run is some(run) and roped.has(run))
+  descent.stops.sum(estimated_lines) + 2 * ropes
 }
 
 // A junction and its leg take three lines, and a list has about three names to a line.
@@ -85,12 +123,19 @@ view StopLine(plan: Plan, names: [Text], stop: Stop, minute: Int?) {
   </li>
 }
 
-view LegLine(plan: Plan, leg: Leg) {
+view LegLines(plan: Plan, roped: [Run], lap: Lap, leg: Leg) {
+  if leg.run is some(run) and roped.has(run) {
+    <li class="rope"><p>"Rope off {run.label}"</p><span class="initials"></span></li>
+  }
   match leg.run {
     some(run) if plan.is_open(run) => <li class="leg">
       <span class="grade" role="img" aria-label={run.grade.label}>{run.grade.symbol}</span>
-      <p>{run.label}</p>
-      <span class="initials"></span>
+      if lap == :early and not roped.has(run) {
+        <p>"{run.label} (stays open)"</p>
+      } else {
+        <p>{run.label}</p>
+        <span class="initials"></span>
+      }
     </li>
     some(run) => <li class="leg broken"><p><b>"Closed:"</b> " " <s>{run.label}</s></p></li>
     none => <li class="leg broken"><p><b>"Gap:"</b> " no run to {leg.to.label}"</p></li>
