@@ -83,17 +83,17 @@ pub fn Plan.is_roped(self, run: Run) -> Bool {
 
 pub fn Plan.has_early_lap(self) -> Bool { @crew.any(it => it.early_lap is not none) }
 
-// Who has this run on their route.
-pub fn Plan.sweepers(self, run: Run) -> List<Size> {
+// Who has this run on their route for any of these laps.
+pub fn Plan.sweepers(self, laps: [Lap], run: Run) -> List<Size> {
   claim every who: Size {
-    result.has(who) == (who < @crew.size and @crew[who].route.runs.has(run))
+    result.has(who) == (who < @crew.size and laps.any(lap => @crew[who].skis(lap, run)))
   }
 
-  claim result.is_empty() == not @crew.any(it => it.route.runs.has(run))
+  claim result.is_empty() == not @crew.any(it => laps.any(lap => it.skis(lap, run)))
 
   var found = List<Size>()
   for who, patroller in @crew {
-    if patroller.route.runs.has(run) { found.push(who) }
+    if laps.any(lap => patroller.skis(lap, run)) { found.push(who) }
   }
 
   found

@@ -5,7 +5,7 @@ ol, li, .lap { margin: 0; padding: 0; list-style: none; outline: none }
 .lap.chosen { border-color: var(--own); background: var(--muted) }
 input, .lift { width: 100%; min-width: 0; height: 28px; min-height: 0; padding-block: 0; padding-left: 6px }
 input { font-weight: 600 }
-.lift { padding-right: 20px; background-position: right 11px center, right 5px center; font-size: 12px }
+.lift { padding-right: 20px; background-position: right 9px center, right 5px center; font-size: 12px }
 .lap:not(.chosen, :hover) :is(input, .lift) { border-color: transparent; background-color: transparent; box-shadow: none }
 .take-off { grid-area: 1 / -2 }
 

@@ -1,6 +1,7 @@
 // A switch for each run, to open or close it.
 import ../desk
 import ../mountain { Grade, Run }
+import ../plan { Lap }
 import ../words { crew_names }
 import ./grade_mark { GradeMark }
 
@@ -16,7 +17,11 @@ pub view RunsPanel() {
 
 view RunSwitch(run: Run) {
   live is_open = desk.plan.is_open(run)
-  live sweepers = desk.plan.sweepers(run)
+  live is_roped = desk.plan.is_roped(run)
+
+  // An early lap doesn't sweep a run that stays open.
+  live laps: List<Lap> = if @is_open and not @is_roped { [:sweep] } else { Lap.all }
+  live sweepers = desk.plan.sweepers(@laps, run)
   live names = crew_names(desk.names, @sweepers)
 
   <li>
@@ -31,6 +36,7 @@ view RunSwitch(run: Run) {
       <span>
         <b><GradeMark grade={run.grade}/>{run.label}</b>
         match (@is_open, @sweepers.is_empty()) {
+          (true, false) if @is_roped => <small>"Roped by {@names}"</small>
           (true, false) => <small>{@names}</small>
           (true, true) => <small class="trouble">"Unswept"</small>
           (false, true) => <small>"Closed"</small>

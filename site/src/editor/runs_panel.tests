@@ -1,5 +1,5 @@
 import test_tabs { css, open_tab }
-import ../reading { faults, slip_legs, unswept, verdict }
+import ../reading { cover_for_finn, faults, slip_legs, unswept, verdict }
 
 with test_tabs
 
@@ -32,4 +32,16 @@ test "what each grade's mark means can be read without a mouse" {
   tab = open_tab("/")
   tab.click("Open or close runs")
   expect tab.texts(css(".grades li")) == ["●Easy", "■Intermediate", "◆Expert"]
+}
+
+test "a run says who ropes it, and who has it on either lap once it's closed" {
+  tab = open_tab("/")
+  cover_for_finn(tab)
+  tab.click("Add an early lap for Cleo")
+  tab.click("Open or close runs")
+  expect tab.is_visible("Roped by Anouk and Cleo") and tab.is_visible("Bashir and Esme")
+  expect tab.count(css(".run-switches .trouble")) == 0
+  for run in ["Main Street", "Meadow", "Snowshoe"] { tab.click("{run} is open") }
+  expect tab.texts(css(".run-switches .trouble"))
+    == ["Closed: reroute Bashir, Cleo and Esme", "Closed: reroute Anouk", "Closed: reroute Anouk"]
 }

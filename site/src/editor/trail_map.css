@@ -18,6 +18,7 @@ text { fill: #1f2a3d; font-size: 17px; text-anchor: middle; paint-order: stroke;
 .piste.unswept .snow { stroke: #ffc9c2 }
 .piste.unswept .line { stroke: #d21f14; stroke-dasharray: 8 10 }
 .piste.unswept .run-name { fill: #b91c13; font-weight: 700 }
+.piste.roped .snow { stroke: #ffd98a }
 .map .piste:focus-visible .snow { stroke: #ffc933 }
 @media (hover: hover) {
   .map .piste:hover .snow { stroke: #ffe9a3 }
@@ -25,7 +26,13 @@ text { fill: #1f2a3d; font-size: 17px; text-anchor: middle; paint-order: stroke;
 
 .track { stroke-width: 2.5px; opacity: .75; pointer-events: none; transition: stroke-width .15s }
 .track.chosen { stroke-width: 7px; opacity: 1 }
+.track.early { stroke-dasharray: 16 12 }
 .track.closed { stroke-dasharray: 2 13 }
+
+.rope path { stroke: #151b26; stroke-width: 10px }
+.rope .stripes { stroke: #ffc933; stroke-width: 6px; stroke-linecap: butt; stroke-dasharray: 6 4 }
+.rope, .caption, .legend { pointer-events: none }
+.caption, .legend { font-size: 21px; font-weight: 700; text-anchor: start }
 
 .signpost { pointer-events: none }
 .signpost circle { fill: #fff; stroke: #1f2a3d; stroke-width: 3px }

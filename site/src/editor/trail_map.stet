@@ -1,11 +1,15 @@
 // The trail map, on which a click opens or closes a run, or puts it on or off a route.
 import ../desk
 import ../mountain { Junction, Run }
+import ../plan { Lap }
 import ./crew
 import ./scenery { Scenery }
 import ./skiers { Patrol, Progress }
 import ./step { Step }
-import ./terrain { Curve, spot }
+import ./terrain { Curve, Point, spot }
+
+// A rope is drawn this far down its run, where it's clear of the others that leave the junction.
+const rope_share = 0.17
 
 pub view TrailMap(step: Step) {
   live rehearsed = if step == :rehearsal { desk.times } else { none }
@@ -17,9 +21,33 @@ pub view TrailMap(step: Step) {
       for run in Run.all { <Tracks run={run}/> }
     }
     if @rehearsed is some(times) { <Progress times={times}/> }
+    for run in desk.sheet.roped {
+      <g id="rope-{run.name}">
+        <Rope
+          from={Curve(run, aside: -13.0).at(rope_share)}
+          to={Curve(run, aside: 13.0).at(rope_share)}
+        />
+      </g>
+    }
     for junction in Junction.all { <Signpost junction={junction} step={step}/> }
     if @rehearsed is some(times) { <Patrol times={times}/> }
+    if step == :routes and desk.plan.has_early_lap() {
+      <text class="caption" x="14" y="32">
+        if crew.chosen_lap == :early { "Editing the early lap" } else { "Editing the sweep" }
+      </text>
+    }
+    if not desk.sheet.roped.is_empty() {
+      <Rope from={Point { x: 20.0, y: 535.0 }} to={Point { x: 46.0, y: 535.0 }}/>
+      <text class="legend" x="58" y="542">"Roped"</text>
+    }
   </svg>
+}
+
+view Rope(from: Point, to: Point) {
+  <g class="rope">
+    <path d="M{from.pair()} L{to.pair()}"/>
+    <path class="stripes" d="M{from.pair()} L{to.pair()}"/>
+  </g>
 }
 
 view Piste(run: Run, step: Step) {
@@ -40,6 +68,7 @@ view Piste(run: Run, step: Step) {
     class="piste"
     class.closed={not @is_open}
     class.unswept={desk.sheet.unswept.has(run)}
+    class.roped={desk.sheet.roped.has(run)}
     role="button"
     tabindex={if step == :rehearsal { -1 } else { 0 }}
     aria-disabled={step == :rehearsal}
@@ -65,16 +94,17 @@ view Piste(run: Run, step: Step) {
   </g>
 }
 
-// A line down the run for each patroller who skis it, side by side.
+// A line down the run for each patroller who skis it on each lap, side by side.
 view Tracks(run: Run) {
-  live sweepers = desk.plan.sweepers(run)
+  live sweepers = Lap.all.flat_map(lap => desk.plan.sweepers([lap], run).map(who => (who, lap)))
 
-  for lane, who in @sweepers key who {
+  for lane, (who, lap) in @sweepers key (who, lap) {
     lanes = F64(@sweepers.size)
     aside = (F64(lane) - (lanes - 1.0) / 2.0) * min(6.0, 18.0 / lanes)
     <path
       class="track"
-      class.chosen={crew.chosen == who}
+      class.early={lap == :early}
+      class.chosen={crew.is_chosen(who, lap)}
       class.closed={not desk.plan.is_open(run)}
       style.stroke={crew.color(who)}
       d={Curve(run, aside: aside).path()}
@@ -85,9 +115,8 @@ view Tracks(run: Run) {
 view Signpost(junction: Junction, step: Step) {
   live has_wait = step == :routes
     and crew.chosen is some(who)
-    and desk.sheet.slips[who].sweep.stops.any(
-      it => it.junction == junction and not it.waits_for.is_empty()
-    )
+    and desk.sheet.slips[who].descent(crew.chosen_lap) is some(descent)
+    and descent.stops.any(it => it.junction == junction and not it.waits_for.is_empty())
 
   (x, y) = label_offset(junction)
 

@@ -1,5 +1,5 @@
 import test_tabs { css, open_tab }
-import ../reading { chain, unswept }
+import ../reading { chain, cover_for_two, unswept }
 
 with test_tabs
 
@@ -105,4 +105,22 @@ test "the patroller who's picked is still picked after Shift+Tab back to the map
   tab.press("enter")
   expect chain(tab, 1) == ["Skyline", "High Road", "Larch Glade", "Meadow"]
   expect chain(tab, 3) == ["Headwall", "The Gully", "Gap: Creek Bridge to Base"]
+}
+
+test "the map marks the roped runs, and shows the lap that it's editing, with that lap's waits" {
+  tab = open_tab("/")
+  expect tab.count(css(".map .rope, .caption")) == 0
+  cover_for_two(tab)
+  expect tab.texts(css(".piste.roped .run-name"))
+    == ["High Road", "Larch Glade", "Tea Road", "Snowshoe", "Meadow"]
+  expect tab.count(css(`[id^="rope-"]`)) == 5
+
+  expect tab.texts(css(".caption")) == ["Editing the early lap"]
+  expect tab.texts(css(".has-wait .place")) == ["Larch Top", "Beaver Pond", "Base"]
+  expect tab.count(css(".track.chosen")) == 2 and tab.count(css(".track.chosen.early")) == 2
+
+  tab.click("Edit Esme’s route")
+  expect tab.texts(css(".caption")) == ["Editing the sweep"]
+  expect tab.texts(css(".has-wait .place")) == ["Raven Knob", "Bowl Floor", "Midway Hut", "Base"]
+  expect tab.count(css(".track.chosen")) == 3 and tab.count(css(".track.chosen.early")) == 0
 }
