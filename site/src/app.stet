@@ -44,7 +44,7 @@ view Editor() {
 
   fn show(chosen: Step) {
     @step = chosen
-    playback.stop_at(0.0)
+    playback.rewind()
   }
 
   <div class="editor">

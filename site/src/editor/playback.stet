@@ -3,13 +3,17 @@ import ../desk
 
 const minutes_a_second = 1.4
 
+// This counts the minutes since the first patroller set off.
 var position = 0.0
 pub var is_playing = false
 
-pub live length = F64(desk.times?.all_in(:sweep, :base) else 0)
+// The sweep starts at minute 0, after any early lap.
+pub live first_minute = F64(desk.times?.begins() else 0)
+pub live last_minute = F64(desk.times?.all_in(:sweep, :base) else 0)
+live length = @last_minute - @first_minute
 
 // An undo can shorten the sweep while it's being watched.
-pub live minute = min(@position, @length)
+pub live minute = @first_minute + min(@position, @length)
 
 task play {
   run while @is_playing
@@ -33,5 +37,7 @@ pub fn play_or_pause() {
 
 pub fn stop_at(chosen: F64) {
   @is_playing = false
-  @position = chosen
+  @position = chosen - @first_minute
 }
+
+pub fn rewind() { stop_at(@first_minute) }

@@ -1,6 +1,7 @@
 // The rehearsal's controls, and a line for each patroller that shows when they ski and wait.
 import icons { Icon }
 import ../desk
+import ../plan { Lap }
 import ../rehearsal { Whereabouts, exposed_runs, whereabouts }
 import ../slip { Slip }
 import ../timetable { Timetable }
@@ -21,7 +22,7 @@ pub view RehearsalPanel() {
 }
 
 view Outlook() {
-  live exposed = exposed_runs(desk.plan, desk.sheet.unswept)
+  live exposed = exposed_runs(desk.plan, desk.sheet)
 
   if desk.sheet.unswept.is_empty() {
     <p class="hint">"The small dots are guests. Watch the waits keep them ahead of the patrol."</p>
@@ -53,8 +54,8 @@ view Controls() {
       type="range"
       aria-label="Minutes into the sweep"
       aria-valuetext={@now}
-      min="0"
-      max={playback.length}
+      min={playback.first_minute}
+      max={playback.last_minute}
       step="0.25"
       value={playback.minute}
       on.input={playback.stop_at(value)}
@@ -64,21 +65,24 @@ view Controls() {
 }
 
 view Timeline(who: Size, slip: Slip, times: Timetable) {
-  live percent_a_minute = 100.0 / F64(times.all_in(:sweep, :base))
+  live percent_a_minute = 100.0 / F64(times.all_in(:sweep, :base) - times.begins())
   live place = whereabouts(slip, times, playback.minute)
 
   <div class="timeline" style.--own={crew.color(who)}>
     <span class="bib">"{who + 1}"</span>
     <b>{desk.names[who]}</b>
     <div class="bars" id="bars-{who + 1}" aria-hidden="true">
-      for run in slip.sweep.legs.filter_map(leg => leg.run) {
-        <span
-          title={run.label}
-          style.left="{F64(times.all_in(:sweep, run.top)) * @percent_a_minute}%"
-          style.width="{F64(run.minutes) * @percent_a_minute}%"
-        ></span>
+      for lap in Lap.all {
+        descent = slip.descent(lap) else continue
+        for run in descent.legs.filter_map(leg => leg.run) {
+          <span
+            title={run.label}
+            style.left="{F64(times.all_in(lap, run.top) - times.begins()) * @percent_a_minute}%"
+            style.width="{F64(run.minutes) * @percent_a_minute}%"
+          ></span>
+        }
       }
-      <i style.left="{playback.minute * @percent_a_minute}%"></i>
+      <i style.left="{(playback.minute - F64(times.begins())) * @percent_a_minute}%"></i>
     </div>
     <small class="doing" class.waiting={@place is :waiting(_, _)}>{describe(@place)}</small>
   </div>
@@ -86,9 +90,13 @@ view Timeline(who: Size, slip: Slip, times: Timetable) {
 
 fn describe(place: Whereabouts) -> Text {
   match place {
-    :skiing(run) => "Sweeping {run.label}"
+    :skiing(:early, run) => "Skiing {run.label} early"
+    :skiing(:sweep, run) => "Sweeping {run.label}"
     :waiting(:base, people) => "At Base, with {people.size} to come"
     :waiting(junction, people) => "Waiting at {junction.label} for {crew_names(desk.names, people)}"
+    :riding(lift) => "Riding the {lift.label}"
+    :holding(junction) => "Holding at {junction.label}"
+    :ready(junction) => "Ready at {junction.label}"
     :done => "Down"
   }
 }

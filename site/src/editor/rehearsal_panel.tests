@@ -1,5 +1,5 @@
 import test_tabs { css, open_tab, wait }
-import ../reading { flip_run }
+import ../reading { cover_for_finn, flip_run, pick_lift, rope_off_keyhole }
 
 with test_tabs
 
@@ -68,4 +68,57 @@ test "an undo that opens a gap ends the rehearsal" {
   tab.click("Undo")
   wait(1s)
   expect tab.has_text(css(".hint"), "no gap in any route") and tab.count(css(".patroller")) == 0
+}
+
+test "the early lap plays first while the others hold, and then rides back up for the sweep" {
+  tab = open_tab("/")
+  tab.set_frame_rate(4)
+  rope_off_keyhole(tab)
+  tab.click("Rehearse")
+  expect tab.texts(css(".now")) == ["15:32"] and tab.count(css("#bars-6 span")) == 7
+  for (minute, clock, esme, finn) in [
+    ("-20", "15:40", "Holding at Raven Knob", "Skiing Keyhole early"),
+    ("-6", "15:54", "Ready at Raven Knob", "Riding the Larch T-bar"),
+    ("0", "16:00", "Waiting at Raven Knob for Dmitri", "Waiting at Larch Top for Anouk"),
+  ] {
+    tab.type("Minutes into the sweep", minute)
+    expect tab.texts(css(".now")) == [clock] and tab.texts(css(".doing"))[4..] == [esme, finn]
+  }
+
+  tab.click("Play")
+  wait(20s)
+  expect tab.texts(css(".now")) == ["16:26"] and tab.count(css(".guest")) == 0
+  tab.click("Play")
+  wait(2s)
+  expect tab.texts(css(".now")) == ["15:34"]
+}
+
+test "no guest enters a run once its rope is up, but they follow onto one that stays open" {
+  tab = open_tab("/")
+  rope_off_keyhole(tab)
+  tab.click("Rehearse")
+
+  // Finn is on Keyhole from 15:36 to 15:43, and a guest behind him there would be marked as missed.
+  for minute in -28..0 {
+    tab.type("Minutes into the sweep", "{minute}")
+    expect tab.count(css("#rope-keyhole")) == if minute >= -24 { 1 } else { 0 }
+    expect tab.count(css(".guest.missed")) == 0 and tab.count(css(".guest.on-lantern")) == 3
+    if minute < -24 { expect tab.count(css(".guest.on-keyhole")) == 3 }
+    if minute >= -17 { expect tab.count(css(".guest.on-keyhole")) == 0 }
+  }
+
+  expect tab.count(css(`.swept[stroke-dasharray^="1"]`)) == 1
+}
+
+test "guests from an unswept run don't drift past a rope, or onto the runs beyond it" {
+  tab = open_tab("/")
+  cover_for_finn(tab)
+  pick_lift(tab, "Anouk", "Larch T-bar")
+  tab.click("Rehearse")
+  expect tab.texts(css(".hint")) == [
+    "Guests could be left on High Road, and drift onto Larch Glade and Meadow behind the patrol.",
+  ]
+  tab.type("Minutes into the sweep", "0")
+  expect tab.count(css(".guest.on-tea_road, .guest.on-snowshoe")) == 0
+  expect tab.count(css(".guest.on-high_road")) == 3
 }

@@ -1,25 +1,27 @@
 // What moves on the trail map during a rehearsal.
 import ../desk
 import ../mountain { Run }
-import ../rehearsal { Whereabouts, exposed_runs, guests, share_swept, whereabouts }
+import ../plan { Lap }
+import ../rehearsal { Whereabouts, exposed_runs, guests, share_ridden, share_swept, whereabouts }
 import ../timetable { Timetable }
 import ./crew
 import ./playback
-import ./terrain { Curve, Point, spot }
+import ./terrain { Curve, Point, between, spot }
 
 // The snow that's been swept so far, and the guests who are still on the hill.
 pub view Progress(times: Timetable) {
-  live exposed = exposed_runs(desk.plan, desk.sheet.unswept)
+  live exposed = exposed_runs(desk.plan, desk.sheet)
 
   for run in Run.all.filter(it => desk.plan.is_open(it)) {
     is_unswept = desk.sheet.unswept.has(run)
-    swept = if is_unswept { 0.0 } else { share_swept(run, times, playback.minute) }
-    shut: Int? = if is_unswept or @exposed.has(run) { none } else { times.all_in(:sweep, run.top) }
+    lap: Lap = if desk.sheet.roped.has(run) { :early } else { :sweep }
+    swept = if is_unswept { 0.0 } else { share_swept(lap, run, times, playback.minute) }
+    shut: Int? = if is_unswept or @exposed.has(run) { none } else { times.all_in(lap, run.top) }
     <path class="swept" d={Curve(run).path()} pathLength="1" stroke-dasharray="{swept} 2"/>
     for at, share in guests(run, playback.minute, shut) key at {
       point = Curve(run).at(share)
       <circle
-        class="guest"
+        class="guest on-{run.name}"
         class.missed={is_unswept or share < swept}
         cx={point.x}
         cy={point.y}
@@ -50,8 +52,10 @@ pub view Patrol(times: Timetable) {
 
 fn point_of(place: Whereabouts, times: Timetable) -> Point {
   match place {
-    :skiing(run) => Curve(run).at(share_swept(run, times, playback.minute))
-    :waiting(junction, _) => spot(junction)
+    :skiing(lap, run) => Curve(run).at(share_swept(lap, run, times, playback.minute))
+    :riding(lift) =>
+      between(spot(:base), spot(lift.top), share_ridden(lift, times, playback.minute))
+    :waiting(junction, _) | :holding(junction) | :ready(junction) => spot(junction)
     :done => spot(:base)
   }
 }

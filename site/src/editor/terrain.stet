@@ -82,7 +82,7 @@ pub fn Curve.left_to_right(self) -> Curve {
 
 pub fn Point.pair(self) -> Text { "{@x.to_fixed(1)},{@y.to_fixed(1)}" }
 
-fn between(a: Point, b: Point, share: F64) -> Point {
+pub fn between(a: Point, b: Point, share: F64) -> Point {
   Point { x: a.x + (b.x - a.x) * share, y: a.y + (b.y - a.y) * share }
 }
 

@@ -2,7 +2,10 @@
 import ../desk
 import ../mountain { Junction, Run }
 import ../plan { Lap }
+import ../rehearsal { share_swept }
+import ../timetable { Timetable }
 import ./crew
+import ./playback
 import ./scenery { Scenery }
 import ./skiers { Patrol, Progress }
 import ./step { Step }
@@ -21,14 +24,7 @@ pub view TrailMap(step: Step) {
       for run in Run.all { <Tracks run={run}/> }
     }
     if @rehearsed is some(times) { <Progress times={times}/> }
-    for run in desk.sheet.roped {
-      <g id="rope-{run.name}">
-        <Rope
-          from={Curve(run, aside: -13.0).at(rope_share)}
-          to={Curve(run, aside: 13.0).at(rope_share)}
-        />
-      </g>
-    }
+    for run in desk.sheet.roped { <RopeAcross run={run} rehearsed={@rehearsed}/> }
     for junction in Junction.all { <Signpost junction={junction} step={step}/> }
     if @rehearsed is some(times) { <Patrol times={times}/> }
     if step == :routes and desk.plan.has_early_lap() {
@@ -41,6 +37,21 @@ pub view TrailMap(step: Step) {
       <text class="legend" x="58" y="542">"Roped"</text>
     }
   </svg>
+}
+
+// In a rehearsal, a rope goes up at the top and follows its patroller to its place, so that it's
+// behind every guest who's already on the run.
+view RopeAcross(run: Run, rehearsed: Timetable?) {
+  if rehearsed is some(times) and playback.minute < F64(times.all_in(:early, run.top)) { return }
+
+  share = match rehearsed {
+    some(times) => min(rope_share, share_swept(:early, run, times, playback.minute))
+    none => rope_share
+  }
+
+  <g id="rope-{run.name}">
+    <Rope from={Curve(run, aside: -13.0).at(share)} to={Curve(run, aside: 13.0).at(share)}/>
+  </g>
 }
 
 view Rope(from: Point, to: Point) {
