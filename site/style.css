@@ -38,6 +38,9 @@
   .editor { display: flex; flex-direction: column; overflow-y: auto }
   .panel { flex: 1 0 200px; overflow-y: auto; scroll-padding-bottom: 48px }
   .tray { overflow-y: auto }
+
+  /* Notices keep to the editor's side, and go between the two controls at its foot. */
+  .toasts { --toasts-inset: auto auto 0 140px; width: clamp(220px, 50vw - 340px, 380px) }
 }
 
 @media print {

@@ -85,6 +85,17 @@ test "the page fits a phone, even with a long name" {
   }
 }
 
+test "on a desk, notices keep clear of the form" {
+  tab = open_tab("/")
+  tab.type("Name of patroller 1", "W".repeat(30))
+  tab.press_in("Ore Chute on the map", "enter")
+  for width in [1000, 1366, 2200] {
+    tab.resize(width, 768)
+    notice = tab.bounding_box(css(".toast"))
+    expect notice.x >= 0.0 and notice.x + notice.width <= tab.bounding_box(css(".tray")).x
+  }
+}
+
 type Press = double_click | held_enter | held_space
 
 test "a control that's pressed twice by accident makes its edit just once" {
@@ -95,6 +106,8 @@ test "a control that's pressed twice by accident makes its edit just once" {
     ("Edit routes", "Ore Chute on the map"),
     ("Edit routes", "Remove Sundog from Bashir’s route"),
     ("Edit routes", "Take Cleo off the sweep"),
+    ("Edit routes", "Add an early lap for Anouk"),
+    ("Edit routes", "Remove Anouk’s early lap"),
     ("Edit routes", "Add a patroller"),
     ("Open or close runs", "Cutoff on the map"),
     ("Open or close runs", "Back to yesterday’s plan"),
