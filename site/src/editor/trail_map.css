@@ -40,7 +40,19 @@ text { fill: #1f2a3d; font-size: 17px; text-anchor: middle; paint-order: stroke;
 .place { font-size: 14px; font-weight: 700; letter-spacing: .03em; text-transform: uppercase }
 .wait-word { fill: #fff; stroke: none; font-size: 13px; font-weight: 700 }
 
+/* The map shrinks to fit a phone, so its labels grow, and some step aside to make room. */
 @media (max-width: 560px) {
-  .piste text { font-size: 21px }
-  .place { font-size: 16px; letter-spacing: 0 }
+  .piste text, .caption, .legend { font-size: 28px; letter-spacing: -.02em }
+  .symbol { font-size: 18px }
+  .place { font-size: 26px; letter-spacing: -.02em; text-transform: none }
+  .signpost rect, .wait-word { scale: 1.3 }
+  .at-bowl_floor, .at-midway_hut { translate: 24px 0 }
+  .at-creek_bridge { translate: 32px 0 }
+  .at-old_mine { translate: 14px 34px }
+  .at-larch_top { translate: -12px -2px }
+  .at-beaver_pond, .at-base { translate: 0 7px }
+  .on-lantern, .on-snowshoe { translate: -11px 8px }
+  .on-ore_chute { translate: 5px 5px }
+  .piste .on-main_street { font-size: 24px }
+  .on-home_run { translate: 46px 27px }
 }

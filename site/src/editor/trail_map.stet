@@ -94,7 +94,7 @@ view Piste(run: Run, step: Step) {
     <path class="snow" d={@path}/>
     <path class="line grade-{run.grade.name}" d={@path}/>
     <path id="along-{run.name}" d={Curve(run).left_to_right().path()}/>
-    <text dy="-12">
+    <text class="on-{run.name}" dy="-12">
       <textPath href="#along-{run.name}" startOffset="50%">
         <tspan class="symbol grade-{run.grade.name}">
           if @is_open { "{run.grade.symbol} " } else { "✕ " }
@@ -138,7 +138,7 @@ view Signpost(junction: Junction, step: Step) {
     } else {
       <circle r="9"/>
     }
-    <text class="place" x={x} y={y}>{junction.label}</text>
+    <text class="place at-{junction.name}" x={x} y={y}>{junction.label}</text>
   </g>
 }
 

@@ -124,3 +124,15 @@ test "the map marks the roped runs, and shows the lap that it's editing, with th
   expect tab.texts(css(".has-wait .place")) == ["Raven Knob", "Bowl Floor", "Midway Hut", "Base"]
   expect tab.count(css(".track.chosen")) == 3 and tab.count(css(".track.chosen.early")) == 0
 }
+
+test "on a phone, the map's labels are large enough to read, and stay on the map" {
+  tab = open_tab("/")
+  tab.resize(390, 800)
+  map = tab.bounding_box(css(".map"))
+  for box in tab.bounding_boxes(css(".map .place")) {
+    expect box.height.round() >= 12.0 and box.x >= map.x and box.x + box.width <= map.x + map.width
+  }
+
+  // This is the run that's nearest to level.
+  expect tab.bounding_box(css(".run-name", text: "Tea Road")).width >= 48.0
+}
