@@ -39,8 +39,12 @@
   .panel { flex: 1 0 200px; overflow-y: auto; scroll-padding-bottom: 48px }
   .tray { overflow-y: auto }
 
-  /* Notices keep to the editor's side, and go between the two controls at its foot. */
-  .toasts { --toasts-inset: auto auto 0 140px; width: clamp(220px, 50vw - 340px, 380px) }
+  /* Notices go in the map's sky, clear of the form and the controls. A tall stack of them lets
+     clicks through to the runs. */
+  .toasts { --toasts-inset: 50px auto auto 6px; width: clamp(180px, 15vw, 320px) }
+  .toasts, .toast { pointer-events: none }
+  .toast { padding-block: 4px; font-size: 13px }
+  .toast button { pointer-events: auto }
 }
 
 @media print {

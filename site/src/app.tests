@@ -85,7 +85,7 @@ test "the page fits a phone, even with a long name" {
   }
 }
 
-test "on a desk, notices keep clear of the form" {
+test "on a desk, notices keep clear of the form and the list of routes" {
   tab = open_tab("/")
   tab.type("Name of patroller 1", "W".repeat(30))
   tab.press_in("Ore Chute on the map", "enter")
@@ -93,6 +93,7 @@ test "on a desk, notices keep clear of the form" {
     tab.resize(width, 768)
     notice = tab.bounding_box(css(".toast"))
     expect notice.x >= 0.0 and notice.x + notice.width <= tab.bounding_box(css(".tray")).x
+    expect notice.y + notice.height <= tab.bounding_box(css(".steps")).y
   }
 }
 

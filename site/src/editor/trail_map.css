@@ -33,6 +33,7 @@ text { fill: #1f2a3d; font-size: 17px; text-anchor: middle; paint-order: stroke;
 .rope .stripes { stroke: #ffc933; stroke-width: 6px; stroke-linecap: butt; stroke-dasharray: 6 4 }
 .rope, .caption, .legend { pointer-events: none }
 .caption, .legend { font-size: 21px; font-weight: 700; text-anchor: start }
+.caption { text-anchor: end }
 
 .signpost { pointer-events: none }
 .signpost circle { fill: #fff; stroke: #1f2a3d; stroke-width: 3px }

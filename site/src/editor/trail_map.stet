@@ -28,7 +28,7 @@ pub view TrailMap(step: Step) {
     for junction in Junction.all { <Signpost junction={junction} step={step}/> }
     if @rehearsed is some(times) { <Patrol times={times}/> }
     if step == :routes and desk.plan.has_early_lap() {
-      <text class="caption" x="14" y="32">
+      <text class="caption" x="886" y="32">
         if crew.chosen_lap == :early { "Editing the early lap" } else { "Editing the sweep" }
       </text>
     }
