@@ -2,9 +2,10 @@
 // with the model after each one.
 import random
 import test_tabs { BrowserTab, css, open_tab, wait }
-import ../model { Draft, Person }
+import ../model { Draft, Person, Way }
 import ../mountain { Lift }
-import ../reading { faults, flip_run, no_open_way, pick_lift, unswept, verdict }
+import ../plan { Lap }
+import ../reading { early_lap_lines, faults, flip_run, no_open_way, pick_lift, unswept, verdict }
 
 with test_tabs
 
@@ -18,6 +19,8 @@ type Edit =
   | set_the_start
   | add_a_patroller
   | take_one_off
+  | add_an_early_lap
+  | remove_an_early_lap
   | back_to_yesterday
   | undo
   | redo
@@ -27,7 +30,7 @@ type Edit =
 // Sessions are dealt from this, so that each has every kind of edit and most change a route.
 const deck: List<Edit> = Edit.all + [
   :open_or_close, :click_the_map, :click_the_map, :click_the_map, :remove_a_run, :rename, :rename,
-  :undo,
+  :undo, :add_an_early_lap, :add_an_early_lap, :add_an_early_lap,
 ]
 
 const typed_names: List<Text> = ["", "Sam", "sam ", "Anouk ", "CLEO", "Sam (2)", "Patroller 3"]
@@ -44,6 +47,16 @@ fn Session.change(edit self, make_change: fn(edit Draft)) {
   }
 }
 
+fn Session.change_way(edit self, who: Int, lap: Lap, make_change: fn(edit Way)) {
+  @change(it => {
+    if lap == :sweep {
+      make_change(edit it.crew[who].sweep)
+    } else if edit it.crew[who].early is some(way) {
+      make_change(edit way)
+    }
+  })
+}
+
 fn one_of<T: Copy>(choices: [T], roll: Int) -> T? {
   if choices.is_empty() { none } else { choices[roll % choices.size] }
 }
@@ -57,9 +70,12 @@ fn visit_field(tab: BrowserTab, field: Str, attempts: [Text]) {
   }
 }
 
-// `roll` chooses among the runs, lifts or names that the edit could use.
+// `roll` chooses among the laps, runs, lifts or names that the edit could use.
 fn Session.make(edit self, tab: BrowserTab, kind: Edit, who: Int, roll: Int) {
   (person, name) = (copy @now.crew[who], @now.heading(who))
+  lap: Lap = if person.early is not none and roll < 600 { :early } else { :sweep }
+  way = person.way(lap) else panic("they have this lap")
+  route = if lap == :early { "{name}’s early lap" } else { "{name}’s route" }
   any_run = Run.all[roll % Run.all.size]
   match kind {
     :open_or_close => {
@@ -67,35 +83,36 @@ fn Session.make(edit self, tab: BrowserTab, kind: Edit, who: Int, roll: Int) {
       @change(it => it.flip(any_run))
     }
     :click_the_map => {
-      tab.click("Edit {name}’s route")
+      tab.click("Edit {route}")
       tab.press_in("{any_run.label} on the map", "enter")
-      if person.runs.has(any_run) {
-        @change(it => it.crew[who].runs.retain(run => run != any_run))
+      if way.runs.has(any_run) {
+        @change_way(who, lap, it => it.runs.retain(run => run != any_run))
       } else if not @now.closed.has(any_run) {
-        @change(it => it.crew[who].add(any_run))
+        @change_way(who, lap, it => it.add(any_run))
       }
     }
     :remove_a_run => {
-      removed = one_of(person.runs, roll) else return
-      tab.click("Remove {removed.label} from {name}’s route")
-      @change(it => it.crew[who].runs.retain(run => run != removed))
+      removed = one_of(way.runs, roll) else return
+      tab.click("Remove {removed.label} from {route}")
+      @change_way(who, lap, it => it.runs.retain(run => run != removed))
     }
     :take_an_offer => {
-      (from, _, taken) = one_of(person.stretches(), roll) else panic("no lift ends at the base")
+      (from, _, taken) = one_of(way.stretches(), roll) else panic("no lift ends at the base")
       offers = Run.all.filter(run => run.top == from and taken != run and not @now.closed.has(run))
       offer = one_of(offers, roll / 10) else return
       tab.click(match taken {
-        some(run) => "Swap {run.label} on {name}’s route"
+        some(run) => "Swap {run.label} on {route}"
+        none if lap == :early => "Fill {name}’s early gap from {from.label}"
         none => "Fill {name}’s gap from {from.label}"
       })
 
       tab.click(css(".offer b", text: offer.label))
-      @change(it => it.crew[who].add(offer))
+      @change_way(who, lap, it => it.add(offer))
     }
     :pick_a_lift => {
       lift = Lift.all[roll % Lift.all.size]
-      pick_lift(tab, name, lift.label)
-      if lift != person.lift { @change(it => it.crew[who].ride(lift)) }
+      pick_lift(tab, name, lift.label, lap: lap)
+      if lift != way.lift { @change_way(who, lap, it => it.ride(lift)) }
     }
     :rename => for visit in 0..=roll % 2 {
       others = typed_names.filter(it => it != @now.crew[who].name)
@@ -115,6 +132,15 @@ fn Session.make(edit self, tab: BrowserTab, kind: Edit, who: Int, roll: Int) {
     :take_one_off => {
       tab.click("Take {name} off the sweep")
       @change(it => _ = it.crew.remove(who))
+    }
+    :add_an_early_lap => if person.early is none {
+      tab.click("Add an early lap for {name}")
+      @change(it => it.crew[who].early = it.new_early_lap())
+    }
+    :remove_an_early_lap => {
+      owner = @now.crew.find_where(it => it.early is not none) else return
+      tab.click("Remove {@now.heading(owner)}’s early lap")
+      @change(it => it.crew[owner].early = none)
     }
     :back_to_yesterday => if @now != @yesterday {
       tab.click("Back to yesterday’s plan")
@@ -148,8 +174,9 @@ fn Session.check_form(self, tab: BrowserTab) {
   expect unswept(tab) == @now.unswept().map(run => "{run.label}")
   expect no_open_way(tab) == @now.no_open_way()
   expect faults(tab) == @now.faults()
+  expect early_lap_lines(tab) == @now.early_lap_lines()
   expect tab.texts(css(".facts dd"))[1] == @now.start
-  expect tab.texts(css(".slip h3, .slip .stamp, .slip .ride span, .slip li p"))
+  expect tab.texts(css(".slip h3, .slip .stamp, .slip .ride span, .slip time, .slip li p"))
     == List.filled_by(@now.crew.size, who => @now.slip(who, @yesterday)).flat_map(lines => lines)
   expect tab.is_visible(css(".slip time")) == (@now.gap_count() == 0)
 }
@@ -157,16 +184,13 @@ fn Session.check_form(self, tab: BrowserTab) {
 fn Session.check_editor(self, tab: BrowserTab) {
   expect verdict(tab) == @now.verdict()
   expect tab.texts(css(".chain > li"))
-    == @now.crew.flat_map(it => it.stretches()).map(((from, to, taken)) => match taken {
+    == @now.ways().flat_map(it => it.stretches()).map(((from, to, taken)) => match taken {
       none => "Gap: {from.label} to {to.label}"
       some(run) if @now.closed.has(run) => "Closed: {run.label}"
       some(run) => "{run.label}"
     })
 
-  for who, person in @now.crew {
-    expect tab.texts(css(".route:nth-child({who + 1}) .lift")) == [person.lift.label]
-  }
-
+  expect tab.texts(css(".route .lift")) == @now.ways().map(it => "{it.lift.label}")
   expect tab.is_disabled(css("[aria-label=Undo]")) == @past.is_empty()
   expect tab.is_disabled(css("[aria-label=Redo]")) == @undone.is_empty()
 }
@@ -187,6 +211,27 @@ test "the form keeps the brief's rules after every edit" {
   }
 
   expect Edit.all.filter(kind => not had_an_effect.has(kind)) == []
+}
+
+// A random session soon has a gap, and then no times. These have none until their last step.
+test "short crews' early laps, ropes and times agree with the model" {
+  set_time_limit(4m)
+  tab = open_tab("/")
+  var dice = random.new(each(1, 2, 3, 4, 5, 6, 7, 8))
+  var session = Session { now: Draft.sample(), yesterday: Draft.sample() }
+  for (kind, times) in [
+    (Edit.take_one_off, 1 + dice.below(4)),
+    (Edit.open_or_close, dice.below(4)),
+    (Edit.add_an_early_lap, 4),
+    (Edit.remove_a_run, 1),
+  ] {
+    for _ in 0..times {
+      session.make(tab, kind, dice.below(session.now.crew.size), dice.below(1000))
+    }
+
+    session.check_form(tab)
+    session.check_editor(tab)
+  }
 }
 
 test "no run of clicks and keys makes the page panic" {
