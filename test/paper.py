@@ -21,14 +21,18 @@ ROUTES = [
     ("summit_chair", ["headwall", "the_gully", "home_run"]),
 ]
 LONGEST_ROUTE = ("summit_chair", ["skyline", "keyhole", "lantern", "cutoff", "home_run"])
+WEST_SIDE = ("summit_chair", ["skyline", "high_road", "tea_road", "snowshoe", "meadow"])
 NAMES = "Anouk Dmitri Esme Finn Cleo Greta Hugo Ines Jo Kai Sam Sam".split() + ["", "W" * 30]
 
 
-def load_plan(tab, crew_size, routes, closed):
+def load_plan(tab, crew_size, routes, closed, early_lap=None):
     crew = [
         {"name": name, "route": {"lift": lift, "runs": runs}}
         for name, (lift, runs) in zip(NAMES[:crew_size], routes * crew_size)
     ]
+    if early_lap:
+        lift, runs = early_lap
+        crew = [{**it, "early_lap": {"lift": lift, "runs": runs}} for it in crew]
     plan = {"crew": crew, "closed": closed, "start": "16:00:00"}
     logbook = json.dumps({"plan": plan, "earlier": plan, "edited_on": None})
     tab.call("Storage.clearDataForOrigin", origin=tab.address.rstrip("/"), storageTypes="all")
@@ -52,6 +56,14 @@ def flip_runs(tab, *runs):
         before = json.dumps(previewed(tab, ".form")[0])
         tab.wait_until(f"{switch} != null")
         tab.evaluate(f"{switch}.click()")
+        tab.wait_until(f"document.querySelector('.form').textContent != {before}")
+
+
+def cover_for_two(tab):
+    absent = [f"Take {name} off the sweep" for name in ["Anouk", "Finn"]]
+    for label in absent + [f"Add an early lap for {name}" for name in ["Bashir", "Esme"]]:
+        before = json.dumps(previewed(tab, ".form")[0])
+        tab.click(label)
         tab.wait_until(f"document.querySelector('.form').textContent != {before}")
 
 
@@ -148,6 +160,20 @@ def check_trouble_above(pages):
     assert any(squashed(cleos_slip) in in_flow(words_on(page)) for page in pages)
 
 
+def check_early_lap(pages):
+    leaders_part = """
+        Early lap: Bashir and Esme, 15:22 to 15:48
+        Roped: High Road 15:26, Larch Glade 15:31, Tea Road 15:31, Snowshoe 15:37 and Meadow 15:42
+        Shut the Larch T-bar to guests by 15:25.
+    """
+    assert squashed(leaders_part) in words_on(pages[0]), "the first page should have the early lap"
+
+    # On both slips, one lap is headed black on white, and the other white on black.
+    marks = [mark for page in pages for mark in page if mark.text.startswith(("FIRST", "THEN"))]
+    headings = [(mark.text, mark.ground.color) for mark in marks]
+    assert headings == [("FIRST: EARLY LAP", WHITE), ("THEN: SWEEP", BLACK)] * 2, headings
+
+
 def check_warnings_stand_out(tab):
     """A slip's warnings are bold and have a black bar beside them, unlike its waits."""
     def looks(selector):
@@ -205,3 +231,19 @@ with serve_site() as site, open_tab(*site) as tab:
         for paper, inches in PAPERS.items():
             print(f"crew: {crew_size} on one route, {paper}", flush=True)
             print_and_check(tab, inches)
+
+with serve_site() as site, open_tab(*site) as tab:
+    cover_for_two(tab)
+    for theme in ["light", "dark"]:
+        set_theme(tab, theme)
+        for paper, inches in PAPERS.items():
+            print(f"two on an early lap, {theme} theme, {paper}", flush=True)
+            check_early_lap(print_and_check(tab, inches))
+
+    # Everyone has two of the longest routes, with and without warnings at every stop.
+    for crew_size in [2, 3, 4, 6, 10]:
+        for closed in [[], ["skyline"]]:
+            load_plan(tab, crew_size, [LONGEST_ROUTE], closed, early_lap=WEST_SIDE)
+            for paper, inches in PAPERS.items():
+                print(f"crew: {crew_size} on two laps, closed: {closed}, {paper}", flush=True)
+                print_and_check(tab, inches)

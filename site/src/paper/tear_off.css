@@ -20,7 +20,8 @@ h4 { padding: 2px 5px; border: 2px solid #000; font-size: 11.5px; font-weight: 8
 .hold p { margin: 4px 0; padding: 2px 4px; border: 4px double #000; font-size: 11.5px; font-weight: 700 }
 @media (min-width: 480px) {
   .two-laps:not(.crowded) { grid-column: span 2 }
-  .two-laps:not(.crowded) .laps { grid-template-columns: 1fr 1fr }
+  .two-laps .laps { grid-template-columns: 1fr 1fr }
+  .two-laps.crowded ol { columns: 150px; column-gap: 11px }
 }
 
 .crowded { grid-column: 1 / -1 }
