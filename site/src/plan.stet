@@ -52,6 +52,10 @@ pub fn Patroller.skis(self, lap: Lap, run: Run) -> Bool {
 }
 
 pub fn Patroller.set_route(edit self, lap: Lap, route: Route) {
+  // An edit to one lap never changes the other.
+  claim if lap == :early { identical(self, Patroller { ..old self, early_lap: route }) }
+  claim if lap == :sweep { identical(self, Patroller { ..old self, route }) }
+
   match lap {
     :early => @early_lap = route
     :sweep => @route = route

@@ -46,18 +46,57 @@ pub spec fn warns_rightly(sheet: Sheet, plan: Plan) -> Bool {
   }
 }
 
+// A run is roped exactly when it's open, on an early lap and on no sweep route. A lift is shut
+// exactly when open runs leave its top and all are roped, and everyone holds exactly when there's
+// an early lap.
+pub spec fn ropes_rightly(sheet: Sheet, plan: Plan) -> Bool {
+  (every run: Run {
+    sheet.roped.has(run)
+      == (not plan.closed.has(run)
+        and plan.crew.any(it => it.early_lap is some(route) and route.runs.has(run))
+        and not plan.crew.any(it => it.route.runs.has(run)))
+  })
+    and (every lift: Lift {
+      sheet.lifts_to_shut.has(lift) == has_only_ropes_below(plan, sheet.roped, lift)
+    })
+    and every slip in sheet.slips { slip.holds == plan.crew.any(it => it.early_lap is not none) }
+}
+
+spec fn has_only_ropes_below(plan: Plan, roped: [Run], lift: Lift) -> Bool {
+  (any run: Run { run.top == lift.top and not plan.closed.has(run) }) and every run: Run {
+    run.top != lift.top or plan.closed.has(run) or roped.has(run)
+  }
+}
+
 pub fn Sheet.new(plan: Plan) -> Sheet {
   claim is_right_sheet(result, plan)
   claim warns_rightly(result, plan)
+  claim ropes_rightly(result, plan)
 
   unswept = Run.all.filter(run => plan.is_unswept(run))
   slips = List.filled_by(plan.crew.size, who => Slip(plan, unswept, who))
+  prove every lap: Lap {
+    every run: Run { is_on_a_slip(slips, lap, run) == plan.is_skied(lap, run) }
+  } by {
+    slips_have_the_crews_runs(plan, slips, lap, run)
+  }
+
   roped = Run.all.filter(run => plan.is_roped(run))
-  lifts_to_shut = Lift.all.filter(lift => is_roped_in(plan, lift))
+  lifts_to_shut = Lift.all.filter(lift => is_roped_in(plan, roped, lift))
   Sheet { slips, unswept, roped, lifts_to_shut, stranded: Stranded(plan), faults: faults_in(plan) }
 }
 
-fn is_roped_in(plan: Plan, lift: Lift) -> Bool {
+fn is_roped_in(plan: Plan, roped: [Run], lift: Lift) -> Bool {
+  claim result == has_only_ropes_below(plan, roped, lift)
+
   ways_down = Run.all.filter(run => run.top == lift.top and plan.is_open(run))
-  not ways_down.is_empty() and ways_down.all(run => plan.is_roped(run))
+  not ways_down.is_empty() and ways_down.all(run => roped.has(run))
+}
+
+pub proof fn slips_have_the_crews_runs(plan: Plan, slips: [Slip], lap: Lap, run: Run) {
+  require slips.size == plan.crew.size
+  require every who, slip in slips { is_right_lap(slip, plan.crew, who, lap) }
+  claim is_on_a_slip(slips, lap, run) == plan.is_skied(lap, run)
+
+  prove every who, slip in slips { has_run(slip, lap, run) == plan.crew[who].skis(lap, run) }
 }

@@ -115,6 +115,13 @@ pub fn Slip.new(plan: Plan, unswept: [Run], owner: Size) -> Slip {
   claim every lap: Lap { is_right_lap(result, plan.crew, owner, lap) }
   claim every lap: Lap { warns_rightly_on(result, plan, unswept, owner, lap) }
   claim result.holds == plan.crew.any(it => it.early_lap is not none)
+  claim every lap: Lap {
+    if result.descent(lap) is some(descent) and plan.crew[owner].route_on(lap) is some(route) {
+      every junction: Junction {
+        descent.stops.any(stop => stop.junction == junction) == stops_at(route, junction)
+      }
+    }
+  }
 
   patroller = plan.crew[owner]
   Slip {

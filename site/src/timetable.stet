@@ -30,6 +30,17 @@ pub fn Timetable.of(plan: Plan) -> Timetable? {
       }
   }
 
+  // Everyone on the early lap has time to ride up for the start, and one of them has none to spare.
+  claim if result is some(times) {
+    down = times.all_in(:early, :base)
+    (every it in plan.crew { it.early_lap is none or down + it.route.lift.minutes <= 0 })
+      and if plan.has_early_lap() {
+        any it in plan.crew {
+          it.early_lap is not none and down + it.route.lift.minutes == 0
+        }
+      }
+  }
+
   if has_a_gap(plan, :early) or has_a_gap(plan, :sweep) or plan.crew.is_empty() { return none }
 
   early = minutes_into(plan, :early)
@@ -47,6 +58,13 @@ fn longest_ride_back(plan: Plan) -> Int {
 
 // For each junction, how long after the lap begins its last arrival comes.
 fn minutes_into(plan: Plan, lap: Lap) -> List<Int> {
+  claim result.size == Junction.all.size
+  claim every run: Run {
+    if plan.is_skied(lap, run) {
+      result[Int(run.top)] + run.minutes <= result[Int(run.bottom)]
+    }
+  }
+
   // Junctions are listed from the top down, so the time at a run's top is always known already.
   var minutes = List<Int>()
   for at, junction in Junction.all {

@@ -1,10 +1,10 @@
 // Whether the sheet is ready to go up the hill, and if it isn't, why.
 import ./fault { Fault, is_fault }
 import ./mountain { Run, is_way }
-import ./plan { Plan }
+import ./plan { Lap, Plan }
 import ./route { Leg, Route, has_leg, no_gap_is_missed }
-import ./sheet { Sheet, is_right_sheet, warns_rightly }
-import ./slip { has_right_warnings }
+import ./sheet { Sheet, is_right_sheet, slips_have_the_crews_runs, warns_rightly }
+import ./slip { Slip, has_right_warnings, warns_rightly_on }
 import ./stranded { can_be_swept, is_open_way, is_stranded_just_when_no_route_can_have_it }
 
 pub data Verdict { is_ready: Bool, words: Text }
@@ -35,8 +35,11 @@ fn counted(count: Int, one: Str, several: Str) -> Text? {
 // The patrol skis all the open runs and no others, and each route is unbroken from lift to base.
 spec fn is_sound(plan: Plan) -> Bool {
   (every run: Run {
-    plan.crew.any(it => it.route.runs.has(run)) == not plan.closed.has(run)
-  }) and every it in plan.crew { is_whole(it.route) }
+    (plan.is_skied(:early, run) or plan.is_skied(:sweep, run)) == not plan.closed.has(run)
+  })
+    and every it in plan.crew {
+      is_whole(it.route) and if it.early_lap is some(route) { is_whole(route) }
+    }
 }
 
 spec fn is_whole(route: Route) -> Bool { is_way(route.runs, route.lift.top, :base) }
@@ -46,9 +49,9 @@ pub proof fn is_ready_just_when_sound(plan: Plan, sheet: Sheet) {
   require is_right_sheet(sheet, plan)
   claim Verdict(sheet).is_ready == is_sound(plan)
 
-  prove every run: Run {
-    sheet.unswept.has(run)
-      == (not plan.closed.has(run) and not plan.crew.any(it => it.route.runs.has(run)))
+  prove every run: Run { sheet.unswept.has(run) == plan.is_unswept(run) } by {
+    slips_have_the_crews_runs(plan, sheet.slips, :early, run)
+    slips_have_the_crews_runs(plan, sheet.slips, :sweep, run)
   }
 
   // One unswept run or one fault makes the plan unsound, and with neither it's sound.
@@ -67,9 +70,7 @@ pub proof fn a_ready_sheet_has_no_warnings(plan: Plan, sheet: Sheet) {
   require Verdict(sheet).is_ready
   claim sheet.stranded.runs().is_empty()
   claim every slip in sheet.slips {
-    every stop in slip.sweep.stops {
-      stop.may_not_come.is_empty() and stop.unswept_above.is_empty()
-    }
+    every lap: Lap { has_no_warnings(slip, lap) }
   }
 
   if sheet.stranded.runs().first() is some(run) {
@@ -79,11 +80,29 @@ pub proof fn a_ready_sheet_has_no_warnings(plan: Plan, sheet: Sheet) {
   }
 
   prove every who, slip in sheet.slips {
-    every stop in slip.sweep.stops {
-      stop.may_not_come.is_empty() and stop.unswept_above.is_empty()
-    }
+    every lap: Lap { has_no_warnings(slip, lap) }
   } by {
-    prove has_right_warnings(stop, plan, sheet.unswept, who, :sweep)
+    nothing_to_warn_of(plan, sheet.unswept, slip, who, lap)
+  }
+}
+
+spec fn has_no_warnings(slip: Slip, lap: Lap) -> Bool {
+  descent = slip.descent(lap) else return true
+  every stop in descent.stops {
+    stop.may_not_come.is_empty() and stop.unswept_above.is_empty()
+  }
+}
+
+proof fn nothing_to_warn_of(plan: Plan, unswept: [Run], slip: Slip, who: Size, lap: Lap) {
+  require warns_rightly_on(slip, plan, unswept, who, lap)
+  require unswept.is_empty() and every fault: Fault { not is_fault(plan, fault) }
+  claim has_no_warnings(slip, lap)
+
+  descent = slip.descent(lap) else return
+  prove every stop in descent.stops {
+    stop.may_not_come.is_empty() and stop.unswept_above.is_empty()
+  } by {
+    prove has_right_warnings(stop, plan, unswept, who, lap)
     if stop.may_not_come.first() is some(named) { prove stop.may_not_come.has(named) }
   }
 }
@@ -92,42 +111,59 @@ proof fn a_sound_plan_can_sweep(plan: Plan, run: Run) {
   require is_sound(plan)
   claim plan.closed.has(run) or can_be_swept(plan, run)
 
-  sweeper = plan.crew.first_where(it => it.route.runs.has(run)) else return
-  prove is_open_way(plan, sweeper.route.runs, sweeper.route.lift.top, :base)
+  lap: Lap = if plan.is_skied(:sweep, run) { :sweep } else { :early }
+  sweeper = plan.crew.first_where(it => it.skis(lap, run)) else return
+  route = sweeper.route_on(lap) else return
+  prove every other in route.runs { plan.is_skied(lap, other) } by {
+    prove sweeper.skis(lap, other)
+  }
+
+  prove is_open_way(plan, route.runs, route.lift.top, :base)
 }
 
 proof fn a_fault_is_unsound(plan: Plan, fault: Fault) {
   require is_fault(plan, fault)
   claim not is_sound(plan)
 
-  if fault.leg.run is none { a_gap_breaks_the_way(plan.crew[fault.who].route, fault.leg) }
+  route = plan.crew[fault.who].route_on(fault.lap) else return
+  if fault.leg.run is some(run) {
+    prove plan.crew[fault.who].skis(fault.lap, run) and plan.is_skied(fault.lap, run)
+  } else {
+    a_gap_breaks_the_way(route, fault.leg)
+  }
 }
 
 proof fn no_fault_is_sound(plan: Plan) {
   require every fault: Fault { not is_fault(plan, fault) }
-  require every run: Run {
-    plan.closed.has(run) or plan.crew.any(it => it.route.runs.has(run))
-  }
-
+  require every run: Run { not plan.is_unswept(run) }
   claim is_sound(plan)
 
   prove every who, it in plan.crew {
-    is_whole(it.route) and every run in it.route.runs { not plan.closed.has(run) }
+    is_clear(plan, it.route) and if it.early_lap is some(route) { is_clear(plan, route) }
   } by {
-    prove every leg: Leg {
-      if leg.run is none { not has_leg(it.route, leg) }
-    } by {
-      prove not is_fault(plan, Fault { who, lap: :sweep, leg })
-    }
+    a_faultless_route_is_clear(plan, who, :sweep)
+    a_faultless_route_is_clear(plan, who, :early)
+  }
+}
 
-    is_whole_without_gaps(it.route)
-    prove every run in it.route.runs { not plan.closed.has(run) } by {
-      prove not is_fault(plan, Fault {
-        who,
-        lap: :sweep,
-        leg: Leg { from: run.top, to: run.bottom, run },
-      })
-    }
+spec fn is_clear(plan: Plan, route: Route) -> Bool {
+  is_whole(route) and every run in route.runs { not plan.closed.has(run) }
+}
+
+proof fn a_faultless_route_is_clear(plan: Plan, who: Size, lap: Lap) {
+  require who < plan.crew.size and every fault: Fault { not is_fault(plan, fault) }
+  claim if plan.crew[who].route_on(lap) is some(route) { is_clear(plan, route) }
+
+  route = plan.crew[who].route_on(lap) else return
+  prove every leg: Leg {
+    if leg.run is none { not has_leg(route, leg) }
+  } by {
+    prove not is_fault(plan, Fault { who, lap, leg })
+  }
+
+  is_whole_without_gaps(route)
+  prove every run in route.runs { not plan.closed.has(run) } by {
+    prove not is_fault(plan, Fault { who, lap, leg: Leg { from: run.top, to: run.bottom, run } })
   }
 }
 
