@@ -41,6 +41,8 @@ pub fn Plan.sample() -> Plan {
 }
 
 pub fn Patroller.route_on(self, lap: Lap) -> read Route? {
+  claim if lap == :early { result == @early_lap } else { result == @route }
+
   match lap {
     :early => @early_lap
     :sweep => @route
@@ -48,6 +50,12 @@ pub fn Patroller.route_on(self, lap: Lap) -> read Route? {
 }
 
 pub fn Patroller.skis(self, lap: Lap, run: Run) -> Bool {
+  claim if lap == :early {
+    result == (@early_lap is some(early) and early.runs.has(run))
+  }
+
+  claim if lap == :sweep { result == @route.runs.has(run) }
+
   @route_on(lap) is some(route) and route.runs.has(run)
 }
 

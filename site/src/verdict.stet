@@ -1,9 +1,9 @@
 // Whether the sheet is ready to go up the hill, and if it isn't, why.
 import ./fault { Fault, is_fault }
-import ./mountain { Run, is_way }
+import ./mountain { Lift, Run, is_way }
 import ./plan { Lap, Plan }
 import ./route { Leg, Route, has_leg, no_gap_is_missed }
-import ./sheet { Sheet, is_right_sheet, slips_have_the_crews_runs, warns_rightly }
+import ./sheet { Sheet, is_right_sheet, ropes_rightly, slips_have_the_crews_runs, warns_rightly }
 import ./slip { Slip, has_right_warnings, warns_rightly_on }
 import ./stranded { can_be_swept, is_open_way, is_stranded_just_when_no_route_can_have_it }
 
@@ -105,6 +105,34 @@ proof fn nothing_to_warn_of(plan: Plan, unswept: [Run], slip: Slip, who: Size, l
     prove has_right_warnings(stop, plan, unswept, who, lap)
     if stop.may_not_come.first() is some(named) { prove stop.may_not_come.has(named) }
   }
+}
+
+// The ropes trap no guest on a sheet that's "Ready to print". A run that's open and isn't roped
+// ends at the base, or at the top of another such run.
+pub proof fn no_run_ends_in_ropes(plan: Plan, sheet: Sheet, run: Run) {
+  require is_right_sheet(sheet, plan) and ropes_rightly(sheet, plan)
+  require Verdict(sheet).is_ready and is_left_open(plan, sheet, run)
+  claim run.bottom == :base
+    or any next: Run { next.top == run.bottom and is_left_open(plan, sheet, next) }
+
+  // It's on someone's sweep, and so is the run that they take next.
+  is_ready_just_when_sound(plan, sheet)
+  sweeper = plan.crew.first_where(it => it.route.runs.has(run)) else return
+  at = sweeper.route.runs.find(run) else return
+  next = sweeper.route.runs.get(at + 1) else return
+  prove sweeper.skis(:sweep, next) and plan.is_skied(:sweep, next)
+  prove next.top == run.bottom and is_left_open(plan, sheet, next)
+}
+
+// Nor does a lift that's left running take a guest to where ropes have taken the last way down.
+pub proof fn no_lift_ends_in_ropes(plan: Plan, sheet: Sheet, lift: Lift) {
+  require ropes_rightly(sheet, plan)
+  require not sheet.lifts_to_shut.has(lift) and sheet.roped.any(run => run.top == lift.top)
+  claim any run: Run { run.top == lift.top and is_left_open(plan, sheet, run) }
+}
+
+spec fn is_left_open(plan: Plan, sheet: Sheet, run: Run) -> Bool {
+  not plan.closed.has(run) and not sheet.roped.has(run)
 }
 
 proof fn a_sound_plan_can_sweep(plan: Plan, run: Run) {
