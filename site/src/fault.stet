@@ -72,6 +72,9 @@ pub fn may_not_reach(plan: Plan, who: Size, lap: Lap, junction: Junction) -> Boo
 }
 
 fn has_early_fault(plan: Plan, who: Size) -> Bool {
+  require who < plan.crew.size
+  claim result == any leg: Leg { is_fault(plan, Fault { who, lap: :early, leg }) }
+
   plan.crew[who].early_lap is some(route) and route.legs().any(leg => is_broken(plan, leg))
 }
 

@@ -90,6 +90,11 @@ pub fn Plan.is_unswept(self, run: Run) -> Bool {
 }
 
 pub fn Plan.is_roped(self, run: Run) -> Bool {
+  claim result
+    == (not @closed.has(run)
+      and @crew.any(it => it.early_lap is some(route) and route.runs.has(run))
+      and not @crew.any(it => it.route.runs.has(run)))
+
   @is_open(run) and not @is_skied(:sweep, run) and @is_skied(:early, run)
 }
 

@@ -73,8 +73,6 @@ pub proof fn nobody_waits_unwarned(
   stop = descent.stops[at]
   prove is_right_lap(sheet.slips[who], plan.crew, who, lap)
   prove warns_rightly_on(sheet.slips[who], plan, sheet.unswept, who, lap)
-  prove has_right_waits(stop, plan.crew, who, lap)
-    and has_right_warnings(stop, plan, sheet.unswept, who, lap)
   arrival = stop.waits_for.first_where(it => it.who == fault.who) else return
   prove stop.waits_for.has(arrival)
   a_fault_is_above_or_below(plan, fault, lap, arrival.run)
@@ -98,10 +96,7 @@ pub proof fn trouble_is_known_at_the_base(plan: Plan, sheet: Sheet, who: Size, f
   claim sheet.slips[who].sweep.stops.last() is some(stop) and stop.may_not_come.has(fault.who)
 
   slip = sheet.slips[who]
-  prove is_right_lap(slip, plan.crew, who, :sweep)
   prove warns_rightly_on(slip, plan, sheet.unswept, who, :sweep)
-  last = slip.sweep.stops[slip.sweep.legs.size]
-  prove last.junction == :base and has_right_warnings(last, plan, sheet.unswept, who, :sweep)
   a_fault_is_above_the_base(plan, fault)
 }
 
@@ -155,21 +150,16 @@ proof fn a_lap_never_sticks(plan: Plan, sheet: Sheet, lap: Lap, reached: [Size])
   prove every who, at in reached {
     (at < legs_of(sheet, lap, who).size)
       == (height_of(sheet, lap, reached, who) > Junction.base.height)
-  } by {
-    prove is_right_lap(sheet.slips[who], plan.crew, who, lap)
   }
 
   prove reached[highest] < legs_of(sheet, lap, highest).size
   prove is_right_lap(sheet.slips[highest], plan.crew, highest, lap)
   descent = sheet.slips[highest].descent(lap) else return
   stop = descent.stops[reached[highest]]
-  prove has_right_waits(stop, plan.crew, highest, lap)
   prove every arrival in stop.waits_for { has_come_down(sheet, lap, reached, arrival) } by {
     prove stop.waits_for.has(arrival)
     has_come_down_unless_higher(plan, sheet, lap, reached, arrival)
   }
-
-  prove is_free_to_go(sheet, lap, reached, highest)
 }
 
 proof fn has_come_down_unless_higher(

@@ -20,7 +20,7 @@ pub spec fn is_on_a_slip(slips: [Slip], lap: Lap, run: Run) -> Bool {
   slips.any(slip => has_run(slip, lap, run))
 }
 
-pub spec fn has_run(slip: Slip, lap: Lap, run: Run) -> Bool {
+spec fn has_run(slip: Slip, lap: Lap, run: Run) -> Bool {
   slip.descent(lap) is some(descent) and descent.legs.any(leg => leg.run == run)
 }
 
@@ -97,6 +97,4 @@ pub proof fn slips_have_the_crews_runs(plan: Plan, slips: [Slip], lap: Lap, run:
   require slips.size == plan.crew.size
   require every who, slip in slips { is_right_lap(slip, plan.crew, who, lap) }
   claim is_on_a_slip(slips, lap, run) == plan.is_skied(lap, run)
-
-  prove every who, slip in slips { has_run(slip, lap, run) == plan.crew[who].skis(lap, run) }
 }

@@ -50,6 +50,7 @@ pub proof fn is_ready_just_when_sound(plan: Plan, sheet: Sheet) {
   claim Verdict(sheet).is_ready == is_sound(plan)
 
   prove every run: Run { sheet.unswept.has(run) == plan.is_unswept(run) } by {
+    // Either lap keeps a run out of the box.
     slips_have_the_crews_runs(plan, sheet.slips, :early, run)
     slips_have_the_crews_runs(plan, sheet.slips, :sweep, run)
   }
@@ -97,14 +98,6 @@ proof fn nothing_to_warn_of(plan: Plan, unswept: [Run], slip: Slip, who: Size, l
   require warns_rightly_on(slip, plan, unswept, who, lap)
   require unswept.is_empty() and every fault: Fault { not is_fault(plan, fault) }
   claim has_no_warnings(slip, lap)
-
-  descent = slip.descent(lap) else return
-  prove every stop in descent.stops {
-    stop.may_not_come.is_empty() and stop.unswept_above.is_empty()
-  } by {
-    prove has_right_warnings(stop, plan, unswept, who, lap)
-    if stop.may_not_come.first() is some(named) { prove stop.may_not_come.has(named) }
-  }
 }
 
 // The ropes trap no guest on a sheet that's "Ready to print". A run that's open and isn't roped
