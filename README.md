@@ -19,6 +19,7 @@ browser and can be undone, and the plan that you end the day with is tomorrow's 
 1. **Open or close runs** with the switches, or by clicking the map.
 2. **Edit routes.** Pick a patroller, and click runs on the map to put them on or take them off. In
    the chain, × removes a run, a run's name offers others, and a gap offers ways to fill it.
+   "Add an early lap" gives someone a second row. The map edits the row that's picked, and names its lap.
 3. **Rehearse** to watch the sweep go down the hill, and see where a missed guest could end up.
 4. **Print.** Only the form is printed, and the sample's fits on one sheet of A4 or Letter.
 
@@ -43,7 +44,8 @@ box, the open runs that no route can sweep, whether or not anyone has them.
   lines, it's "Close it, or open a way."
 
 Runs are named in the unswept box's order, and a line with no names is left off. A slip that has
-warnings and would be nearly a page tall is set across the page in columns, so that it isn't split.
+warnings or the hold, and would be nearly a page tall, is set across the page in columns, so that it
+isn't split.
 
 ## Early laps
 
@@ -58,7 +60,8 @@ lap, the form has none of what follows.
 - **Ropes.** An open run that's only on early laps is roped, and isn't unswept. Everyone who has it is
   told "Rope off Tea Road" directly before it, with a box for initials. Any other open run on an early
   lap reads "Meadow (stays open)", with no box. The map marks roped runs.
-- **A slip** stays one piece, with the early lap first. "New route" compares both laps with yesterday's.
+- **A slip** stays one piece, with the early lap first: on the left, or on a phone, on top. "New route"
+  compares both laps with yesterday's.
 - **Waits** hold within each lap, so nobody waits for someone's other lap. In place of that, every slip
   says before its sweep's first stop, "Hold until the leader radios that the early lap is down."
 - **Warnings.** "May not get here" works within each lap too, but a fault on someone's early lap counts
@@ -87,17 +90,21 @@ page then draws or prints, or which edit a control makes.
 | Rule | Where |
 |-|-|
 | Every open run is on someone's slip or in the unswept box, and never both. | sheet.stet |
-| A slip has just its owner's runs, and a stop at each junction from their lift to the base. Any stretch that has no run is there as a gap. | slip.stet |
-| At each stop, a patroller waits for exactly the colleagues who have a run that comes down into it. | slip.stet |
-| Removing a run leaves a gap where it was, even if it was the first or the last. The lift and the other runs stay as they were, in order. | route.stet |
+| A slip has just its owner's laps. Each has just their runs, and a stop at each junction from their lift to the base. Any stretch that has no run is there as a gap. | slip.stet |
+| At each stop, a patroller waits for exactly the colleagues who have a run on that lap that comes down into it. | slip.stet |
+| A run is roped exactly when it's open, on an early lap and on no sweep route. Every slip has the hold exactly when someone has an early lap. | sheet.stet |
+| A lift is to be shut exactly when open runs leave its top and all of them are roped. | sheet.stet |
+| Ropes trap no guest. A lift that's left running and has a rope at its top has another open way down. On a sheet that's "Ready to print", each open run that isn't roped leads to the base or to another such run. | verdict.stet |
+| Setting one lap's route changes nothing else about its patroller. | plan.stet |
+| Removing a run from either lap's route leaves a gap where it was, even if it was the first or the last. The lift and the other runs stay as they were, in order. | route.stet |
 | Opening or closing a run changes nothing else in the plan. | plan.stet |
-| When someone leaves a junction as their slip says, each open run that feeds it has been swept by them or by someone they waited for, or else is in the unswept box. | safety.stet |
-| The waits never deadlock: until everyone is at the base, someone is free to go on. This takes it that a patroller gets across any gap or closed run somehow. | safety.stet |
-| The list of faults has every gap and every closed run in anyone's route, and nothing else. | fault.stet, sheet.stet |
-| The verdict is "Ready to print" exactly when every open run is on a route, no closed run is, and each route is unbroken from its lift to the base. | verdict.stet |
-| A stop warns of a colleague exactly when they stop there too, with a gap or a closed run above it on their own route. It names each once, in the crew's order, and never the slip's owner. | slip.stet, fault.stet |
+| When someone leaves a junction on the sweep as their slip says, each open run that feeds it has been swept by them or by someone they waited for, or was roped and swept on an early lap that they held for, or else is in the unswept box. | safety.stet |
+| The waits and the hold never deadlock: until everyone has finished both laps, someone is free to go on. This takes it that a patroller gets across any gap or closed run somehow, and that the leader radios once the early lap is down. | safety.stet |
+| The list of faults has every gap and every closed run in anyone's route, on either lap, and nothing else. | fault.stet, sheet.stet |
+| The verdict is "Ready to print" exactly when every open run is on a route, no closed run is, and each route is unbroken from its lift to the base. Early laps count as routes. | verdict.stet |
+| A stop warns of a colleague exactly when they stop there on that lap too, with a gap or a closed run above it on their own route, or for the sweep, anywhere on their early lap. It names each once, in the crew's order, and never the slip's owner. | slip.stet, fault.stet |
 | A stop warns of a run exactly when it's in the unswept box and ends there, and keeps the box's order. | slip.stet, sheet.stet |
-| Nobody waits unwarned for a colleague who has a fault on the way there. Anyone who has a fault is warned of at the base on every other slip. | safety.stet |
+| Nobody waits unwarned for a colleague who has a fault on the way there. Anyone who has a fault is warned of at the end of the sweep on every other slip. | safety.stet |
 | The leader is told that an open run has no open way exactly when no unbroken route of open runs, from a lift to the base, could include it. Each of her two lines has just the runs described above. | stranded.stet |
 | A sheet that's "Ready to print" has no warnings, for the leader or on any slip. | verdict.stet |
 | One junction leads to another exactly when a chain of runs, open or not, joins them. | mountain.stet |
@@ -105,8 +112,8 @@ page then draws or prints, or which edit a control makes.
 | Picking a lift drops just the runs that it doesn't serve. Adding, removing and picking a lift never put a run out of its patroller's reach. | route.stet |
 | Any way that's suggested for a gap crosses all of it, on open runs. | advice.stet |
 | Each slip is headed by its own patroller's name. No two headings are the same, and none is empty. A name gets a number exactly when it's blank or reads like a colleague's, with or without that one's number. | names.stet, plan.stet |
-| A slip is stamped "New route" exactly when its owner can't be picked out by name or place on yesterday's sheet, as described below, or had another lift or other runs there. | plan.stet, names.stet |
-| Times are left off exactly when a route has a gap or there's no crew. None has anyone leave a junction before each colleague could have come down into it. | timetable.stet |
+| A slip is stamped "New route" exactly when its owner can't be picked out by name or place on yesterday's sheet, as described below, or either of their laps differs from what they had there. | plan.stet, names.stet |
+| Times are left off exactly when a route on either lap has a gap or there's no crew. None has anyone leave a junction before each colleague could have come down into it. The early lap ends at the start time less the longest ride back. | timetable.stet |
 | No edit loses yesterday's plan, and any other day starts from the last plan that was written. | logbook.stet |
 
 These are **only tested**:
@@ -115,17 +122,21 @@ These are **only tested**:
   numbered headings never do; the order of the faults and the waits, and that none is listed twice;
   the order of the runs in a "No open way" line; the counts in a verdict that isn't "Ready to print";
   that a way is suggested when there is one, and that it's the best; the sample's routes; and the
-  exact times. The times are checked against patrollers who know nothing but their slips.
+  exact times. The sweep's times are checked against patrollers who know nothing but their slips.
+- **Of early laps:** the route that a new one starts as; which runs read "Rope off" or "(stays open)",
+  and their boxes; and the words, order and times of the leader's lines. paper/early_lap.tests has
+  these, and so does the plain model.
 - **The page:** its drawing and controls, the refusal of a closed run, the rehearsal, saving, undo
-  and the change of day. paper/form.tests makes random sessions of edits to the runs, routes, lifts,
-  names, crew and start, with undo, redo, reloads and new days. After each step it compares the slips,
-  the unswept box, the warnings, the faults and the verdict with a plain model, in model.tests.
+  and the change of day. paper/form.tests makes random sessions of edits to the runs, both laps,
+  lifts, names, crew and start, with undo, redo, reloads and new days. After each step it compares the
+  slips, their times, the leader's part and the verdict with a plain model, in model.tests.
   paper/warnings.tests checks the warnings' words and their order, and the choice of "it" or "them".
   test/crash.py checks that edits outlast a browser that's killed three seconds later.
 - **The paper.** test/paper.py prints the built page to PDF in Chromium, on A4 and Letter, with crews
   of up to 14. It checks that all of the preview's text is there in black and white, that no slip is
   split across pages, and that the first page has the faults, the "No open way" lines and the unswept
   box, under a black banner. It also checks that a slip's warnings stand out from its waits.
+  With early laps it tries crews of up to 10, and checks the leader's lines and the laps' headings.
   paper/printout.tests measures that banner and the boxes for initials. No real printer has been tried.
 
 One rule is **checked at run time**: a saved plan in which a route climbs is refused as it's read.
@@ -140,12 +151,15 @@ One rule is **checked at run time**: a saved plan in which a route climbs is ref
   added to a route.
 - Adding a run, or picking a lower lift, drops the runs that can't be skied on the same descent.
   Adding one that the patroller's lift doesn't serve moves them to the Summit Chair. A notice says so.
+- With nothing unswept, "Add an early lap" gives the quickest open route. An early lap that ropes
+  nothing, or has no runs yet, still puts the hold on every slip.
+- A roped run has two boxes for initials, one for the rope and one for sweeping it.
 - All that's typed in one visit to a field is one step to undo.
 - A sheet with unswept runs or faults can be printed, and says so at the top.
 - Times are estimates on a 24-hour clock, and are left off while any route has a gap.
 - Names read alike if they differ only in case, spacing or invisible characters. One that's blank or
   shared gets its slip's number. So does one that reads like a colleague's with its number.
-- A slip is stamped "New route" unless its owner had the same route yesterday. People are known by
+- A slip is stamped "New route" unless its owner had the same routes yesterday. People are known by
   their names. Those with a blank or shared name are known by their place in the crew, so long as
   all who have that name keep theirs.
 
@@ -164,7 +178,9 @@ One rule is **checked at run time**: a saved plan in which a route climbs is ref
 - A heading can end in two numbers: "Sam", "Sam" and "Sam (3)" on slips 3 to 5 are printed as
   "Sam (3)", "Sam (4)" and "Sam (3) (5)".
 - A slip that's taller than a page is split. Its height is only estimated, and only one with warnings
-  is set in columns, so a dozen people on one long route, or many very long names, can still do that.
+  or the hold is set in columns, so a dozen people on one long route, or many very long names, can
+  still do that.
+- A tab that's still running a version from before early laps drops them when it saves. Reload it first.
 
 ## The code
 
