@@ -85,6 +85,15 @@ test "the page fits a phone, even with a long name" {
   }
 }
 
+test "a slip with two laps fits the form at any width" {
+  tab = open_tab("/")
+  tab.click("Add an early lap for Anouk")
+  for width in [360, 479, 480, 1000] {
+    tab.resize(width, 740)
+    expect not tab.overflows_horizontally(css("html, .form, .slips, .slip"))
+  }
+}
+
 test "on a desk, notices keep clear of the form and the list of routes" {
   tab = open_tab("/")
   tab.type("Name of patroller 1", "W".repeat(30))
