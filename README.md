@@ -11,6 +11,14 @@ pages are experimental, and this one has been tried only in Chromium.
     stet prove             # proves the claims
     stet release           # writes the site to site/dist
 
+## An open question
+
+**May someone who passes below a roped run go without the hold?** The ticket "Hold only those whom the
+early lap concerns" says so, if they share no run with an early lap. The sheet still holds them, since
+no guest may drift onto a cleared run. Take Finn off the sample and give Anouk an early lap, and she
+ropes Tea Road, which ends at Midway Hut. If she ran late and Bashir and Esme didn't hold, they would
+clear Main Street from there, with guests still on Tea Road above it.
+
 ## Using it
 
 The page opens on yesterday's plan, which on a first visit is a sample. Each edit is saved in the
@@ -62,8 +70,13 @@ lap, the form has none of what follows.
   lap reads "Meadow (stays open)", with no box. The map marks roped runs.
 - **A slip** stays one piece, with the early lap first: on the left, or on a phone, on top. "New route"
   compares both laps with yesterday's.
-- **Waits** hold within each lap, so nobody waits for someone's other lap. In place of that, every slip
-  says before its sweep's first stop, "Hold until the leader radios that the early lap is down."
+- **Waits** hold within each lap, so nobody waits for someone's other lap. The hold does that job.
+- **The hold** comes before the sweep's first stop: "Hold until the leader radios that the early lap is
+  down." Gaining or losing it doesn't stamp a slip. It's on the slips of just these people:
+  - Anyone who has an early lap.
+  - Anyone whose sweep route shares a run with an early lap, open or closed. A gap isn't a run.
+  - Anyone whose sweep leaves a junction where a roped run ends, even if they start there, or go on
+    across a gap. Nobody leaves the base, so that doesn't count.
 - **Warnings.** "May not get here" works within each lap too, but a fault on someone's early lap counts
   as above all their sweep stops, even the first. "Unswept above" appears on both laps.
 - **Faults** on an early lap are listed first, each beginning "Early lap: ". The verdict counts both
@@ -71,7 +84,8 @@ lap, the form has none of what follows.
 - **Times.** The sweep's come from sweep routes alone. The early lap is timed the same way, but ends at
   the start time less the longest ride that anyone on it then takes to their sweep. The Summit Chair
   takes 12 minutes, the Raven Chair 9 and the Larch T-bar 6. A gap on either lap leaves off all times.
-- **The rehearsal** plays the early lap first, and no guest passes a rope once it's up.
+- **The rehearsal** plays the early lap first, and no guest passes a rope once it's up. Someone with no
+  hold is "Ready at" the top of their lift from the beginning, and still sets off at the start time.
 
 The leader's part has these lines after the faults. One with nothing to name is left off.
 
@@ -81,6 +95,8 @@ The leader's part has these lines after the faults. One with nothing to name is 
 - **"Shut the Larch T-bar to guests by 15:25."** This is for each lift whose top has open runs leaving
   it, all of them roped. The time is the early lap's there, less the ride. Without times it's "Shut the
   Larch T-bar to guests early."
+- **"Radio Cleo, Dmitri and Finn when the early lap is down."** This names everyone who holds, in the
+  crew's order and as their slips are headed, with or without times.
 
 ## The rules
 
@@ -151,8 +167,8 @@ One rule is **checked at run time**: a saved plan in which a route climbs is ref
   added to a route.
 - Adding a run, or picking a lower lift, drops the runs that can't be skied on the same descent.
   Adding one that the patroller's lift doesn't serve moves them to the Summit Chair. A notice says so.
-- With nothing unswept, "Add an early lap" gives the quickest open route. An early lap that ropes
-  nothing, or has no runs yet, still puts the hold on every slip.
+- With nothing unswept, "Add an early lap" gives the quickest open route. An early lap that has no
+  runs yet still puts the hold on its owner's slip.
 - A roped run has two boxes for initials, one for the rope and one for sweeping it.
 - All that's typed in one visit to a field is one step to undo.
 - A sheet with unswept runs or faults can be printed, and says so at the top.
