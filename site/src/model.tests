@@ -179,7 +179,8 @@ pub fn Draft.early_lap_lines(self) -> List<Text> {
     })
   }
 
-  lines
+  holders = List.filled_by(@crew.size, who => @heading(who))
+  lines + ["Radio {listed(holders)} when the early lap is down."]
 }
 
 pub fn Draft.no_open_way(self) -> List<Text> {

@@ -11,6 +11,8 @@ pub data Sheet {
   roped: List<Run>,
   // A guest who rode one of these would find a rope across every open way down.
   lifts_to_shut: List<Lift>,
+  // The leader radios these, by their place in the crew, when the early lap is down.
+  to_radio: List<Size>,
   stranded: Stranded,
   faults: List<Fault>,
 }
@@ -68,10 +70,19 @@ spec fn has_only_ropes_below(plan: Plan, roped: [Run], lift: Lift) -> Bool {
   }
 }
 
+// The leader radios just those whose slips have the hold, once each and in the crew's order.
+pub spec fn radios_rightly(sheet: Sheet) -> Bool {
+  named = sheet.to_radio
+  (every who: Size {
+    named.has(who) == (who < sheet.slips.size and sheet.slips[who].holds)
+  }) and every at in 1..named.size { named[at - 1] < named[at] }
+}
+
 pub fn Sheet.new(plan: Plan) -> Sheet {
   claim is_right_sheet(result, plan)
   claim warns_rightly(result, plan)
   claim ropes_rightly(result, plan)
+  claim radios_rightly(result)
 
   unswept = Run.all.filter(run => plan.is_unswept(run))
   slips = List.filled_by(plan.crew.size, who => Slip(plan, unswept, who))
@@ -83,7 +94,16 @@ pub fn Sheet.new(plan: Plan) -> Sheet {
 
   roped = Run.all.filter(run => plan.is_roped(run))
   lifts_to_shut = Lift.all.filter(lift => is_roped_in(plan, roped, lift))
-  Sheet { slips, unswept, roped, lifts_to_shut, stranded: Stranded(plan), faults: faults_in(plan) }
+  to_radio = List.filled_by(slips.size, who => Size(who)).filter(who => slips[who].holds)
+  Sheet {
+    slips,
+    unswept,
+    roped,
+    lifts_to_shut,
+    to_radio,
+    stranded: Stranded(plan),
+    faults: faults_in(plan),
+  }
 }
 
 fn is_roped_in(plan: Plan, roped: [Run], lift: Lift) -> Bool {

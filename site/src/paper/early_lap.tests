@@ -9,6 +9,8 @@ with test_tabs
 
 const hold = "Hold until the leader radios that the early lap is down."
 
+fn radio(names: Str) -> Text { "Radio {names} when the early lap is down." }
+
 test "a gap on an early lap is a fault, and is above all of its owner's sweep stops" {
   tab = open_tab("/")
   cover_for_finn(tab)
@@ -16,7 +18,8 @@ test "a gap on an early lap is a fault, and is above all of its owner's sweep st
   expect early_chain(tab, 1) == ["Tea Road", "Gap: Midway Hut to Beaver Pond", "Meadow"]
   expect faults(tab) == ["Early lap: Anouk has a gap from Midway Hut to Beaver Pond."]
   expect verdict(tab) == "1 run unswept, 1 gap"
-  expect early_lap_lines(tab) == ["Early lap: Anouk", "Roped: Tea Road"]
+  expect early_lap_lines(tab)
+    == ["Early lap: Anouk", "Roped: Tea Road", radio("Anouk, Bashir, Cleo, Dmitri and Esme")]
   expect tab.count(css(".slip time")) == 0 and tab.texts(css(".facts dd"))[2] == "–"
 
   at_the_pond: (Text, Text, Text) = ("Anouk", "Beaver Pond", "Unswept above: Snowshoe")
@@ -39,7 +42,11 @@ test "early faults are listed first, and a closed run that's on both laps is cou
     "Early lap: Anouk is sent down Meadow, which is closed.",
     "Anouk is sent down Meadow, which is closed.",
   ]
-  expect early_lap_lines(tab) == ["Early lap: Anouk, 15:31 to 15:48", "Roped: Snowshoe 15:37"]
+  expect early_lap_lines(tab) == [
+    "Early lap: Anouk, 15:31 to 15:48",
+    "Roped: Snowshoe 15:37",
+    radio("Anouk, Bashir, Cleo, Dmitri and Esme"),
+  ]
   expect tab.count(css(".faults + .early-lap")) == 1
 }
 
@@ -48,8 +55,11 @@ test "the leader is told who skis early and when each rope goes up, before midni
   expect early_lap_lines(tab).is_empty()
   cover_for_finn(tab)
   expect verdict(tab) == "Ready to print" and tab.texts(css(".facts dd"))[2] == "16:24"
-  expect early_lap_lines(tab)
-    == ["Early lap: Anouk, 15:31 to 15:48", "Roped: Tea Road 15:31 and Snowshoe 15:37"]
+  expect early_lap_lines(tab) == [
+    "Early lap: Anouk, 15:31 to 15:48",
+    "Roped: Tea Road 15:31 and Snowshoe 15:37",
+    radio("Anouk, Bashir, Cleo, Dmitri and Esme"),
+  ]
   tab.type("Sweep starts", "00:10")
   tab.press("enter")
   expect early_lap_lines(tab)[0] == "Early lap: Anouk, 23:41 to 23:58"
@@ -62,31 +72,42 @@ test "a lift is shut while it has open runs and all of them are roped" {
     "Early lap: Bashir and Esme, 15:22 to 15:48",
     "Roped: High Road 15:26, Larch Glade 15:31, Tea Road 15:31, Snowshoe 15:37 and Meadow 15:42",
     "Shut the Larch T-bar to guests by 15:25.",
+    radio("Bashir, Cleo, Dmitri and Esme"),
   ]
 
   tab.click("Remove Larch Glade from Esme’s early lap")
-  expect early_lap_lines(tab).size == 2
+  expect early_lap_lines(tab)[2..] == [radio("Bashir, Cleo, Dmitri and Esme")]
   flip_run(tab, "Larch Glade")
-  expect early_lap_lines(tab)[2..] == ["Shut the Larch T-bar to guests early."]
+  expect early_lap_lines(tab)[2..]
+    == ["Shut the Larch T-bar to guests early.", radio("Bashir, Cleo, Dmitri and Esme")]
   flip_run(tab, "Tea Road")
-  expect early_lap_lines(tab).size == 2
+  expect early_lap_lines(tab)[2..] == [radio("Bashir, Cleo, Dmitri and Esme")]
 }
 
 test "a run is roped once it's off every sweep route, and a gap there takes the early times too" {
   tab = open_tab("/")
   rope_off_keyhole(tab)
-  expect early_lap_lines(tab) == ["Early lap: Finn, 15:32 to 15:54", "Roped: Keyhole 15:36"]
+  expect early_lap_lines(tab) == [
+    "Early lap: Finn, 15:32 to 15:54",
+    "Roped: Keyhole 15:36",
+    radio("Anouk, Bashir, Cleo, Dmitri, Esme and Finn"),
+  ]
   tab.click("Remove Lantern from Esme’s route")
   expect early_chain(tab, 6) == ["Skyline", "Keyhole", "Lantern", "Main Street"]
   expect verdict(tab) == "1 gap" and tab.count(css(".slip time")) == 0
-  expect early_lap_lines(tab) == ["Early lap: Finn", "Roped: Keyhole and Lantern"]
+  expect early_lap_lines(tab) == [
+    "Early lap: Finn",
+    "Roped: Keyhole and Lantern",
+    radio("Anouk, Bashir, Cleo, Dmitri, Esme and Finn"),
+  ]
   expect tab.texts(css("#slip-6 .rope")) == ["Rope off Keyhole", "Rope off Lantern"]
 }
 
 test "an early lap that ropes nothing has no line on ropes" {
   tab = open_tab("/")
   tab.click("Add an early lap for Esme")
-  expect early_lap_lines(tab) == ["Early lap: Esme, 15:38 to 15:51"]
+  expect early_lap_lines(tab)
+    == ["Early lap: Esme, 15:38 to 15:51", radio("Anouk, Bashir, Cleo, Dmitri, Esme and Finn")]
 }
 
 test "a slip has the early lap first, with a box for each rope, and every slip has the hold" {

@@ -135,6 +135,7 @@ view EarlyLap(plan: Plan, sheet: Sheet, names: [Text], times: Timetable?) {
         times.map(due => "by {clock_time(plan, due.all_in(:early, lift.top) - lift.minutes)}")
       <p><b>"Shut the {lift.label} to guests {deadline else "early"}."</b></p>
     }
+    <p>"Radio " <b>{crew_names(names, sheet.to_radio)}</b> " when the early lap is down."</p>
   </section>
 }
 
