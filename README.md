@@ -51,9 +51,9 @@ box, the open runs that no route can sweep, whether or not anyone has them.
 - **"Close them, or open a way."** follows once. If there's just one run, even one that's in both
   lines, it's "Close it, or open a way."
 
-Runs are named in the unswept box's order, and a line with no names is left off. A slip that has
-warnings or the hold, and would be nearly a page tall, is set across the page in columns, so that it
-isn't split.
+Runs are named in the unswept box's order, and a line with no names is left off. A slip that would
+be nearly a page tall is set across the page in columns, so that it isn't split, if it has warnings or
+anyone has an early lap.
 
 ## Early laps
 
@@ -193,9 +193,9 @@ One rule is **checked at run time**: a saved plan in which a route climbs is ref
   the sheet can't tell which Sam is which.
 - A heading can end in two numbers: "Sam", "Sam" and "Sam (3)" on slips 3 to 5 are printed as
   "Sam (3)", "Sam (4)" and "Sam (3) (5)".
-- A slip that's taller than a page is split. Its height is only estimated, and only one with warnings
-  or the hold is set in columns, so a dozen people on one long route, or many very long names, can
-  still do that.
+- A slip that's taller than a page is split. Its height is only estimated, and it isn't set in
+  columns without warnings or an early lap, so a dozen people on one long route, or many very long
+  names, can still do that.
 - A tab that's still running a version from before early laps drops them when it saves. Reload it first.
 
 ## The code

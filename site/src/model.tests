@@ -97,6 +97,14 @@ fn Draft.roped(self) -> List<Run> {
   @runs_on(:early).filter(run => not others.has(run))
 }
 
+fn Draft.holds(self, who: Int) -> Bool {
+  person = @crew[who]
+  left = person.sweep.junctions().filter(it => it != :base)
+  person.early is not none
+    or @runs_on(:early).any(run => person.sweep.runs.has(run))
+    or @roped().any(run => left.has(run.bottom))
+}
+
 // Every unbroken route of open runs.
 pub fn Draft.open_ways(self) -> List<Way> {
   var begun = Lift.all.map(lift => Way { lift, runs: [] }), whole = List<Way>()
@@ -179,7 +187,7 @@ pub fn Draft.early_lap_lines(self) -> List<Text> {
     })
   }
 
-  holders = List.filled_by(@crew.size, who => @heading(who))
+  holders = List.filled_by(@crew.size, who => Int(who)).filter(who => @holds(who)).map(who => @heading(who))
   lines + ["Radio {listed(holders)} when the early lap is down."]
 }
 
@@ -259,7 +267,7 @@ pub fn Draft.slip(self, who: Int, yesterday: Draft) -> List<Text> {
 fn Draft.lap_lines(self, who: Int, lap: Lap) -> List<Text> {
   way = @crew[who].way(lap) else return []
   var lines: List<Text> = ["Ride {way.lift.label}"]
-  if lap == :sweep and @crew.any(it => it.early is not none) {
+  if lap == :sweep and @holds(who) {
     lines.push("Hold until the leader radios that the early lap is down.")
   }
 

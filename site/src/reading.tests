@@ -41,6 +41,9 @@ pub fn slip_names(tab: BrowserTab) -> List<Text> { tab.texts(css(".slip h3")) }
 // The names on the slips that are stamped "New route".
 pub fn stamped(tab: BrowserTab) -> List<Text> { tab.texts(css(".slip:has(.stamp) h3")) }
 
+// The names on the slips that have the hold.
+pub fn holding(tab: BrowserTab) -> List<Text> { tab.texts(css(".slip:has(.hold) h3")) }
+
 pub fn unswept(tab: BrowserTab) -> List<Text> { tab.texts(css(".form .unswept li b")) }
 
 pub fn no_open_way(tab: BrowserTab) -> List<Text> { tab.texts(css(".stranded p")) }
@@ -48,6 +51,8 @@ pub fn no_open_way(tab: BrowserTab) -> List<Text> { tab.texts(css(".stranded p")
 pub fn faults(tab: BrowserTab) -> List<Text> { tab.texts(css(".faults li")) }
 
 pub fn early_lap_lines(tab: BrowserTab) -> List<Text> { tab.texts(css(".early-lap p")) }
+
+pub fn radio(names: Str) -> Text { "Radio {names} when the early lap is down." }
 
 pub fn verdict(tab: BrowserTab) -> Text { tab.texts(css(".verdict")).join("") }
 
@@ -81,6 +86,12 @@ pub fn cover_for_finn(tab: BrowserTab) {
 pub fn cover_for_two(tab: BrowserTab) {
   for name in ["Anouk", "Finn"] { tab.press_in("Take {name} off the sweep", "enter") }
   for name in ["Bashir", "Esme"] { tab.press_in("Add an early lap for {name}", "enter") }
+}
+
+// From the sample, this has Finn ski Tea Road, Cutoff and Home Run early.
+pub fn rope_off_cutoff(tab: BrowserTab) {
+  flip_run(tab, "Cutoff")
+  tab.click("Add an early lap for Finn")
 }
 
 pub fn rope_off_keyhole(tab: BrowserTab) {

@@ -1,5 +1,6 @@
 // All that the printed form says about a plan.
 import ./fault { Fault, faults_in, is_fault }
+import ./hold { is_concerned }
 import ./mountain { Lift, Run }
 import ./plan { Lap, Plan }
 import ./slip { Slip, is_right_lap, warns_rightly_on }
@@ -49,8 +50,8 @@ pub spec fn warns_rightly(sheet: Sheet, plan: Plan) -> Bool {
 }
 
 // A run is roped exactly when it's open, on an early lap and on no sweep route. A lift is shut
-// exactly when open runs leave its top and all are roped, and everyone holds exactly when there's
-// an early lap.
+// exactly when open runs leave its top and all are roped, and the hold is on the slips of just
+// those whom the early lap concerns.
 pub spec fn ropes_rightly(sheet: Sheet, plan: Plan) -> Bool {
   (every run: Run {
     sheet.roped.has(run)
@@ -61,7 +62,7 @@ pub spec fn ropes_rightly(sheet: Sheet, plan: Plan) -> Bool {
     and (every lift: Lift {
       sheet.lifts_to_shut.has(lift) == has_only_ropes_below(plan, sheet.roped, lift)
     })
-    and every slip in sheet.slips { slip.holds == plan.crew.any(it => it.early_lap is not none) }
+    and every who, slip in sheet.slips { slip.holds == is_concerned(plan, plan.crew[who]) }
 }
 
 spec fn has_only_ropes_below(plan: Plan, roped: [Run], lift: Lift) -> Bool {

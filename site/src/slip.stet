@@ -1,5 +1,6 @@
 // A patroller's slip: each of their laps from the lift to the base, with its waits and warnings.
 import ./fault { has_trouble_above, may_not_reach }
+import ./hold { is_concerned, must_hold }
 import ./mountain { Junction, Lift, Run }
 import ./plan { Lap, Patroller, Plan }
 import ./route { Leg, Route, is_descent, stops_at }
@@ -114,7 +115,7 @@ pub fn Slip.new(plan: Plan, unswept: [Run], owner: Size) -> Slip {
   require owner < plan.crew.size
   claim every lap: Lap { is_right_lap(result, plan.crew, owner, lap) }
   claim every lap: Lap { warns_rightly_on(result, plan, unswept, owner, lap) }
-  claim result.holds == plan.crew.any(it => it.early_lap is not none)
+  claim result.holds == is_concerned(plan, plan.crew[owner])
   claim every lap: Lap {
     if result.descent(lap) is some(descent) and plan.crew[owner].route_on(lap) is some(route) {
       every junction: Junction {
@@ -126,7 +127,7 @@ pub fn Slip.new(plan: Plan, unswept: [Run], owner: Size) -> Slip {
   patroller = plan.crew[owner]
   Slip {
     early: patroller.early_lap.map(route => Descent(plan, unswept, owner, :early, route)),
-    holds: plan.has_early_lap(),
+    holds: must_hold(plan, patroller),
     sweep: Descent(plan, unswept, owner, :sweep, patroller.route),
   }
 }

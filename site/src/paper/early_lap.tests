@@ -2,14 +2,12 @@
 import test_tabs { css, open_tab, wait }
 import ../reading {
   cover_for_finn, cover_for_two, early_chain, early_lap_lines, faults, flip_run, lap_lines, stamped,
-  unswept, rope_off_keyhole, slip_warnings, verdict,
+  unswept, holding, radio, rope_off_keyhole, slip_warnings, verdict,
 }
 
 with test_tabs
 
 const hold = "Hold until the leader radios that the early lap is down."
-
-fn radio(names: Str) -> Text { "Radio {names} when the early lap is down." }
 
 test "a gap on an early lap is a fault, and is above all of its owner's sweep stops" {
   tab = open_tab("/")
@@ -19,7 +17,7 @@ test "a gap on an early lap is a fault, and is above all of its owner's sweep st
   expect faults(tab) == ["Early lap: Anouk has a gap from Midway Hut to Beaver Pond."]
   expect verdict(tab) == "1 run unswept, 1 gap"
   expect early_lap_lines(tab)
-    == ["Early lap: Anouk", "Roped: Tea Road", radio("Anouk, Bashir, Cleo, Dmitri and Esme")]
+    == ["Early lap: Anouk", "Roped: Tea Road", radio("Anouk, Bashir and Esme")]
   expect tab.count(css(".slip time")) == 0 and tab.texts(css(".facts dd"))[2] == "–"
 
   at_the_pond: (Text, Text, Text) = ("Anouk", "Beaver Pond", "Unswept above: Snowshoe")
@@ -42,11 +40,8 @@ test "early faults are listed first, and a closed run that's on both laps is cou
     "Early lap: Anouk is sent down Meadow, which is closed.",
     "Anouk is sent down Meadow, which is closed.",
   ]
-  expect early_lap_lines(tab) == [
-    "Early lap: Anouk, 15:31 to 15:48",
-    "Roped: Snowshoe 15:37",
-    radio("Anouk, Bashir, Cleo, Dmitri and Esme"),
-  ]
+  expect early_lap_lines(tab)
+    == ["Early lap: Anouk, 15:31 to 15:48", "Roped: Snowshoe 15:37", radio("Anouk")]
   expect tab.count(css(".faults + .early-lap")) == 1
 }
 
@@ -58,7 +53,7 @@ test "the leader is told who skis early and when each rope goes up, before midni
   expect early_lap_lines(tab) == [
     "Early lap: Anouk, 15:31 to 15:48",
     "Roped: Tea Road 15:31 and Snowshoe 15:37",
-    radio("Anouk, Bashir, Cleo, Dmitri and Esme"),
+    radio("Anouk, Bashir and Esme"),
   ]
   tab.type("Sweep starts", "00:10")
   tab.press("enter")
@@ -72,16 +67,16 @@ test "a lift is shut while it has open runs and all of them are roped" {
     "Early lap: Bashir and Esme, 15:22 to 15:48",
     "Roped: High Road 15:26, Larch Glade 15:31, Tea Road 15:31, Snowshoe 15:37 and Meadow 15:42",
     "Shut the Larch T-bar to guests by 15:25.",
-    radio("Bashir, Cleo, Dmitri and Esme"),
+    radio("Bashir and Esme"),
   ]
 
   tab.click("Remove Larch Glade from Esme’s early lap")
-  expect early_lap_lines(tab)[2..] == [radio("Bashir, Cleo, Dmitri and Esme")]
+  expect early_lap_lines(tab)[2..] == [radio("Bashir and Esme")]
   flip_run(tab, "Larch Glade")
   expect early_lap_lines(tab)[2..]
-    == ["Shut the Larch T-bar to guests early.", radio("Bashir, Cleo, Dmitri and Esme")]
+    == ["Shut the Larch T-bar to guests early.", radio("Bashir and Esme")]
   flip_run(tab, "Tea Road")
-  expect early_lap_lines(tab)[2..] == [radio("Bashir, Cleo, Dmitri and Esme")]
+  expect early_lap_lines(tab)[2..] == [radio("Bashir and Esme")]
 }
 
 test "a run is roped once it's off every sweep route, and a gap there takes the early times too" {
@@ -90,7 +85,7 @@ test "a run is roped once it's off every sweep route, and a gap there takes the 
   expect early_lap_lines(tab) == [
     "Early lap: Finn, 15:32 to 15:54",
     "Roped: Keyhole 15:36",
-    radio("Anouk, Bashir, Cleo, Dmitri, Esme and Finn"),
+    radio("Anouk, Bashir, Cleo, Esme and Finn"),
   ]
   tab.click("Remove Lantern from Esme’s route")
   expect early_chain(tab, 6) == ["Skyline", "Keyhole", "Lantern", "Main Street"]
@@ -98,7 +93,7 @@ test "a run is roped once it's off every sweep route, and a gap there takes the 
   expect early_lap_lines(tab) == [
     "Early lap: Finn",
     "Roped: Keyhole and Lantern",
-    radio("Anouk, Bashir, Cleo, Dmitri, Esme and Finn"),
+    radio("Anouk, Bashir, Cleo, Esme and Finn"),
   ]
   expect tab.texts(css("#slip-6 .rope")) == ["Rope off Keyhole", "Rope off Lantern"]
 }
@@ -106,11 +101,10 @@ test "a run is roped once it's off every sweep route, and a gap there takes the 
 test "an early lap that ropes nothing has no line on ropes" {
   tab = open_tab("/")
   tab.click("Add an early lap for Esme")
-  expect early_lap_lines(tab)
-    == ["Early lap: Esme, 15:38 to 15:51", radio("Anouk, Bashir, Cleo, Dmitri, Esme and Finn")]
+  expect early_lap_lines(tab) == ["Early lap: Esme, 15:38 to 15:51", radio("Bashir, Esme and Finn")]
 }
 
-test "a slip has the early lap first, with a box for each rope, and every slip has the hold" {
+test "a slip has the early lap first, with a box for each rope, and the hold before the sweep" {
   tab = open_tab("/")
   cover_for_finn(tab)
   expect tab.texts(css(".slip h4")) == ["First: early lap", "Then: sweep"]
@@ -123,7 +117,8 @@ test "a slip has the early lap first, with a box for each rope, and every slip h
   expect lap_lines(tab, 1, :sweep)[..4] == ["Summit Chair", hold, "16:00", "Summit"]
   expect tab.texts(css("#slip-1 .lap-sweep li:has(.initials) p"))
     == ["Skyline", "High Road", "Larch Glade", "Meadow"]
-  expect stamped(tab) == ["Anouk"] and tab.count(css(".lap-sweep li:first-child", text: hold)) == 5
+  expect stamped(tab) == ["Anouk"] and tab.count(css(".lap-sweep li:first-child", text: hold)) == 3
+  expect holding(tab) == ["Anouk", "Bashir", "Esme"]
   expect lap_lines(tab, 2, :sweep)[10..13]
     == ["Wait Midway Hut", "for Esme off Lantern", "Main Street"]
 }

@@ -29,7 +29,7 @@ pub view TearOff(
   <section
     class="slip"
     class.two-laps={slip.early is not none}
-    class.crowded={is_crowded(slip, roped)}
+    class.crowded={is_crowded(plan, slip, roped)}
     id="slip-{who + 1}"
   >
     <span class="scissors"><Icon name={icons.scissors}/></span>
@@ -77,11 +77,11 @@ table heading(lap: Lap) -> Str {
 }
 
 // Warnings, ropes and the hold can make a narrow slip taller than the page, and then it would be
-// printed in two parts.
-fn is_crowded(slip: Slip, roped: [Run]) -> Bool {
+// printed in two parts. With no warnings and no early lap, slips keep their plain shape.
+fn is_crowded(plan: Plan, slip: Slip, roped: [Run]) -> Bool {
   has_warnings = slip.sweep.stops.any(it => it.may_not_come.size + it.unswept_above.size > 0)
   room = lines_in_a_column - if slip.holds { lines_for_the_hold } else { 0 }
-  (has_warnings or slip.holds)
+  (has_warnings or plan.has_early_lap())
     and Lap.all.any(lap => slip.descent(lap) is some(descent) and lines_of(descent, roped) > room)
 }
 
