@@ -22,7 +22,7 @@ pub fn whereabouts(slip: Slip, times: Timetable, minute: F64) -> Whereabouts {
   match slip.early {
     some(early) if not is_early_lap_down => along(early, :early, times, minute)
     some(_) if share_ridden(lift, times, minute) < 1.0 => :riding(lift)
-    none if not is_early_lap_down => :holding(lift.top)
+    none if slip.holds and not is_early_lap_down => :holding(lift.top)
     else => :ready(lift.top)
   }
 }

@@ -1,5 +1,5 @@
 import test_tabs { css, open_tab, wait }
-import ../reading { cover_for_finn, flip_run, pick_lift, rope_off_keyhole }
+import ../reading { cover_for_finn, flip_run, pick_lift, rope_off_cutoff, rope_off_keyhole }
 
 with test_tabs
 
@@ -91,6 +91,27 @@ test "the early lap plays first while the others hold, and then rides back up fo
   tab.click("Play")
   wait(2s)
   expect tab.texts(css(".now")) == ["15:34"]
+}
+
+test "someone with no hold is ready from the beginning, and still sets off with the rest" {
+  tab = open_tab("/")
+  rope_off_cutoff(tab)
+  tab.click("Rehearse")
+  waiting: List<Text> = [
+    "Ready at Summit",
+    "Ready at Summit",
+    "Holding at Summit",
+    "Holding at Summit",
+    "Ready at Raven Knob",
+  ]
+  expect tab.texts(css(".now")) == ["15:39"] and tab.texts(css(".doing"))[..5] == waiting
+  tab.type("Minutes into the sweep", "-15")
+  expect tab.texts(css(".now")) == ["15:45"] and tab.texts(css(".doing"))[..5] == waiting
+  tab.type("Minutes into the sweep", "-0.25")
+  expect tab.count(css(".doing", text: "Ready at Summit")) == 4
+  tab.type("Minutes into the sweep", "0")
+  expect tab.texts(css(".doing"))[..4]
+    == ["Sweeping Skyline", "Sweeping Skyline", "Sweeping Headwall", "Sweeping Cornice"]
 }
 
 test "no guest enters a run once its rope is up, but they follow onto one that stays open" {
