@@ -25,14 +25,15 @@ WEST_SIDE = ("summit_chair", ["skyline", "high_road", "tea_road", "snowshoe", "m
 NAMES = "Anouk Dmitri Esme Finn Cleo Greta Hugo Ines Jo Kai Sam Sam".split() + ["", "W" * 30]
 
 
-def load_plan(tab, crew_size, routes, closed, early_lap=None):
+def load_plan(tab, crew_size, routes, closed, early_lap=None, early_from=0):
     crew = [
         {"name": name, "route": {"lift": lift, "runs": runs}}
         for name, (lift, runs) in zip(NAMES[:crew_size], routes * crew_size)
     ]
     if early_lap:
         lift, runs = early_lap
-        crew = [{**it, "early_lap": {"lift": lift, "runs": runs}} for it in crew]
+        for patroller in crew[early_from:]:
+            patroller["early_lap"] = {"lift": lift, "runs": runs}
     plan = {"crew": crew, "closed": closed, "start": "16:00:00"}
     logbook = json.dumps({"plan": plan, "earlier": plan, "edited_on": None})
     tab.call("Storage.clearDataForOrigin", origin=tab.address.rstrip("/"), storageTypes="all")
@@ -65,6 +66,14 @@ def cover_for_two(tab):
         before = json.dumps(previewed(tab, ".form")[0])
         tab.click(label)
         tab.wait_until(f"document.querySelector('.form').textContent != {before}")
+
+
+def rope_off_cutoff(tab):
+    flip_runs(tab, "Cutoff")
+    tab.click("Edit routes")
+    tab.wait_until("document.querySelector('.add-lap') != null")
+    tab.click("Add an early lap for Finn")
+    tab.wait_until("document.querySelector('.early-lap') != null")
 
 
 def previewed(tab, selector):
@@ -165,6 +174,7 @@ def check_early_lap(pages):
         Early lap: Bashir and Esme, 15:22 to 15:48
         Roped: High Road 15:26, Larch Glade 15:31, Tea Road 15:31, Snowshoe 15:37 and Meadow 15:42
         Shut the Larch T-bar to guests by 15:25.
+        Radio Bashir and Esme when the early lap is down.
     """
     assert squashed(leaders_part) in words_on(pages[0]), "the first page should have the early lap"
 
@@ -172,6 +182,16 @@ def check_early_lap(pages):
     marks = [mark for page in pages for mark in page if mark.text.startswith(("FIRST", "THEN"))]
     headings = [(mark.text, mark.ground.color) for mark in marks]
     assert headings == [("FIRST: EARLY LAP", WHITE), ("THEN: SWEEP", BLACK)] * 2, headings
+
+
+def check_hold(pages):
+    leaders_part = """
+        Early lap: Finn, 15:39 to 15:54
+        Roped: Cutoff 15:45
+        Radio Cleo, Dmitri and Finn when the early lap is down.
+    """
+    assert squashed(leaders_part) in words_on(pages[0]), "the first page should say whom to radio"
+    assert sum(words_on(page).count(squashed("Hold until")) for page in pages) == 3
 
 
 def check_warnings_stand_out(tab):
@@ -247,3 +267,16 @@ with serve_site() as site, open_tab(*site) as tab:
             for paper, inches in PAPERS.items():
                 print(f"crew: {crew_size} on two laps, closed: {closed}, {paper}", flush=True)
                 print_and_check(tab, inches)
+
+with serve_site() as site, open_tab(*site) as tab:
+    rope_off_cutoff(tab)
+    for paper, inches in PAPERS.items():
+        print(f"three who hold, {paper}", flush=True)
+        check_hold(print_and_check(tab, inches))
+
+    # The waits alone make these slips too tall for one column, and only the last has the hold.
+    load_plan(tab, 14, [LONGEST_ROUTE], [], ("larch_tow", ["larch_glade", "meadow"]), early_from=13)
+    assert len(previewed(tab, ".hold")) == 1
+    for paper, inches in PAPERS.items():
+        print(f"crew: 14 on one route, and one holds, {paper}", flush=True)
+        print_and_check(tab, inches)
