@@ -187,7 +187,8 @@ pub fn Draft.early_lap_lines(self) -> List<Text> {
     })
   }
 
-  holders = List.filled_by(@crew.size, who => Int(who)).filter(who => @holds(who)).map(who => @heading(who))
+  holders =
+    List.filled_by(@crew.size, who => Int(who)).filter(who => @holds(who)).map(who => @heading(who))
   lines + ["Radio {listed(holders)} when the early lap is down."]
 }
 

@@ -1,11 +1,13 @@
 // What must never happen on the hill if everyone obeys their slip. `Sheet.new` is proved to meet
 // the first `require` of each of these, so they hold for every sheet that the page can make.
 import ./fault { Fault, has_trouble_above, is_fault }
+import ./hold { is_concerned }
 import ./mountain { Junction, Run }
 import ./plan { Lap, Plan }
 import ./route { Leg, has_leg }
 import ./sheet {
-  Sheet, ropes_rightly, slips_have_the_crews_runs, is_on_a_slip, is_right_sheet, warns_rightly,
+  Sheet, holds_rightly, ropes_rightly, slips_have_the_crews_runs, is_on_a_slip, is_right_sheet,
+  radios_rightly, warns_rightly,
 }
 import ./slip {
   Arrival, Descent, Stop, has_right_waits, has_right_warnings, is_right_lap, warns_rightly_on,
@@ -26,13 +28,16 @@ spec fn legs_of(sheet: Sheet, lap: Lap, who: Int) -> [Leg] {
 
 // No guest comes down behind the patrol. Whenever someone leaves a junction on the sweep, each open
 // run that feeds it has just been swept by them, or by someone they waited for, or was roped and
-// swept on an early lap that they held for, or is in the unswept box.
+// swept on an early lap that they held for, or is in the unswept box. Nobody leaves the base, so a
+// roped run that ends there needs no hold, and `the_early_lap_is_awaited_at_the_base` covers it.
 pub proof fn nobody_drifts_in_behind(plan: Plan, sheet: Sheet, who: Size, at: Size, run: Run) {
-  require is_right_sheet(sheet, plan) and ropes_rightly(sheet, plan)
+  require is_right_sheet(sheet, plan) and ropes_rightly(sheet, plan) and holds_rightly(sheet, plan)
   require who < sheet.slips.size and at < sheet.slips[who].sweep.stops.size
   require not plan.closed.has(run) and run.bottom == sheet.slips[who].sweep.stops[at].junction
   claim sheet.unswept.has(run)
-    or (sheet.roped.has(run) and is_on_a_slip(sheet.slips, :early, run) and sheet.slips[who].holds)
+    or (sheet.roped.has(run)
+      and is_on_a_slip(sheet.slips, :early, run)
+      and (sheet.slips[who].holds or run.bottom == :base))
     or (at > 0 and sheet.slips[who].sweep.legs[at - 1].run == run)
     or sheet.slips[who].sweep.stops[at].waits_for.any(
       it => it.run == run and sheet.slips[it.who].sweep.legs.any(leg => leg.run == run)
@@ -40,15 +45,62 @@ pub proof fn nobody_drifts_in_behind(plan: Plan, sheet: Sheet, who: Size, at: Si
 
   slips_have_the_crews_runs(plan, sheet.slips, :early, run)
   slips_have_the_crews_runs(plan, sheet.slips, :sweep, run)
-  sweeper = sheet.slips.find_where(slip => slip.sweep.legs.any(leg => leg.run == run)) else return
   sweep = sheet.slips[who].sweep
   prove is_right_lap(sheet.slips[who], plan.crew, who, :sweep)
+  prove every it in sweep.stops[at].waits_for { it.who < sheet.slips.size } by {
+    prove sweep.stops[at].waits_for.has(it)
+  }
+
+  if plan.is_roped(run) {
+    // Nobody sweeps it now, but they stop at its foot, and so they hold.
+    prove run.bottom == :base or is_concerned(plan, plan.crew[who])
+    return
+  }
+
+  sweeper = sheet.slips.find_where(slip => slip.sweep.legs.any(leg => leg.run == run)) else return
   prove is_right_lap(sheet.slips[sweeper], plan.crew, sweeper, :sweep)
   if sweeper != who {
     prove sweep.stops[at].waits_for.has(Arrival { who: sweeper, run })
   } else if sweep.legs.find_where(leg => leg.run == run) is some(own) {
     stops_descend(sweep, min(own + 1, at), max(own + 1, at))
   }
+}
+
+// Nobody calls it a day while the early lap is out. Whoever skis it holds before their own sweep,
+// and at the end of that every other slip waits for them or warns of them.
+pub proof fn the_early_lap_is_awaited_at_the_base(
+  plan: Plan,
+  sheet: Sheet,
+  who: Size,
+  early: Size,
+) {
+  require is_right_sheet(sheet, plan) and holds_rightly(sheet, plan) and warns_rightly(sheet, plan)
+  require who < sheet.slips.size and early < sheet.slips.size
+  require sheet.slips[early].early is not none
+  claim sheet.slips[early].holds
+  claim who == early
+    or (sheet.slips[who].sweep.stops.last() is some(stop)
+      and (stop.waits_for.any(it => it.who == early) or stop.may_not_come.has(early)))
+
+  if who == early { return }
+  prove is_right_lap(sheet.slips[early], plan.crew, early, :early)
+  prove is_right_lap(sheet.slips[who], plan.crew, who, :sweep)
+  legs = plan.crew[early].route.legs()
+  last = legs.last() else return
+  prove legs.has(last) and last.to == :base
+  if last.run is some(run) {
+    prove sheet.slips[who].sweep.stops.last() is some(stop)
+      and stop.waits_for.has(Arrival { who: early, run })
+  } else {
+    trouble_is_known_at_the_base(plan, sheet, who, Fault { who: early, lap: :sweep, leg: last })
+  }
+}
+
+// Nobody stands in the cold for an early lap that there isn't.
+pub proof fn nobody_holds_without_an_early_lap(plan: Plan, sheet: Sheet) {
+  require holds_rightly(sheet, plan)
+  require every patroller in plan.crew { patroller.early_lap is none }
+  claim every slip in sheet.slips { not slip.holds }
 }
 
 // Nobody is left waiting with no hint. If a slip waits for a colleague and doesn't warn of them,
@@ -109,15 +161,15 @@ proof fn a_fault_is_above_the_base(plan: Plan, fault: Fault) {
 }
 
 // Nobody waits or holds forever. Wherever the patrollers have got to on each lap, someone who isn't
-// yet down is free to go on.
+// yet down is free to go on, even if the leader radios only those whom her part names.
 pub proof fn someone_can_always_go(plan: Plan, sheet: Sheet, early: [Size], sweep: [Size]) {
-  require is_right_sheet(sheet, plan)
+  require is_right_sheet(sheet, plan) and radios_rightly(sheet)
   require are_stops(sheet, :early, early) and are_stops(sheet, :sweep, sweep)
   require not (is_down(sheet, :early, early) and is_down(sheet, :sweep, sweep))
   claim any who, slip in sheet.slips {
     is_free_to_go(sheet, :early, early, who)
       or (early[who] == legs_of(sheet, :early, who).size
-        and (not slip.holds or is_down(sheet, :early, early))
+        and (not slip.holds or (is_down(sheet, :early, early) and sheet.to_radio.has(who)))
         and is_free_to_go(sheet, :sweep, sweep, who))
   }
 

@@ -50,8 +50,7 @@ pub spec fn warns_rightly(sheet: Sheet, plan: Plan) -> Bool {
 }
 
 // A run is roped exactly when it's open, on an early lap and on no sweep route. A lift is shut
-// exactly when open runs leave its top and all are roped, and the hold is on the slips of just
-// those whom the early lap concerns.
+// exactly when open runs leave its top and all are roped.
 pub spec fn ropes_rightly(sheet: Sheet, plan: Plan) -> Bool {
   (every run: Run {
     sheet.roped.has(run)
@@ -62,13 +61,18 @@ pub spec fn ropes_rightly(sheet: Sheet, plan: Plan) -> Bool {
     and (every lift: Lift {
       sheet.lifts_to_shut.has(lift) == has_only_ropes_below(plan, sheet.roped, lift)
     })
-    and every who, slip in sheet.slips { slip.holds == is_concerned(plan, plan.crew[who]) }
 }
 
 spec fn has_only_ropes_below(plan: Plan, roped: [Run], lift: Lift) -> Bool {
   (any run: Run { run.top == lift.top and not plan.closed.has(run) }) and every run: Run {
     run.top != lift.top or plan.closed.has(run) or roped.has(run)
   }
+}
+
+// The hold is on the slips of just those whom the early lap concerns.
+pub spec fn holds_rightly(sheet: Sheet, plan: Plan) -> Bool {
+  sheet.slips.size == plan.crew.size
+    and every who, slip in sheet.slips { slip.holds == is_concerned(plan, plan.crew[who]) }
 }
 
 // The leader radios just those whose slips have the hold, once each and in the crew's order.
@@ -83,6 +87,7 @@ pub fn Sheet.new(plan: Plan) -> Sheet {
   claim is_right_sheet(result, plan)
   claim warns_rightly(result, plan)
   claim ropes_rightly(result, plan)
+  claim holds_rightly(result, plan)
   claim radios_rightly(result)
 
   unswept = Run.all.filter(run => plan.is_unswept(run))

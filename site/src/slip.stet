@@ -86,13 +86,14 @@ fn Stop.new(plan: Plan, unswept: [Run], owner: Size, lap: Lap, junction: Junctio
   stop
 }
 
-// It has just the route's runs, and a stop at every junction down to the base.
+// It has just the route's runs, and a stop at each of its junctions down to the base.
 pub spec fn follows(descent: Descent, route: Route) -> Bool {
   (legs, stops) = (descent.legs, descent.stops)
   descent.lift == route.lift
     and is_descent(legs, route.lift.top, :base)
     and (every run: Run { legs.any(leg => leg.run == run) == route.runs.has(run) })
     and stops.size == legs.size + 1
+    and (every stop in stops { stops_at(route, stop.junction) })
     and every at, leg in legs {
       stops[at].junction == leg.from and stops[at + 1].junction == leg.to
     }
