@@ -100,7 +100,7 @@ pub fn Sheet.new(plan: Plan) -> Sheet {
 
   roped = Run.all.filter(run => plan.is_roped(run))
   lifts_to_shut = Lift.all.filter(lift => is_roped_in(plan, roped, lift))
-  to_radio = List.filled_by(slips.size, who => Size(who)).filter(who => slips[who].holds)
+  to_radio = those_who_hold(slips)
   Sheet {
     slips,
     unswept,
@@ -110,6 +110,18 @@ pub fn Sheet.new(plan: Plan) -> Sheet {
     stranded: Stranded(plan),
     faults: faults_in(plan),
   }
+}
+
+fn those_who_hold(slips: [Slip]) -> List<Size> {
+  claim every who: Size { result.has(who) == (who < slips.size and slips[who].holds) }
+  claim every at in 1..result.size { result[at - 1] < result[at] }
+
+  var found = List<Size>()
+  for who, slip in slips {
+    if slip.holds { found.push(who) }
+  }
+
+  found
 }
 
 fn is_roped_in(plan: Plan, roped: [Run], lift: Lift) -> Bool {
