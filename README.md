@@ -108,14 +108,17 @@ page then draws or prints, or which edit a control makes.
 | Every open run is on someone's slip or in the unswept box, and never both. | sheet.stet |
 | A slip has just its owner's laps. Each has just their runs, and a stop at each junction from their lift to the base. Any stretch that has no run is there as a gap. | slip.stet |
 | At each stop, a patroller waits for exactly the colleagues who have a run on that lap that comes down into it. | slip.stet |
-| A run is roped exactly when it's open, on an early lap and on no sweep route. Every slip has the hold exactly when someone has an early lap. | sheet.stet |
+| A run is roped exactly when it's open, on an early lap and on no sweep route. | sheet.stet |
+| A slip has the hold exactly when its owner has an early lap, or their sweep shares a run with one, or leaves a junction where a roped run ends. With no early lap, nobody holds. | hold.stet, sheet.stet, safety.stet |
+| The leader is told to radio exactly those whose slips have the hold, once each and in the crew's order. | sheet.stet |
 | A lift is to be shut exactly when open runs leave its top and all of them are roped. | sheet.stet |
 | Ropes trap no guest. A lift that's left running and has a rope at its top has another open way down. On a sheet that's "Ready to print", each open run that isn't roped leads to the base or to another such run. | verdict.stet |
 | Setting one lap's route changes nothing else about its patroller. | plan.stet |
 | Removing a run from either lap's route leaves a gap where it was, even if it was the first or the last. The lift and the other runs stay as they were, in order. | route.stet |
 | Opening or closing a run changes nothing else in the plan. | plan.stet |
 | When someone leaves a junction on the sweep as their slip says, each open run that feeds it has been swept by them or by someone they waited for, or was roped and swept on an early lap that they held for, or else is in the unswept box. | safety.stet |
-| The waits and the hold never deadlock: until everyone has finished both laps, someone is free to go on. This takes it that a patroller gets across any gap or closed run somehow, and that the leader radios once the early lap is down. | safety.stet |
+| At the base, which nobody leaves, a roped run needs no hold. Every slip's sweep ends by waiting for, or warning of, each colleague who has an early lap. | safety.stet |
+| The waits and the hold never deadlock: until everyone has finished both laps, someone is free to go on. This takes it that a patroller gets across any gap or closed run somehow, and that the leader radios those on her line once the early lap is down. | safety.stet |
 | The list of faults has every gap and every closed run in anyone's route, on either lap, and nothing else. | fault.stet, sheet.stet |
 | The verdict is "Ready to print" exactly when every open run is on a route, no closed run is, and each route is unbroken from its lift to the base. Early laps count as routes. | verdict.stet |
 | A stop warns of a colleague exactly when they stop there on that lap too, with a gap or a closed run above it on their own route, or for the sweep, anywhere on their early lap. It names each once, in the crew's order, and never the slip's owner. | slip.stet, fault.stet |
@@ -140,8 +143,8 @@ These are **only tested**:
   that a way is suggested when there is one, and that it's the best; the sample's routes; and the
   exact times. The sweep's times are checked against patrollers who know nothing but their slips.
 - **Of early laps:** the route that a new one starts as; which runs read "Rope off" or "(stays open)",
-  and their boxes; and the words, order and times of the leader's lines. paper/early_lap.tests has
-  these, and so does the plain model.
+  and their boxes; and the words, order and times of the leader's lines. paper/early_lap.tests and
+  paper/hold.tests have these, and so does the plain model.
 - **The page:** its drawing and controls, the refusal of a closed run, the rehearsal, saving, undo
   and the change of day. paper/form.tests makes random sessions of edits to the runs, both laps,
   lifts, names, crew and start, with undo, redo, reloads and new days. After each step it compares the
@@ -152,7 +155,8 @@ These are **only tested**:
   of up to 14. It checks that all of the preview's text is there in black and white, that no slip is
   split across pages, and that the first page has the faults, the "No open way" lines and the unswept
   box, under a black banner. It also checks that a slip's warnings stand out from its waits.
-  With early laps it tries crews of up to 10, and checks the leader's lines and the laps' headings.
+  With early laps it tries crews of up to 10 who all have one, and 14 of whom one does, and checks the
+  leader's lines and the laps' headings.
   paper/printout.tests measures that banner and the boxes for initials. No real printer has been tried.
 
 One rule is **checked at run time**: a saved plan in which a route climbs is refused as it's read.
