@@ -101,39 +101,53 @@ The leader's part has these lines after the faults. One with nothing to name is 
 ## The rules
 
 These are **proved** of what the sheet is worked out to say, for every plan. No proof covers what the
-page then draws or prints, or which edit a control makes.
+page then draws, prints or saves, or which edit a control makes. A *fault* is a gap or a closed run in
+someone's route.
 
-| Rule | Where |
+| The slips | Where |
 |-|-|
 | Every open run is on someone's slip or in the unswept box, and never both. | sheet.stet |
-| A slip has just its owner's laps. Each has just their runs, and a stop at each junction from their lift to the base. Any stretch that has no run is there as a gap. | slip.stet |
-| At each stop, a patroller waits for exactly the colleagues who have a run on that lap that comes down into it. | slip.stet |
-| A run is roped exactly when it's open, on an early lap and on no sweep route. | sheet.stet |
-| A slip has the hold exactly when its owner has an early lap, or their sweep shares a run with one, or leaves a junction where a roped run ends. With no early lap, nobody holds. | hold.stet, sheet.stet, safety.stet |
-| The leader is told to radio exactly those whose slips have the hold, once each and in the crew's order. | sheet.stet |
-| A lift is to be shut exactly when open runs leave its top and all of them are roped. | sheet.stet |
-| Ropes trap no guest. A lift that's left running and has a rope at its top has another open way down. On a sheet that's "Ready to print", each open run that isn't roped leads to the base or to another such run. | verdict.stet |
-| Setting one lap's route changes nothing else about its patroller. | plan.stet |
-| Removing a run from either lap's route leaves a gap where it was, even if it was the first or the last. The lift and the other runs stay as they were, in order. | route.stet |
-| Opening or closing a run changes nothing else in the plan. | plan.stet |
-| When someone leaves a junction on the sweep as their slip says, each open run that feeds it has been swept by them or by someone they waited for, or was roped and swept on an early lap that they held for, or else is in the unswept box. | safety.stet |
-| At the base, which nobody leaves, a roped run needs no hold. Every slip's sweep ends by waiting for, or warning of, each colleague who has an early lap. | safety.stet |
-| The waits and the hold never deadlock: until everyone has finished both laps, someone is free to go on. This takes it that a patroller gets across any gap or closed run somehow, and that the leader radios those on her line once the early lap is down. | safety.stet |
-| The list of faults has every gap and every closed run in anyone's route, on either lap, and nothing else. | fault.stet, sheet.stet |
-| The verdict is "Ready to print" exactly when every open run is on a route, no closed run is, and each route is unbroken from its lift to the base. Early laps count as routes. | verdict.stet |
-| A stop warns of a colleague exactly when they stop there on that lap too, with a gap or a closed run above it on their own route, or for the sweep, anywhere on their early lap. It names each once, in the crew's order, and never the slip's owner. | slip.stet, fault.stet |
-| A stop warns of a run exactly when it's in the unswept box and ends there, and keeps the box's order. | slip.stet, sheet.stet |
-| Nobody waits unwarned for a colleague who has a fault on the way there. Anyone who has a fault is warned of at the end of the sweep on every other slip. | safety.stet |
-| The leader is told that an open run has no open way exactly when no unbroken route of open runs, from a lift to the base, could include it. Each of her two lines has just the runs described above. | stranded.stet |
-| A sheet that's "Ready to print" has no warnings, for the leader or on any slip. | verdict.stet |
-| One junction leads to another exactly when a chain of runs, open or not, joins them. | mountain.stet |
-| Adding a run drops just the runs that can't be skied on one descent with it, which are the ones that its offer warns of. The lift stays if it serves that run, and otherwise becomes the Summit Chair. | route.stet, advice.stet |
-| Picking a lift drops just the runs that it doesn't serve. Adding, removing and picking a lift never put a run out of its patroller's reach. | route.stet |
-| Any way that's suggested for a gap crosses all of it, on open runs. | advice.stet |
+| A slip shows its owner's laps, with just their runs and a stop at each junction from their lift to the base. A stretch that has no run is shown as a gap. | slip.stet |
+| At each stop, a patroller waits for exactly the colleagues who come down a run into it on the same lap. | slip.stet |
+| When someone leaves a junction on the sweep as their slip says, each open run into it is clear or is in the unswept box. It's clear if they swept it, or waited for someone who did, or held for the early lap that roped and swept it. | safety.stet |
+| Nobody waits or holds forever, so long as each patroller gets past any fault somehow, and the leader radios those on her line once the early lap is down. | safety.stet |
 | Each slip is headed by its own patroller's name. No two headings are the same, and none is empty. A name gets a number exactly when it's blank or reads like a colleague's, with or without that one's number. | names.stet, plan.stet |
-| A slip is stamped "New route" exactly when its owner can't be picked out by name or place on yesterday's sheet, as described below, or either of their laps differs from what they had there. | plan.stet, names.stet |
-| Times are left off exactly when a route on either lap has a gap or there's no crew. None has anyone leave a junction before each colleague could have come down into it. The early lap ends at the start time less the longest ride back. | timetable.stet |
-| No edit loses yesterday's plan, and any other day starts from the last plan that was written. | logbook.stet |
+| A slip is stamped "New route" exactly when its owner can't be found in yesterday's plan with the same laps. "Where the brief is silent" says how people are recognized. | plan.stet, names.stet |
+| Times are left off exactly when a route on either lap has a gap or there's no crew. Nobody is timed to leave a junction before those they wait for could be there. The early lap ends at the start time less the longest ride back up. | timetable.stet |
+
+| Early laps | Where |
+|-|-|
+| A run is roped exactly when it's open, on an early lap and on no sweep route. | sheet.stet |
+| A slip has the hold exactly when its owner has an early lap, or their sweep shares a run with one, or their sweep leaves a junction where a roped run ends. With no early lap, nobody holds. | hold.stet, sheet.stet, safety.stet |
+| The leader is told to radio exactly those whose slips have the hold, once each and in the crew's order. | sheet.stet |
+| At the end of the sweep, every slip waits for, or warns of, each colleague who has an early lap. So a roped run that ends at the base needs no hold. | safety.stet |
+| A lift is to be shut exactly when open runs leave its top and all of them are roped. | sheet.stet |
+| On a sheet that's "Ready to print", ropes trap no guest: from each open run that isn't roped, and from each lift that's left running with a rope at its top, open runs with no rope lead to the base. Other sheets have no such promise, and can leave a lift running whose only way down is roped or closed further on. | verdict.stet |
+
+| Faults and warnings | Where |
+|-|-|
+| The leader's list has every fault, on either lap, and nothing else. | fault.stet, sheet.stet |
+| The verdict is "Ready to print" exactly when every open run is on a route, no closed run is, and each route is unbroken from its lift to the base. Early laps count as routes. | verdict.stet |
+| A sheet that's "Ready to print" has no warnings, for the leader or on any slip. | verdict.stet |
+| A stop warns of a colleague exactly when they stop there on the same lap and have a fault above it. A fault on their early lap counts as above their whole sweep. Each is named once, in the crew's order. | slip.stet, fault.stet |
+| Nobody waits unwarned for a colleague whose own route has a fault on the way there. At the end of the sweep, every slip warns of each colleague who has a fault. | safety.stet |
+| A stop warns of a run exactly when it's in the unswept box and ends there, and keeps the box's order. | slip.stet, sheet.stet |
+| An open run is in a "No open way" line exactly when no unbroken route of open runs, from a lift to the base, could include it. Each line has just the runs that "Warnings" describes. A roped run counts as open here. | stranded.stet |
+
+| Edits | Where |
+|-|-|
+| Opening or closing a run changes nothing else in the plan. | plan.stet |
+| Setting one lap's route changes nothing else about its patroller. | plan.stet |
+| Removing a run from a route leaves a gap where it was, even if it was the first or the last. The lift and the other runs stay as they were, in order. | route.stet |
+| One junction can be reached from another exactly when a chain of runs, open or closed, leads down to it. | mountain.stet |
+| Adding a run drops just the runs that can't be skied on one descent with it, which are the ones that its menu item names. The lift stays if the run can be reached from it, and otherwise becomes the Summit Chair. | route.stet, advice.stet |
+| Picking a lift drops just the runs that can't be reached from it. | route.stet |
+| Adding, removing and picking a lift never put a run out of its patroller's reach. | route.stet |
+| "Fill the whole gap" offers only a way that crosses all of it, on open runs. The single runs in that menu may lead elsewhere. | advice.stet |
+| Today's edits never change yesterday's plan, and the next day starts from the last of them. | logbook.stet |
+
+Since "reach" and "one descent" count closed runs as ways down, an edit can leave a gap that no open run
+crosses. Adding Home Run to Finn's sample route does, as Cutoff is closed. It's flagged like any other gap.
 
 These are **only tested**:
 
