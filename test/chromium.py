@@ -44,7 +44,9 @@ class Tab:
         return json.loads(message)
 
     def evaluate(self, script):
-        reply = self.call("Runtime.evaluate", expression=script, returnByValue=True)
+        reply = self.call(
+            "Runtime.evaluate", expression=script, returnByValue=True, awaitPromise=True
+        )
         assert "exceptionDetails" not in reply, reply
         return reply["result"].get("value")
 
@@ -54,6 +56,10 @@ class Tab:
             assert time.monotonic() < deadline, f"this never came true: {script}"
             time.sleep(0.05)
 
+    def settle(self):
+        """Waits for the page to be drawn."""
+        self.evaluate("new Promise(done => requestAnimationFrame(() => setTimeout(done)))")
+
     def load(self):
         self.evaluate("window.isLeaving = true")
         self.call("Page.navigate", url=self.address)
@@ -62,6 +68,12 @@ class Tab:
     def click(self, label):
         buttons = "[...document.querySelectorAll('button')]"
         self.evaluate(f"{buttons}.find(it => (it.ariaLabel ?? it.innerText) == '{label}').click()")
+
+    def rename(self, number, name):
+        field = f"document.querySelector('[aria-label=\"Name of patroller {number}\"]')"
+        self.evaluate(f"{field}.focus(); {field}.select()")
+        self.call("Input.insertText", text=name)
+        self.settle()
 
     def kill_browser(self):
         os.killpg(self.browser.pid, signal.SIGKILL)
