@@ -8,14 +8,28 @@ sys.dont_write_bytecode = True
 
 from chromium import open_tab, serve_site
 
+CONTROLS = "[...document.querySelectorAll('.editor :is(button, input, .lap, .map)')]"
+PLACES = f"{CONTROLS}.map(it => it.getBoundingClientRect()).map(it => [it.x, it.y])"
+
+# Which of the controls would get a click on their middle.
+WITHIN_REACH = f"""{CONTROLS}.map(it => {{
+    const box = it.getBoundingClientRect()
+    return it.contains(document.elementFromPoint(box.x + box.width / 2, box.y + box.height / 2))
+}})"""
+
 
 def labeled(label):
     return f"document.querySelector('[aria-label=\"{label}\"]')"
 
 
-def start_over(tab, width, height, is_phone=False):
-    tab.call("Emulation.setDeviceMetricsOverride",
-             width=width, height=height, deviceScaleFactor=1, mobile=is_phone)
+def resize(tab, width, height):
+    size = {"width": width, "height": height, "deviceScaleFactor": 1}
+    tab.call("Emulation.setDeviceMetricsOverride", mobile=width < 500, **size)
+    tab.settle()
+
+
+def start_over(tab, width, height):
+    resize(tab, width, height)
     tab.call("Storage.clearDataForOrigin", origin=tab.address.rstrip("/"), storageTypes="all")
     tab.load()
 
@@ -78,9 +92,8 @@ def check_bashirs_controls(tab):
     ]:
         for label, outcome in outcomes.items():
             print(f"{label} at {width}, by a {press.__name__}", flush=True)
-            is_phone = width == 360
-            start_over(tab, width, height, is_phone)
-            if not is_phone:
+            start_over(tab, width, height)
+            if width != 360:
                 tab.click("Add an early lap for Anouk")
                 tab.wait_until("document.querySelector('.lap.early') != null")
             if name:
@@ -89,6 +102,55 @@ def check_bashirs_controls(tab):
             tab.wait_until(outcome)
 
 
+def check_press(tab, control):
+    """A click is only sure of its control if nothing moves while the button is down."""
+    x, y = middle_of(tab, control)
+    before = tab.evaluate(PLACES)
+    mouse(tab, "mousePressed", x, y)
+    tab.settle()
+    assert tab.evaluate(PLACES) == before, f"a press on {control} moves a control"
+
+    # Letting go elsewhere leaves the plan as it is.
+    mouse(tab, "mouseReleased", 0, 0)
+
+
+def check_that_presses_move_nothing(tab):
+    start_over(tab, 1280, 720)
+    for name in ["Anouk", "Dmitri"]:
+        tab.click(f"Add an early lap for {name}")
+        tab.settle()
+    tab.click("Remove Headwall from Cleo’s route")
+    for number, name in enumerate(["W" * 30, "", "Christopher Anderson", "Al"], start=1):
+        tab.rename(number, name)
+
+    for width in range(320, 1800, 120):
+        print(f"a press on each lap at {width}", flush=True)
+        resize(tab, width, 720)
+        for at in range(8):
+            check_press(tab, f"document.querySelectorAll('.lap > :first-child')[{at}]")
+
+    for step in ["Open or close runs", "Rehearse", "Edit routes"]:
+        tab.click(step)
+        for width in [360, 1280]:
+            print(f"a press on each control of “{step}” at {width}", flush=True)
+            resize(tab, width, 720)
+            for at in range(tab.evaluate(f"{CONTROLS}.length")):
+                check_press(tab, f"{CONTROLS}[{at}]")
+
+
+def check_that_tooltips_take_no_clicks(tab):
+    for at in range(4):
+        start_over(tab, 1280, 720)
+        x, y = middle_of(tab, f"document.querySelectorAll('.lap [data-tip]')[{at}]")
+        before = tab.evaluate(WITHIN_REACH)
+        tab.call("Input.dispatchMouseEvent", type="mouseMoved", x=x, y=y)
+        tab.wait_until("document.querySelector('[role=tooltip]')?.checkVisibility()")
+        tab.settle()
+        assert tab.evaluate(WITHIN_REACH) == before, f"row {at + 1}'s tooltip is in the way"
+
+
 with serve_site() as site, open_tab(*site) as tab:
     check_cleos_cross(tab)
     check_bashirs_controls(tab)
+    check_that_presses_move_nothing(tab)
+    check_that_tooltips_take_no_clicks(tab)
