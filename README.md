@@ -7,7 +7,7 @@ pages are experimental, and this one has been tried only in Chromium.
 
     stet run --watch       # serves the page, and prints its address
     stet test              # runs the tests, some of which need Chromium
-    stet test --scripts    # also prints the page to PDF and kills its browser, with Python 3.10+
+    stet test --scripts    # also clicks, prints and kills the built page, with Python 3.10+
     stet prove             # proves the claims
     stet release           # writes the site to site/dist
 
@@ -30,6 +30,11 @@ browser and can be undone, and the plan that you end the day with is tomorrow's 
    "Add an early lap" gives someone a second row. The map edits the row that's picked, and names its lap.
 3. **Rehearse** to watch the sweep go down the hill, and see where a missed guest could end up.
 4. **Print.** Only the form is printed, and the sample's fits on one sheet of A4 or Letter.
+
+A click or a key changes only what it was aimed at.
+
+- **One click or tap works the control that it began on,** since nothing moves while it's pressed. If
+  a menu is open, a click outside it only closes the menu.
 
 ## Warnings
 
@@ -165,6 +170,7 @@ These are **only tested**:
   slips, their times, the leader's part and the verdict with a plain model, in model.tests.
   paper/warnings.tests checks the warnings' words and their order, and the choice of "it" or "them".
   test/crash.py checks that edits outlast a browser that's killed three seconds later.
+  test/clicks.py presses each control with a real pointer, and checks that none of them moves.
 - **The paper.** test/paper.py prints the built page to PDF in Chromium, on A4 and Letter, with crews
   of up to 14. It checks that all of the preview's text is there in black and white, that no slip is
   split across pages, and that the first page has the faults, the "No open way" lines and the unswept

@@ -15,6 +15,10 @@
   :root { --alarm: #ff9188; --alarm-wash: #3d1a18; --calm: #8fdcae; --calm-wash: #143222; --tray: #272d36 }
 }
 
+/* A button that shrank as it's pressed would lose a click on its edge, and a tooltip lies over the next row. */
+button:active { scale: none }
+.tip { pointer-events: none }
+
 .grade-green { color: #229a4e }
 .grade-blue { color: #2678e0 }
 .grade-mark { margin-right: 4px; font-size: .85em }

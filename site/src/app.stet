@@ -75,7 +75,7 @@ view Editor() {
       }
     </tabs.Panel>
     <toasts.ToastList/>
-    <tooltips.Tooltips/>
+    <tooltips.Tooltips popup_class="tip"/>
   </div>
 }
 

@@ -1,6 +1,10 @@
 ol, li, .lap { margin: 0; padding: 0; list-style: none; outline: none }
 .routes { container-type: inline-size }
 
+.hints { display: grid }
+.hint { grid-area: 1 / 1 }
+.unseen { visibility: hidden }
+
 .lap { display: grid; grid-template-columns: 24px 74px 104px minmax(0, 1fr) 46px auto; align-items: center; gap: 4px 3px; padding: 3px 2px 3px 6px; border: 1.5px solid transparent; border-radius: 9px }
 .lap.chosen { border-color: var(--own); background: var(--muted) }
 input, .lift { width: 100%; min-width: 0; height: 28px; min-height: 0; padding-block: 0; padding-left: 6px }

@@ -11,21 +11,7 @@ import ./crew
 import ./grade_mark { GradeMark }
 
 pub view RoutesPanel() {
-  <p class="hint">
-    if crew.chosen is some(who) {
-      "Click a run on the map to put it on "
-      if crew.chosen_lap == :early {
-        <b>"{desk.names[who]}’s early lap"</b>
-      } else if desk.plan.crew[who].early_lap is not none {
-        <b>"{desk.names[who]}’s sweep"</b> " route"
-      } else {
-        <b>"{desk.names[who]}’s"</b> " route"
-      }
-      ", or take it off. Pick a number to edit another."
-    } else {
-      "Nobody is on the sweep yet."
-    }
-  </p>
+  <Hint/>
   <ol class="routes" tabindex="-1">
     for who, patroller in desk.plan.crew key who {
       <li class="route" style.--own={crew.color(who)} tabindex="-1">
@@ -50,6 +36,29 @@ pub view RoutesPanel() {
       />
     </label>
   </footer>
+}
+
+// A press chooses a row, and its click would be lost if the rows moved before the release. So every
+// lap's hint is laid in the same place, which is as tall as the tallest, and only one is shown.
+view Hint() {
+  <div class="hints">
+    if desk.plan.crew.is_empty() { <p class="hint">"Nobody is on the sweep yet."</p> }
+    for who, patroller in desk.plan.crew key who {
+      for lap in Lap.all.filter(it => patroller.route_on(it) is not none) {
+        <p class="hint" class.unseen={not crew.is_chosen(who, lap)}>
+          "Click a run on the map to put it on "
+          if lap == :early {
+            <b>"{desk.names[who]}’s early lap"</b>
+          } else if patroller.early_lap is not none {
+            <b>"{desk.names[who]}’s sweep"</b> " route"
+          } else {
+            <b>"{desk.names[who]}’s"</b> " route"
+          }
+          ", or take it off. Pick a number to edit another."
+        </p>
+      }
+    }
+  </div>
 }
 
 // The focus doesn't choose a row, since it passes through others on its way to the map.
