@@ -211,3 +211,25 @@ test "on coming back to the page or printing it, the sheet is the one that a rel
   tab.reload()
   expect after == tab.texts(css(".form")) and after != before
 }
+
+test "Ctrl+Z in a field takes back the last edit, and leaves a name that was typed before it" {
+  tab = open_tab("/")
+  tab.type("Name of patroller 2", "Greta")
+  tab.click("Add a patroller")
+  tab.press("ctrl+z")
+  expect slip_names(tab) == ["Anouk", "Greta", "Cleo", "Dmitri", "Esme", "Finn"]
+  tab.press("ctrl+z")
+  expect slip_names(tab)[1] == "Bashir" and tab.value("Name of patroller 2") == "Bashir"
+  tab.press("ctrl+shift+z")
+  expect slip_names(tab)[1..] == ["Greta", "Cleo", "Dmitri", "Esme", "Finn"]
+  tab.press("ctrl+shift+z")
+  crew = slip_names(tab)
+  expect crew[1..] == ["Greta", "Cleo", "Dmitri", "Esme", "Finn", "Patroller 7"]
+
+  tab.focus("Sweep starts")
+  for digit in ["0", "3", "4", "5"] { tab.press(digit) }
+  expect tab.value("Sweep starts") == "15:45"
+  tab.press("ctrl+z")
+  expect tab.value("Sweep starts") == "16:00" and tab.texts(css(".facts dd"))[1] == "16:00"
+  expect slip_names(tab) == crew
+}
