@@ -233,3 +233,49 @@ test "Ctrl+Z in a field takes back the last edit, and leaves a name that was typ
   expect tab.value("Sweep starts") == "16:00" and tab.texts(css(".facts dd"))[1] == "16:00"
   expect slip_names(tab) == crew
 }
+
+// The form, the fields, and whether there's more to undo or redo.
+fn all_that_shows(tab: BrowserTab) -> List<Text> {
+  fields = ["Name of patroller 1", "Name of patroller 2", "Sweep starts"]
+  tab.texts(css(".form, .top-bar button:disabled"))
+    + fields.filter(it => tab.is_visible(it)).map(it => tab.value(it))
+}
+
+test "wherever the cursor is, the keys for Undo and Redo do just what the buttons do" {
+  set_time_limit(4m)
+  (step, field, typed) = each(
+    ("Edit routes", "Name of patroller 2", "Greta"),
+    ("Edit routes", "Sweep starts", "15:45"),
+    ("Open or close runs", "Name of patroller 2", "Greta"),
+    ("Rehearse", "Sweep starts", "15:45"),
+  )
+
+  tab = open_tab("/")
+  for name in ["Cleo", "Dmitri", "Esme", "Finn"] {
+    tab.press_in("Take {name} off the sweep", "enter")
+  }
+
+  // Tab doesn't go on past a notice.
+  wait(10s)
+  tab.type("Name of patroller 1", "Hugo")
+  tab.type(field, typed)
+  tab.click(step)
+  tab.click("Undo")
+  undone = all_that_shows(tab)
+  tab.click("Redo")
+  redone = all_that_shows(tab)
+  expect undone != redone
+
+  // The map's other runs are like its last.
+  tab.focus("Home Run on the map")
+  for _ in 0..60 {
+    if tab.is_focused("Print preview") { break }
+    tab.press("ctrl+z")
+    expect all_that_shows(tab) == undone
+    tab.press("ctrl+shift+z")
+    expect all_that_shows(tab) == redone
+    tab.press("tab")
+  }
+
+  expect tab.is_focused("Print preview")
+}
