@@ -35,6 +35,8 @@ A click or a key changes only what it was aimed at.
 
 - **One click or tap works the control that it began on,** since nothing moves while it's pressed. If
   a menu is open, a click outside it only closes the menu.
+- **Ctrl+Z and Ctrl+Shift+Z** do just what Undo and Redo do, even in a field. So does the Undo in the
+  browser's own menus.
 
 ## Warnings
 
@@ -171,6 +173,7 @@ These are **only tested**:
   paper/warnings.tests checks the warnings' words and their order, and the choice of "it" or "them".
   test/crash.py checks that edits outlast a browser that's killed three seconds later.
   test/clicks.py presses each control with a real pointer, and checks that none of them moves.
+  desk.tests tries the keys for Undo and Redo at each stop of Tab, and test/edit_menu.py the browser's Undo.
 - **The paper.** test/paper.py prints the built page to PDF in Chromium, on A4 and Letter, with crews
   of up to 14. It checks that all of the preview's text is there in black and white, that no slip is
   split across pages, and that the first page has the faults, the "No open way" lines and the unswept

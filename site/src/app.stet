@@ -19,17 +19,31 @@ const commands = [
   Command { id: Shortcut.redo, label: "Redo", keys: "mod+shift+z" },
 ]
 
+fn run(shortcut: Shortcut) {
+  match shortcut {
+    :undo => desk.undo_edit()
+    :redo => desk.redo_edit()
+  }
+}
+
 view Page() {
   var listener = shortcuts.Listener()
 
+  // The browser's own undo knows only of typing, and would spoil a name. So a field isn't left
+  // these keys, and the browser's menus are led to the plan's history too.
   <main
     class="desk"
     on.keydown={
-      shortcut = @listener.press(event, commands) else return
-      match shortcut {
-        :undo => desk.undo_edit()
-        :redo => desk.redo_edit()
+      press = KeyEvent { ..event, in_text_field: false }
+      if @listener.press(press, commands) is some(shortcut) { run(shortcut) }
+    }
+    on.beforeinput={
+      match event.input_type {
+        "historyUndo" => run(:undo)
+        "historyRedo" => run(:redo)
+        else => return
       }
+      event.prevent_default()
     }
   >
     <Editor/>
