@@ -179,3 +179,18 @@ test "the page says which lap the map edits, which is the sweep once the early l
   tab.press_in("Home Run on the map", "enter")
   expect chain(tab, 3) == ["Headwall", "The Gully", "Gap: Creek Bridge to Base"]
 }
+
+test "Space and Enter after a patroller is taken off leave the next one on" {
+  tab = open_tab("/")
+  if each(true, false) {
+    tab.click("Take Cleo off the sweep")
+  } else {
+    tab.press_in("Add an early lap for Cleo", "tab")
+    tab.press("enter")
+  }
+
+  for key in ["space", "enter"] { tab.press(key) }
+  expect slip_names(tab) == ["Anouk", "Bashir", "Dmitri", "Esme", "Finn"]
+  tab.press("ctrl+z")
+  expect slip_names(tab) == ["Anouk", "Bashir", "Cleo", "Dmitri", "Esme", "Finn"]
+}
