@@ -37,6 +37,10 @@ A click or a key changes only what it was aimed at.
   a menu is open, a click outside it only closes the menu.
 - **Ctrl+Z and Ctrl+Shift+Z** do just what Undo and Redo do, even in a field. So does the Undo in the
   browser's own menus.
+- **After a removal, Space and Enter change nothing,** until you move to another control. That goes for
+  a patroller, an early lap, and a run that's taken off in its chain or on the map. The keyboard rests
+  there, and Tab goes on from that row, chain or run. It also steps out of a row's controls when undo
+  or redo changes the size of the crew.
 
 ## Warnings
 
@@ -174,6 +178,7 @@ These are **only tested**:
   test/crash.py checks that edits outlast a browser that's killed three seconds later.
   test/clicks.py presses each control with a real pointer, and checks that none of them moves.
   desk.tests tries the keys for Undo and Redo at each stop of Tab, and test/edit_menu.py the browser's Undo.
+  editor/removals.tests tries the keys after each kind of removal.
 - **The paper.** test/paper.py prints the built page to PDF in Chromium, on A4 and Letter, with crews
   of up to 14. It checks that all of the preview's text is there in black and white, that no slip is
   split across pages, and that the first page has the faults, the "No open way" lines and the unswept

@@ -48,6 +48,7 @@ pub fn remove_patroller(who: Size) {
   if @chosen == who { @last_lap = :sweep }
   if who < @last_chosen { @last_chosen -= 1 }
   desk.change(it => _ = it.crew.remove(who))
+  if not desk.plan.crew.is_empty() { Window.focus("route-{min(who, desk.plan.crew.size - 1)}") }
 }
 
 pub fn add_early_lap(who: Size) {
@@ -70,6 +71,9 @@ pub fn toggle_run(run: Run) {
   lap = @chosen_lap
   if desk.plan.crew[who].skis(lap, run) {
     remove_run(who, lap, run)
+
+    // If the run kept the focus, Space would put it back.
+    Window.focus("beside-{run.name}")
   } else if desk.plan.is_open(run) {
     add_runs(who, lap, [run])
   } else {

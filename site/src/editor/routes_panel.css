@@ -1,5 +1,6 @@
 ol, li, .lap { margin: 0; padding: 0; list-style: none; outline: none }
 .routes { container-type: inline-size }
+.route:focus-visible { border-radius: 9px; outline: 2px dotted var(--own) }
 
 .hints { display: grid }
 .hint { grid-area: 1 / 1 }

@@ -14,11 +14,10 @@ pub view RoutesPanel() {
   <Hint/>
   <ol class="routes" tabindex="-1">
     for who, patroller in desk.plan.crew key who {
-      <li class="route" style.--own={crew.color(who)} tabindex="-1">
-        <SweepRow who={who} patroller={patroller} name={desk.names[who]}/>
-        if patroller.early_lap is some(route) {
-          <EarlyRow who={who} route={route} name={desk.names[who]}/>
-        }
+      <li class="route" id="route-{who}" style.--own={crew.color(who)} tabindex="-1">
+        // When someone comes or goes, a row can become another person's. Its controls are then made
+        // afresh, so that the focus falls to the row and doesn't pass to one of theirs.
+        <Laps key={desk.plan.crew.size} who={who} patroller={patroller}/>
       </li>
     }
   </ol>
@@ -59,6 +58,13 @@ view Hint() {
       }
     }
   </div>
+}
+
+view Laps(who: Size, patroller: Patroller) {
+  <SweepRow who={who} patroller={patroller} name={desk.names[who]}/>
+  if patroller.early_lap is some(route) {
+    <EarlyRow who={who} route={route} name={desk.names[who]}/>
+  }
 }
 
 // The focus doesn't choose a row, since it passes through others on its way to the map.

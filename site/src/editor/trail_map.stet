@@ -19,7 +19,9 @@ pub view TrailMap(step: Step) {
 
   <svg class="map step-{step.name}" viewBox="0 0 900 560" role="group" aria-label="Trail map">
     <Scenery/>
-    for run in Run.all { <Piste run={run} step={step}/> }
+    for run in Run.all {
+      <g class="beside" id="beside-{run.name}" tabindex="-1"><Piste run={run} step={step}/></g>
+    }
     if step == :routes {
       for run in Run.all { <Tracks run={run}/> }
     }
