@@ -194,6 +194,17 @@ def check_hold(pages):
     assert sum(words_on(page).count(squashed("Hold until")) for page in pages) == 3
 
 
+def check_keep_off(pages):
+    leaders_part = """
+        Close them, or open a way.
+        Keep guests off the Summit Chair. Every way down from it is closed or roped.
+        Keep guests off the Raven Chair. Every way down from it is closed or roped.
+        Keep guests off the Larch T-bar. Every way down from it is closed or roped.
+        Mend before the sweep
+    """
+    assert squashed(leaders_part) in words_on(pages[0]), "the first page should have the lifts"
+
+
 def check_warnings_stand_out(tab):
     """A slip's warnings are bold and have a black bar beside them, unlike its waits."""
     def looks(selector):
@@ -280,3 +291,16 @@ with serve_site() as site, open_tab(*site) as tab:
     for paper, inches in PAPERS.items():
         print(f"crew: 14 on one route, and one holds, {paper}", flush=True)
         print_and_check(tab, inches)
+
+with serve_site() as site, open_tab(*site) as tab:
+    flip_runs(tab, "Main Street", "Meadow", "Home Run")
+    for paper, inches in PAPERS.items():
+        print(f"no way down, {paper}", flush=True)
+        check_keep_off(print_and_check(tab, inches))
+
+    # These make the boxes above and below the lifts' lines about as tall as they can be.
+    closed = ["main_street", "meadow", "home_run", "last_light"]
+    load_plan(tab, 14, [("summit_chair", [])], closed)
+    for paper, inches in PAPERS.items():
+        print(f"no way down, and nothing swept, {paper}", flush=True)
+        check_keep_off(print_and_check(tab, inches))

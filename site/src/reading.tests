@@ -48,6 +48,8 @@ pub fn unswept(tab: BrowserTab) -> List<Text> { tab.texts(css(".form .unswept li
 
 pub fn no_open_way(tab: BrowserTab) -> List<Text> { tab.texts(css(".stranded p")) }
 
+pub fn keep_off_lines(tab: BrowserTab) -> List<Text> { tab.texts(css(".keep-off p")) }
+
 pub fn faults(tab: BrowserTab) -> List<Text> { tab.texts(css(".faults li")) }
 
 pub fn early_lap_lines(tab: BrowserTab) -> List<Text> { tab.texts(css(".early-lap p")) }

@@ -1,0 +1,65 @@
+// What the leader is told of a lift that has no way down. Each test starts from the sample plan.
+import test_tabs { BrowserTab, css, open_tab }
+import ../reading {
+  chain, cover_for_two, early_chain, early_lap_lines, flip_run, keep_off_lines, verdict,
+}
+
+with test_tabs
+
+fn keep_off(lift: Str) -> Text {
+  "Keep guests off the {lift}. Every way down from it is closed or roped."
+}
+
+fn toggle_on_the_map(tab: BrowserTab, runs: [Str]) {
+  for run in runs { tab.press_in("{run} on the map", "enter") }
+}
+
+test "a ready sheet keeps guests off a lift whose runs are all closed, until one is opened" {
+  tab = open_tab("/")
+  expect keep_off_lines(tab).is_empty()
+  tab.click("Take Finn off the sweep")
+  toggle_on_the_map(tab, ["Sundog", "Snowshoe"])
+  expect chain(tab, 1) == ["Skyline", "Sundog", "Snowshoe", "Meadow"]
+  for run in ["High Road", "Larch Glade", "Tea Road"] { flip_run(tab, run) }
+  expect verdict(tab) == "Ready to print" and keep_off_lines(tab) == [keep_off("Larch T-bar")]
+  flip_run(tab, "Tea Road")
+  expect verdict(tab) == "1 run unswept" and keep_off_lines(tab).is_empty()
+}
+
+test "guests are kept off a lift whose one open run ends in ropes" {
+  tab = open_tab("/")
+  flip_run(tab, "High Road")
+  for name in ["Anouk", "Bashir", "Finn"] { tab.press_in("Take {name} off the sweep", "enter") }
+  tab.click("Edit Esme’s route")
+  toggle_on_the_map(tab, ["Headwall", "The Gully", "Home Run"])
+  expect chain(tab, 3) == chain(tab, 1)
+
+  tab.click("Add an early lap for Esme")
+  toggle_on_the_map(tab, ["Skyline", "Sundog"])
+  for name in ["Dmitri", "Cleo"] { tab.press_in("Add an early lap for {name}", "enter") }
+  toggle_on_the_map(tab, ["Larch Glade", "Meadow"])
+  expect early_chain(tab, 1) == ["Larch Glade", "Meadow"]
+  expect early_chain(tab, 2) == ["Wingtip", "Lantern", "Main Street"]
+  expect early_chain(tab, 3) == ["Skyline", "Sundog", "Snowshoe", "Meadow"]
+  expect tab.texts(css(".early .lift")) == ["Larch T-bar", "Raven Chair", "Summit Chair"]
+  expect verdict(tab) == "1 run unswept" and keep_off_lines(tab) == [keep_off("Larch T-bar")]
+  expect not early_lap_lines(tab).any(line => line.starts_with("Shut"))
+  flip_run(tab, "Cutoff")
+  expect verdict(tab) == "2 runs unswept" and keep_off_lines(tab).is_empty()
+}
+
+test "each lift with no way down has a line, between those on stranded runs and the faults" {
+  tab = open_tab("/")
+  for run in ["Main Street", "Meadow", "Home Run"] { flip_run(tab, run) }
+  expect keep_off_lines(tab) == ["Summit Chair", "Raven Chair", "Larch T-bar"].map(keep_off)
+  expect tab.count(css(".stranded + .keep-off + .faults")) == 1
+  flip_run(tab, "Last Light")
+  expect keep_off_lines(tab) == [keep_off("Larch T-bar")]
+}
+
+test "a lift that has a Shut line gets no other" {
+  tab = open_tab("/")
+  cover_for_two(tab)
+  expect early_lap_lines(tab).has("Shut the Larch T-bar to guests by 15:25.")
+  expect keep_off_lines(tab).is_empty()
+}
