@@ -178,9 +178,7 @@ pub fn Draft.early_lap_lines(self) -> List<Text> {
   roped = @roped()
   ropes = roped.map(run => run.label + (@clock(:early, run.top).map(at => " {at}") else ""))
   if not ropes.is_empty() { lines.push("Roped: {listed(ropes)}") }
-  for lift in Lift.all {
-    open = Run.all.count(run => run.top == lift.top and not @closed.has(run))
-    if open == 0 or open > roped.count(run => run.top == lift.top) { continue }
+  for lift in Lift.all.filter(it => @is_shut(it)) {
     lines.push(match @clock(:early, lift.top, less: ride_minutes(lift)) {
       some(at) => "Shut the {lift.label} to guests by {at}."
       none => "Shut the {lift.label} to guests early."
@@ -190,6 +188,18 @@ pub fn Draft.early_lap_lines(self) -> List<Text> {
   holders =
     List.filled_by(@crew.size, who => Int(who)).filter(who => @holds(who)).map(who => @heading(who))
   lines + ["Radio {listed(holders)} when the early lap is down."]
+}
+
+fn Draft.is_shut(self, lift: Lift) -> Bool {
+  open = Run.all.count(run => run.top == lift.top and not @closed.has(run))
+  open > 0 and open == @roped().count(run => run.top == lift.top)
+}
+
+pub fn Draft.keep_off_lines(self) -> List<Text> {
+  for_guests = Draft { ..self, closed: @closed + @roped() }
+  Lift.all
+    .filter(lift => not for_guests.leads_home(lift.top) and not @is_shut(lift))
+    .map(lift => "Keep guests off the {lift.label}. Every way down from it is closed or roped.")
 }
 
 pub fn Draft.no_open_way(self) -> List<Text> {

@@ -1,7 +1,7 @@
 // All that the printed form says about a plan.
 import ./fault { Fault, faults_in, is_fault }
 import ./hold { is_concerned }
-import ./mountain { Lift, Run }
+import ./mountain { Lift, Run, is_way }
 import ./plan { Lap, Plan }
 import ./slip { Slip, is_right_lap, warns_rightly_on }
 import ./stranded { Stranded, has_right_runs }
@@ -12,6 +12,8 @@ pub data Sheet {
   roped: List<Run>,
   // A guest who rode one of these would find a rope across every open way down.
   lifts_to_shut: List<Lift>,
+  // These have no way down either, because of closed runs, or of ropes lower down.
+  lifts_to_keep_off: List<Lift>,
   // The leader radios these, by their place in the crew, when the early lap is down.
   to_radio: List<Size>,
   stranded: Stranded,
@@ -69,6 +71,26 @@ spec fn has_only_ropes_below(plan: Plan, roped: [Run], lift: Lift) -> Bool {
   }
 }
 
+// No lift takes guests to a top that they can't leave, unless the leader is told to stop it. She's
+// told once, and never of a lift that has a way down.
+spec fn strands_no_rider(sheet: Sheet, plan: Plan) -> Bool {
+  every lift: Lift {
+    (is_shut, is_kept_off) = (sheet.lifts_to_shut.has(lift), sheet.lifts_to_keep_off.has(lift))
+    if guests_can_get_down(plan, sheet.roped, lift) {
+      not is_shut and not is_kept_off
+    } else {
+      is_shut != is_kept_off
+    }
+  }
+}
+
+spec fn guests_can_get_down(plan: Plan, roped: [Run], lift: Lift) -> Bool {
+  any runs: List<Run> {
+    is_way(runs, lift.top, :base)
+      and every run in runs { not plan.closed.has(run) and not roped.has(run) }
+  }
+}
+
 // The hold is on the slips of just those whom the early lap concerns.
 pub spec fn holds_rightly(sheet: Sheet, plan: Plan) -> Bool {
   sheet.slips.size == plan.crew.size
@@ -87,6 +109,7 @@ pub fn Sheet.new(plan: Plan) -> Sheet {
   claim is_right_sheet(result, plan)
   claim warns_rightly(result, plan)
   claim ropes_rightly(result, plan)
+  claim strands_no_rider(result, plan)
   claim holds_rightly(result, plan)
   claim radios_rightly(result)
 
@@ -106,6 +129,7 @@ pub fn Sheet.new(plan: Plan) -> Sheet {
     unswept,
     roped,
     lifts_to_shut,
+    lifts_to_keep_off: [],
     to_radio,
     stranded: Stranded(plan),
     faults: faults_in(plan),

@@ -5,7 +5,9 @@ import test_tabs { BrowserTab, css, open_tab, wait }
 import ../model { Draft, Person, Way }
 import ../mountain { Lift }
 import ../plan { Lap }
-import ../reading { early_lap_lines, faults, flip_run, no_open_way, pick_lift, unswept, verdict }
+import ../reading {
+  early_lap_lines, faults, flip_run, keep_off_lines, no_open_way, pick_lift, unswept, verdict,
+}
 
 with test_tabs
 
@@ -173,6 +175,7 @@ fn Session.make(edit self, tab: BrowserTab, kind: Edit, who: Int, roll: Int) {
 fn Session.check_form(self, tab: BrowserTab) {
   expect unswept(tab) == @now.unswept().map(run => "{run.label}")
   expect no_open_way(tab) == @now.no_open_way()
+  expect keep_off_lines(tab) == @now.keep_off_lines()
   expect faults(tab) == @now.faults()
   expect early_lap_lines(tab) == @now.early_lap_lines()
   expect tab.texts(css(".facts dd"))[1] == @now.start
