@@ -66,6 +66,14 @@ Runs are named in the unswept box's order, and a line with no names is left off.
 be nearly a page tall is set across the page in columns, so that it isn't split, if it has warnings or
 anyone has an early lap.
 
+## A lift with no way down
+
+**"Keep guests off the Larch T-bar. Every way down from it is closed or roped."** The leader's part has
+this for each lift from whose top no chain of open runs without ropes leads to the base, unless it has
+a "Shut" line (below). An unswept run counts as a way down. The lines go in the order Summit, Raven,
+Larch, after any "No open way" lines and before the faults. They have no time, and need no early lap.
+Like a "Shut" line they leave the verdict alone, so a sheet that's "Ready to print" may have them.
+
 ## Early laps
 
 A short crew skis some runs early, ropes them off, and rides back up for the sweep. Each patroller may
@@ -133,17 +141,18 @@ someone's route.
 | The leader is told to radio exactly those whose slips have the hold, once each and in the crew's order. | sheet.stet |
 | At the end of the sweep, every slip waits for, or warns of, each colleague who has an early lap. So a roped run that ends at the base needs no hold. | safety.stet |
 | A lift is to be shut exactly when open runs leave its top and all of them are roped. | sheet.stet |
-| On a sheet that's "Ready to print", ropes trap no guest: from each open run that isn't roped, and from each lift that's left running with a rope at its top, open runs with no rope lead to the base. Other sheets have no such promise, and can leave a lift running whose only way down is roped or closed further on. | verdict.stet |
+| On a sheet that's "Ready to print", ropes trap no guest: from each open run that isn't roped, and from each lift that's left running with a rope at its top, open runs with no rope lead to the base. On other sheets, a guest who takes the wrong run can still come to a rope. | verdict.stet |
 
 | Faults and warnings | Where |
 |-|-|
 | The leader's list has every fault, on either lap, and nothing else. | fault.stet, sheet.stet |
 | The verdict is "Ready to print" exactly when every open run is on a route, no closed run is, and each route is unbroken from its lift to the base. Early laps count as routes. | verdict.stet |
-| A sheet that's "Ready to print" has no warnings, for the leader or on any slip. | verdict.stet |
+| A sheet that's "Ready to print" has no "No open way" line, and no warning on any slip. | verdict.stet |
 | A stop warns of a colleague exactly when they stop there on the same lap and have a fault above it. A fault on their early lap counts as above their whole sweep. Each is named once, in the crew's order. | slip.stet, fault.stet |
 | Nobody waits unwarned for a colleague whose own route has a fault on the way there. At the end of the sweep, every slip warns of each colleague who has a fault. | safety.stet |
 | A stop warns of a run exactly when it's in the unswept box and ends there, and keeps the box's order. | slip.stet, sheet.stet |
 | An open run is in a "No open way" line exactly when no unbroken route of open runs, from a lift to the base, could include it. Each line has just the runs that "Warnings" describes. A roped run counts as open here. | stranded.stet |
+| On every sheet, ready or not, each lift has exactly one of these: a way to the base on open runs without ropes, a "Shut" line, or a "Keep guests off" line. | sheet.stet |
 
 | Edits | Where |
 |-|-|
@@ -164,7 +173,7 @@ These are **only tested**:
 
 - **Where the proofs stop.** How a name is tidied, which names are blank or read alike, and that two
   numbered headings never do; the order of the faults and the waits, and that none is listed twice;
-  the order of the runs in a "No open way" line; the counts in a verdict that isn't "Ready to print";
+  the order of the runs in a "No open way" line, and of the "Keep guests off" lines; the counts in a verdict that isn't "Ready to print";
   that a way is suggested when there is one, and that it's the best; the sample's routes; and the
   exact times. The sweep's times are checked against patrollers who know nothing but their slips.
 - **Of early laps:** the route that a new one starts as; which runs read "Rope off" or "(stays open)",
@@ -181,8 +190,8 @@ These are **only tested**:
   editor/removals.tests tries the keys after each kind of removal.
 - **The paper.** test/paper.py prints the built page to PDF in Chromium, on A4 and Letter, with crews
   of up to 14. It checks that all of the preview's text is there in black and white, that no slip is
-  split across pages, and that the first page has the faults, the "No open way" lines and the unswept
-  box, under a black banner. It also checks that a slip's warnings stand out from its waits.
+  split across pages, and that the first page has the faults, the "No open way" and "Keep guests
+  off" lines and the unswept box, under a black banner. It also checks that a slip's warnings stand out from its waits.
   With early laps it tries crews of up to 10 who all have one, and 14 of whom one does, and checks the
   leader's lines and the laps' headings.
   paper/printout.tests measures that banner and the boxes for initials. No real printer has been tried.

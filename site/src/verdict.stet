@@ -65,7 +65,7 @@ pub proof fn is_ready_just_when_sound(plan: Plan, sheet: Sheet) {
   }
 }
 
-// A sheet that's "Ready to print" has no warnings, for the leader or on any slip.
+// A sheet that's "Ready to print" has no stranded run, and no warning on any slip.
 pub proof fn a_ready_sheet_has_no_warnings(plan: Plan, sheet: Sheet) {
   require is_right_sheet(sheet, plan) and warns_rightly(sheet, plan)
   require Verdict(sheet).is_ready

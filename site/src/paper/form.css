@@ -30,7 +30,7 @@ header p::first-line { font-weight: 700 }
 .unswept ul { display: grid; grid-template-columns: repeat(auto-fill, minmax(150px, 1fr)); gap: 6px 10px; padding: 8px }
 .unswept b { display: block; font-size: 16px }
 
-.stranded, .faults { padding: 6px 8px; border: 2px solid #000; border-left-width: 12px }
+.stranded, .keep-off, .faults { padding: 6px 8px; border: 2px solid #000; border-left-width: 12px }
 .faults h3 { font-size: 12px }
 .early-lap { padding: 6px 8px; border: 2px solid #000 }
 

@@ -2,7 +2,7 @@
 import locale
 import time { Date }
 import ../fault { Fault }
-import ../mountain { Run }
+import ../mountain { Lift, Run }
 import ../plan { Plan }
 import ../sheet { Sheet }
 import ../stranded { Stranded }
@@ -37,6 +37,7 @@ pub view Form(plan: Plan, yesterday: Plan, sheet: Sheet, day: Date) {
     </dl>
     <UnsweptBox plan={plan} unswept={sheet.unswept}/>
     if not sheet.stranded.runs().is_empty() { <NoOpenWay stranded={sheet.stranded}/> }
+    if not sheet.lifts_to_keep_off.is_empty() { <KeepOff lifts={sheet.lifts_to_keep_off}/> }
     if not sheet.faults.is_empty() { <Faults names={@names} faults={sheet.faults}/> }
     if plan.has_early_lap() {
       <EarlyLap plan={plan} sheet={sheet} names={@names} times={@times}/>
@@ -92,6 +93,14 @@ view NoOpenWay(stranded: Stranded) {
         "Close them, or open a way."
       }
     </p>
+  </section>
+}
+
+view KeepOff(lifts: [Lift]) {
+  <section class="keep-off">
+    for lift in lifts {
+      <p><b>"Keep guests off the {lift.label}."</b> " Every way down from it is closed or roped."</p>
+    }
   </section>
 }
 
