@@ -1,0 +1,84 @@
+#!/usr/bin/env python3
+"""Gives the crew Hebrew and Arabic names, and reads each line as it's drawn, from left to right."""
+import sys
+
+sys.dont_write_bytecode = True
+
+from chromium import open_tab, serve_site
+
+# Gives each block of text, as its visible characters with the middle of each.
+BLOCKS = """selector => {
+    const blocks = new Map(), range = new Range()
+    const texts = document.createTreeWalker(document.body, NodeFilter.SHOW_TEXT)
+    for (let text; text = texts.nextNode();) {
+        let block = text.parentElement
+        if (!block.closest(selector) || !block.checkVisibility({ visibilityProperty: true })) continue
+        while (getComputedStyle(block).display == 'inline') block = block.parentElement
+        if (!blocks.has(block)) blocks.set(block, [])
+        for (let at = 0; at < text.length; at++) {
+            range.setStart(text, at)
+            range.setEnd(text, at + 1)
+            const box = range.getBoundingClientRect()
+            if (!/[\\s\\p{Cf}]/u.test(text.data[at])) {
+                blocks.get(block).push([text.data[at], box.x + box.width / 2, box.y + box.height / 2])
+            }
+        }
+    }
+    return [...blocks.values()]
+}"""
+
+
+def lines_of(block):
+    """Gives each line's places in the block, in the order that they're drawn from the left."""
+    lines = []
+    for at, (_, _, y) in enumerate(block):
+        if at == 0 or y - block[at - 1][2] > 6:
+            lines.append([])
+        lines[-1].append(at)
+    return [sorted(line, key=lambda at: block[at][1]) for line in lines]
+
+
+def drawn(tab, selector):
+    blocks = tab.evaluate(f"({BLOCKS})('{selector}')")
+    return ["".join(block[at][0] for line in lines_of(block) for at in line) for block in blocks]
+
+
+def squashed(text):
+    return "".join(text.split())
+
+
+def click(tab, *labels):
+    for label in labels:
+        tab.click(label)
+        tab.settle()
+
+
+def flip_run(tab, run):
+    click(tab, "Open or close runs")
+    tab.evaluate(f"document.querySelector('[aria-label=\"{run} is open\"]').click()")
+    click(tab, "Edit routes")
+
+
+def check_the_early_lap(tab):
+    cleo, dmitri, finn = "עומר", "ليلى", "דנה"
+    flip_run(tab, "Cutoff")
+    click(tab, "Add an early lap for Finn")
+    for number, name in [(6, finn), (3, cleo), (4, dmitri)]:
+        tab.rename(number, name)
+
+    # From the left, such a name is met at its last letter.
+    cleo, dmitri, finn = cleo[::-1], dmitri[::-1], finn[::-1]
+    for media in ["print", "screen"]:
+        tab.call("Emulation.setEmulatedMedia", media=media)
+        for selector, line in [
+            (".early-lap p:first-child", f"Early lap: {finn}, 15:39 to 15:54"),
+            (".early-lap p:last-child", f"Radio {cleo}, {dmitri} and {finn} when the early lap is down."),
+            ("#slip-1 .stop:last-child .awaited", f"for Bashir, {cleo}, {dmitri}, Esme and {finn}"),
+        ]:
+            assert drawn(tab, selector) == [squashed(line)], (media, drawn(tab, selector))
+
+
+with serve_site() as site, open_tab(*site) as tab:
+    tab.call("Emulation.setDeviceMetricsOverride",
+             width=1280, height=720, deviceScaleFactor=1, mobile=False)
+    check_the_early_lap(tab)
