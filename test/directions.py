@@ -1,5 +1,6 @@
 #!/usr/bin/env python3
 """Gives the crew Hebrew and Arabic names, and reads each line as it's drawn, from left to right."""
+import re
 import sys
 
 sys.dont_write_bytecode = True
@@ -12,15 +13,16 @@ BLOCKS = """selector => {
     const texts = document.createTreeWalker(document.body, NodeFilter.SHOW_TEXT)
     for (let text; text = texts.nextNode();) {
         let block = text.parentElement
-        if (!block.closest(selector) || !block.checkVisibility({ visibilityProperty: true })) continue
+        if (!block.closest(selector)) continue
+        if (!block.checkVisibility({ visibilityProperty: true })) continue
         while (getComputedStyle(block).display == 'inline') block = block.parentElement
         if (!blocks.has(block)) blocks.set(block, [])
         for (let at = 0; at < text.length; at++) {
             range.setStart(text, at)
             range.setEnd(text, at + 1)
-            const box = range.getBoundingClientRect()
+            const { x, y, width, height } = range.getBoundingClientRect()
             if (!/[\\s\\p{Cf}]/u.test(text.data[at])) {
-                blocks.get(block).push([text.data[at], box.x + box.width / 2, box.y + box.height / 2])
+                blocks.get(block).push([text.data[at], x + width / 2, y + height / 2])
             }
         }
     }
@@ -72,13 +74,65 @@ def check_the_early_lap(tab):
         tab.call("Emulation.setEmulatedMedia", media=media)
         for selector, line in [
             (".early-lap p:first-child", f"Early lap: {finn}, 15:39 to 15:54"),
-            (".early-lap p:last-child", f"Radio {cleo}, {dmitri} and {finn} when the early lap is down."),
+            (".early-lap p:last-child",
+             f"Radio {cleo}, {dmitri} and {finn} when the early lap is down."),
             ("#slip-1 .stop:last-child .awaited", f"for Bashir, {cleo}, {dmitri}, Esme and {finn}"),
         ]:
             assert drawn(tab, selector) == [squashed(line)], (media, drawn(tab, selector))
+
+
+def check_each_line(tab):
+    """Each name is drawn from right to left, and all else from left to right."""
+    headings = tab.evaluate("[...document.querySelectorAll('.slip h3')].map(it => it.textContent)")
+    names = "|".join(re.escape(squashed(it)) for it in headings)
+    for block in tab.evaluate(f"({BLOCKS})('body')"):
+        text = "".join(char for char, _, _ in block)
+        order = [(at, 0) for at in range(len(text))]
+        for name in re.finditer(names, text):
+            for at in range(*name.span()):
+                order[at] = (name.start(), -at)
+        for line in lines_of(block):
+            assert line == sorted(line, key=order.__getitem__), f"this is out of order: {text}"
+
+
+def check_everywhere(tab):
+    # A name that ends in a mark or a number is out of order even among Latin words.
+    names = ["שרה!", "علي 2", "נועה", "נועה", "مريم.", "יוסי ב׳ 3"]
+    click(tab, "Back to yesterday’s plan")
+    for number, name in enumerate(names, start=1):
+        tab.rename(number, name)
+    assert tab.evaluate("document.querySelectorAll('.route input:dir(rtl)').length") == len(names)
+
+    click(tab, *[f"Add an early lap for {name}" for name in names[:2]])
+    for run in ["Skyline", "Home Run", "Meadow"]:
+        flip_run(tab, run)
+    for who, lap in [(0, "early lap"), (0, "route"), (4, "route")]:
+        click(tab, f"Edit {names[who]}’s {lap}")
+        check_each_line(tab)
+
+    click(tab, "Rehearse")
+    slider = "document.querySelector('[type=range]')"
+    for minute in range(-20, 28, 4):
+        tab.evaluate(f"{slider}.value = {minute}")
+        tab.evaluate(f"{slider}.dispatchEvent(new Event('input', {{ bubbles: true }}))")
+        tab.settle()
+        check_each_line(tab)
+
+    # This leaves gaps, notices of a dropped run and a new lift, and runs that are roped.
+    click(tab, "Edit routes", f"Edit {names[5]}’s route")
+    tab.evaluate("""document.querySelector('[aria-label="The Gully on the map"]')
+        .dispatchEvent(new MouseEvent('click', { bubbles: true }))""")
+    click(tab, "Open or close runs")
+    assert tab.evaluate("document.querySelectorAll('.toast').length") == 2
+    check_each_line(tab)
+    click(tab, "Edit routes", f"Take {names[4]} off the sweep", "Undo")
+    for media in ["screen", "print"]:
+        tab.call("Emulation.setEmulatedMedia", media=media)
+        check_each_line(tab)
 
 
 with serve_site() as site, open_tab(*site) as tab:
     tab.call("Emulation.setDeviceMetricsOverride",
              width=1280, height=720, deviceScaleFactor=1, mobile=False)
     check_the_early_lap(tab)
+    check_everywhere(tab)
