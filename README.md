@@ -187,7 +187,8 @@ These are **only tested**:
   test/crash.py checks that edits outlast a browser that's killed three seconds later.
   test/clicks.py presses each control with a real pointer, and checks that none of them moves.
   desk.tests tries the keys for Undo and Redo at each stop of Tab, and test/edit_menu.py the browser's Undo.
-  editor/removals.tests tries the keys after each kind of removal.
+  editor/removals.tests tries the keys after each kind of removal. test/directions.py reads where
+  each character is drawn, with a crew of Hebrew and Arabic names.
 - **The paper.** test/paper.py prints the built page to PDF in Chromium, on A4 and Letter, with crews
   of up to 14. It checks that all of the preview's text is there in black and white, that no slip is
   split across pages, and that the first page has the faults, the "No open way" and "Keep guests
@@ -216,6 +217,8 @@ One rule is **checked at run time**: a saved plan in which a route climbs is ref
 - Times are estimates on a 24-hour clock, and are left off while any route has a gap.
 - Names read alike if they differ only in case, spacing or invisible characters. One that's blank or
   shared gets its slip's number. So does one that reads like a colleague's with its number.
+- A name reads in the direction of its first letter, and sits where any other name would, on the
+  screen and on paper. Its slip's number is part of it, so that's on the left of a Hebrew or Arabic name.
 - A slip is stamped "New route" unless its owner had the same routes yesterday. People are known by
   their names. Those with a blank or shared name are known by their place in the crew, so long as
   all who have that name keep theirs.

@@ -9,10 +9,6 @@ pub fn in_a_list(words: [Text]) -> Text {
 
 pub fn run_names(runs: [Run]) -> Text { in_a_list(runs.map(run => "{run.label}")) }
 
-pub fn crew_names(names: [Text], people: [Size]) -> Text {
-  in_a_list(people.map(who => names[who]))
-}
-
 // The time of day, this many minutes into the sweep.
 pub fn clock_time(plan: Plan, minutes: Int) -> Text {
   at = plan.start.plus(1m * minutes)

@@ -1,6 +1,7 @@
 // Whose route is being edited, and the edits that the list of routes and the map share.
 import widgets/toasts
 import ../advice
+import ../crew_names { set_apart }
 import ../desk
 import ../mountain { Lift, Run }
 import ../plan { Lap, Patroller }
@@ -44,7 +45,7 @@ pub fn add_patroller() {
 }
 
 pub fn remove_patroller(who: Size) {
-  toasts.show("{desk.names[who]} is off the sweep.")
+  toasts.show("{set_apart(desk.names[who])} is off the sweep.")
   if @chosen == who { @last_lap = :sweep }
   if who < @last_chosen { @last_chosen -= 1 }
   desk.change(it => _ = it.crew.remove(who))
@@ -94,7 +95,7 @@ pub fn add_runs(who: Size, lap: Lap, runs: [Run]) {
   lift = route_of(who, lap).lift
   purpose = if lap == :early { " to the early lap" } else { "" }
   if lift != before.lift {
-    toasts.show("{desk.names[who]} now rides the {lift.label}{purpose}.")
+    toasts.show("{set_apart(desk.names[who])} now rides the {lift.label}{purpose}.")
   }
 }
 
@@ -118,6 +119,6 @@ fn change_route(who: Size, lap: Lap, make_change: fn(edit Route)) {
 fn tell_of_dropped_runs(who: Size, lap: Lap, before: Route) {
   dropped = before.runs.filter(run => not desk.plan.crew[who].skis(lap, run))
   if not dropped.is_empty() {
-    toasts.show("{run_names(dropped)} came off {desk.names[who]}’s {lap.route_label}.")
+    toasts.show("{run_names(dropped)} came off {set_apart(desk.names[who])}’s {lap.route_label}.")
   }
 }

@@ -1,7 +1,7 @@
 .timeline { display: grid; grid-template-columns: 24px 62px minmax(0, 1fr) 38%; align-items: center; gap: 8px; min-height: 34px; padding-inline: 6px }
 .play { grid-column: span 2 }
 input { width: 100%; min-width: 0; margin: 0 }
-b { overflow: hidden; font-weight: 600; text-overflow: ellipsis; white-space: nowrap }
+b { overflow: hidden; font-weight: 600; text-align: left; text-overflow: ellipsis; white-space: nowrap }
 .now { font-size: 18px; font-weight: 700; font-variant-numeric: tabular-nums }
 .doing { color: var(--muted-foreground); font-size: 12.5px; line-height: 1.2; overflow-wrap: anywhere }
 .doing.waiting { color: var(--foreground); font-weight: 600 }

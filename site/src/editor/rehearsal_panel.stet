@@ -1,11 +1,12 @@
 // The rehearsal's controls, and a line for each patroller that shows when they ski and wait.
 import icons { Icon }
+import ../crew_names { CrewNames }
 import ../desk
 import ../plan { Lap }
 import ../rehearsal { Whereabouts, exposed_runs, whereabouts }
 import ../slip { Slip }
 import ../timetable { Timetable }
-import ../words { clock_time, crew_names, run_names }
+import ../words { clock_time, run_names }
 import ./crew
 import ./playback
 
@@ -70,7 +71,7 @@ view Timeline(who: Size, slip: Slip, times: Timetable) {
 
   <div class="timeline" style.--own={crew.color(who)}>
     <span class="bib">"{who + 1}"</span>
-    <b>{desk.names[who]}</b>
+    <b dir="auto">{desk.names[who]}</b>
     <div class="bars" id="bars-{who + 1}" aria-hidden="true">
       for lap in Lap.all {
         descent = slip.descent(lap) else continue
@@ -84,16 +85,18 @@ view Timeline(who: Size, slip: Slip, times: Timetable) {
       }
       <i style.left="{(playback.minute - F64(times.begins())) * @percent_a_minute}%"></i>
     </div>
-    <small class="doing" class.waiting={@place is :waiting(_, _)}>{describe(@place)}</small>
+    <small class="doing" class.waiting={@place is :waiting(_, _)}><Doing place={@place}/></small>
   </div>
 }
 
-fn describe(place: Whereabouts) -> Text {
+view Doing(place: Whereabouts) {
   match place {
     :skiing(:early, run) => "Skiing {run.label} early"
     :skiing(:sweep, run) => "Sweeping {run.label}"
     :waiting(:base, people) => "At Base, with {people.size} to come"
-    :waiting(junction, people) => "Waiting at {junction.label} for {crew_names(desk.names, people)}"
+    :waiting(junction, people) => {
+      "Waiting at {junction.label} for " <CrewNames names={desk.names} people={people}/>
+    }
     :riding(lift) => "Riding the {lift.label}"
     :holding(junction) => "Holding at {junction.label}"
     :ready(junction) => "Ready at {junction.label}"

@@ -9,7 +9,7 @@ ol, li, .lap { margin: 0; padding: 0; list-style: none; outline: none }
 .lap { display: grid; grid-template-columns: 24px 74px 104px minmax(0, 1fr) 46px auto; align-items: center; gap: 4px 3px; padding: 3px 2px 3px 6px; border: 1.5px solid transparent; border-radius: 9px }
 .lap.chosen { border-color: var(--own); background: var(--muted) }
 input, .lift { width: 100%; min-width: 0; height: 28px; min-height: 0; padding-block: 0; padding-left: 6px }
-input { font-weight: 600 }
+input { font-weight: 600; text-align: left }
 .lift { padding-right: 20px; background-position: right 9px center, right 5px center; font-size: 12px }
 .lap:not(.chosen, :hover) :is(input, .lift) { border-color: transparent; background-color: transparent; box-shadow: none }
 .take-off { grid-area: 1 / -2 }

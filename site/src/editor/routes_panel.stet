@@ -47,11 +47,11 @@ view Hint() {
         <p class="hint" class.unseen={not crew.is_chosen(who, lap)}>
           "Click a run on the map to put it on "
           if lap == :early {
-            <b>"{desk.names[who]}’s early lap"</b>
+            <b><bdi>{desk.names[who]}</bdi> "’s early lap"</b>
           } else if patroller.early_lap is not none {
-            <b>"{desk.names[who]}’s sweep"</b> " route"
+            <b><bdi>{desk.names[who]}</bdi> "’s sweep"</b> " route"
           } else {
-            <b>"{desk.names[who]}’s"</b> " route"
+            <b><bdi>{desk.names[who]}</bdi> "’s"</b> " route"
           }
           ", or take it off. Pick a number to edit another."
         </p>
@@ -89,6 +89,7 @@ view SweepRow(who: Size, patroller: Patroller, name: Text) {
       aria-label="Name of patroller {who + 1}"
       placeholder="Name"
       maxlength="30"
+      dir="auto"
       autocomplete="off"
       value={patroller.name}
       on.focus={desk.enter_field()}

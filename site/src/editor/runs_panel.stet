@@ -1,8 +1,8 @@
 // A switch for each run, to open or close it.
+import ../crew_names { CrewNames }
 import ../desk
 import ../mountain { Grade, Run }
 import ../plan { Lap }
-import ../words { crew_names }
 import ./grade_mark { GradeMark }
 
 pub view RunsPanel() {
@@ -22,7 +22,6 @@ view RunSwitch(run: Run) {
   // An early lap doesn't sweep a run that stays open.
   live laps: List<Lap> = if @is_open and not @is_roped { [:sweep] } else { Lap.all }
   live sweepers = desk.plan.sweepers(@laps, run)
-  live names = crew_names(desk.names, @sweepers)
 
   <li>
     <label>
@@ -36,11 +35,15 @@ view RunSwitch(run: Run) {
       <span>
         <b><GradeMark grade={run.grade}/>{run.label}</b>
         match (@is_open, @sweepers.is_empty()) {
-          (true, false) if @is_roped => <small>"Roped by {@names}"</small>
-          (true, false) => <small>{@names}</small>
+          (true, false) if @is_roped => <small>
+            "Roped by " <CrewNames names={desk.names} people={@sweepers}/>
+          </small>
+          (true, false) => <small><CrewNames names={desk.names} people={@sweepers}/></small>
           (true, true) => <small class="trouble">"Unswept"</small>
           (false, true) => <small>"Closed"</small>
-          (false, false) => <small class="trouble">"Closed: reroute {@names}"</small>
+          (false, false) => <small class="trouble">
+            "Closed: reroute " <CrewNames names={desk.names} people={@sweepers}/>
+          </small>
         }
       </span>
     </label>

@@ -1,13 +1,14 @@
 // The ruled form: the leader's part on top, and the tear-off slips below it.
 import locale
 import time { Date }
+import ../crew_names { CrewNames }
 import ../fault { Fault }
 import ../mountain { Lift, Run }
 import ../plan { Plan }
 import ../sheet { Sheet }
 import ../stranded { Stranded }
 import ../timetable { Timetable }
-import ../words { clock_time, crew_names, in_a_list, run_names }
+import ../words { clock_time, in_a_list, run_names }
 import ./tear_off { TearOff }
 
 pub view Form(plan: Plan, yesterday: Plan, sheet: Sheet, day: Date) {
@@ -99,7 +100,9 @@ view NoOpenWay(stranded: Stranded) {
 view KeepOff(lifts: [Lift]) {
   <section class="keep-off">
     for lift in lifts {
-      <p><b>"Keep guests off the {lift.label}."</b> " Every way down from it is closed or roped."</p>
+      <p>
+        <b>"Keep guests off the {lift.label}."</b> " Every way down from it is closed or roped."
+      </p>
     }
   </section>
 }
@@ -109,13 +112,13 @@ view Faults(names: [Text], faults: [Fault]) {
     <h3>"Mend before the sweep"</h3>
     <ul>
       for at, fault in faults key at {
-        name = names[fault.who]
         <li>
           if fault.lap == :early { "Early lap: " }
+          <bdi>{names[fault.who]}</bdi>
           if fault.leg.run is some(run) {
-            "{name} is sent down {run.label}, which is closed."
+            " is sent down {run.label}, which is closed."
           } else {
-            "{name} has a gap from {fault.leg.from.label} to {fault.leg.to.label}."
+            " has a gap from {fault.leg.from.label} to {fault.leg.to.label}."
           }
         </li>
       }
@@ -133,7 +136,7 @@ view EarlyLap(plan: Plan, sheet: Sheet, names: [Text], times: Timetable?) {
 
   <section class="early-lap">
     <p>
-      <b>"Early lap:"</b> " {crew_names(names, people)}"
+      <b>"Early lap:"</b> " " <CrewNames names={names} people={people}/>
       if times is some(due) {
         ", {clock_time(plan, due.begins())} to {clock_time(plan, due.all_in(:early, :base))}"
       }
@@ -144,7 +147,10 @@ view EarlyLap(plan: Plan, sheet: Sheet, names: [Text], times: Timetable?) {
         times.map(due => "by {clock_time(plan, due.all_in(:early, lift.top) - lift.minutes)}")
       <p><b>"Shut the {lift.label} to guests {deadline else "early"}."</b></p>
     }
-    <p>"Radio " <b>{crew_names(names, sheet.to_radio)}</b> " when the early lap is down."</p>
+    <p>
+      "Radio " <b><CrewNames names={names} people={sheet.to_radio}/></b>
+      " when the early lap is down."
+    </p>
   </section>
 }
 
@@ -152,7 +158,7 @@ view Roll(names: [Text]) {
   <section class="roll">
     <h3>"Back at base: initial here"</h3>
     <ul>
-      for who, name in names key who { <li>"{who + 1} {name}"</li> }
+      for who, name in names key who { <li>"{who + 1} " <bdi>{name}</bdi></li> }
     </ul>
   </section>
 }

@@ -2,12 +2,13 @@
 import icons { Icon }
 import locale
 import time { Date }
+import ../crew_names { CrewNames }
 import ../mountain { Run }
 import ../plan { Lap, Plan }
 import ../route { Leg }
 import ../slip { Descent, Slip, Stop }
 import ../timetable { Timetable }
-import ../words { clock_time, crew_names, run_names }
+import ../words { clock_time, run_names }
 
 // A Letter page has room for about 54 lines of stops and legs. This leaves some for long names.
 const lines_in_a_column = 45
@@ -35,7 +36,7 @@ pub view TearOff(
     <span class="scissors"><Icon name={icons.scissors}/></span>
     <header>
       <span class="slip-number">"{who + 1}"</span>
-      <h3>{names[who]}</h3>
+      <h3><bdi>{names[who]}</bdi></h3>
       if is_new { <span class="stamp">"New route"</span> }
     </header>
     <div class="laps">
@@ -106,15 +107,19 @@ view StopLine(plan: Plan, names: [Text], stop: Stop, minute: Int?) {
     </p>
     // The whole crew meets at the base, where the runs that they come by no longer matter.
     if stop.junction == :base and not stop.waits_for.is_empty() {
-      <p class="awaited">"for " <b>{crew_names(names, stop.waits_for.map(it => it.who))}</b></p>
+      <p class="awaited">
+        "for " <b><CrewNames names={names} people={stop.waits_for.map(it => it.who)}/></b>
+      </p>
     } else {
       for arrival in stop.waits_for key arrival.who {
-        <p class="awaited">"for " <b>{names[arrival.who]}</b> " off {arrival.run.label}"</p>
+        <p class="awaited">
+          "for " <b><bdi>{names[arrival.who]}</bdi></b> " off {arrival.run.label}"
+        </p>
       }
     }
     if not stop.may_not_come.is_empty() {
       <p class="caution">
-        "{crew_names(names, stop.may_not_come)} may not get here. Radio the leader."
+        <CrewNames names={names} people={stop.may_not_come}/> " may not get here. Radio the leader."
       </p>
     }
     if not stop.unswept_above.is_empty() {
