@@ -2,22 +2,15 @@
 
 An editor for a ski patrol's end-of-day sweep of Mount Vesper, an invented mountain. Beside your
 edits it draws a black-and-white form, with a tear-off slip for each patroller that says where to
-stop, whom to wait for and what's wrong above. It's a web page with no server, written in Stet. Stet's
-pages are experimental, and this one has been tried only in Chromium.
+stop, whom to wait for and what's wrong above. It's a web page with no server of its own, written in
+Stet. It has to be served as plain files, by any web server, and won't open straight from a file.
+Stet's pages are experimental, and this one has been tried only in Chromium.
 
     stet run --watch       # serves the page, and prints its address
     stet test              # runs the tests, some of which need Chromium
     stet test --scripts    # also clicks, prints and kills the built page, with Python 3.10+
     stet prove             # proves the claims
     stet release           # writes the site to site/dist
-
-## An open question
-
-**May someone who passes below a roped run go without the hold?** The ticket "Hold only those whom the
-early lap concerns" says so, if they share no run with an early lap. The sheet still holds them, since
-no guest may drift onto a cleared run. Take Finn off the sample and give Anouk an early lap, and she
-ropes Tea Road, which ends at Midway Hut. If she ran late and Bashir and Esme didn't hold, they would
-clear Main Street from there, with guests still on Tea Road above it.
 
 ## Using it
 
@@ -95,7 +88,10 @@ lap, the form has none of what follows.
   - Anyone who has an early lap.
   - Anyone whose sweep route shares a run with an early lap, open or closed. A gap isn't a run.
   - Anyone whose sweep leaves a junction where a roped run ends, even if they start there, or go on
-    across a gap. Nobody leaves the base, so that doesn't count.
+    across a gap. Nobody leaves the base, so that doesn't count. They hold even if they share no run
+    with an early lap, since no guest may drift onto a cleared run. Take Finn off the sample and give
+    Anouk an early lap, and she ropes Tea Road, which ends at Midway Hut. If she ran late and Bashir
+    and Esme didn't hold, they would clear Main Street from there, with guests still on Tea Road.
 - **Warnings.** "May not get here" works within each lap too, but a fault on someone's early lap counts
   as above all their sweep stops, even the first. "Unswept above" appears on both laps.
 - **Faults** on an early lap are listed first, each beginning "Early lap: ". The verdict counts both
@@ -238,8 +234,9 @@ One rule is **checked at run time**: a saved plan in which a route climbs is ref
 - A heading can end in two numbers: "Sam", "Sam" and "Sam (3)" on slips 3 to 5 are printed as
   "Sam (3)", "Sam (4)" and "Sam (3) (5)".
 - A slip that's taller than a page is split. Its height is only estimated, and it isn't set in
-  columns without warnings or an early lap, so a dozen people on one long route, or many very long
-  names, can still do that.
+  columns without warnings or an early lap, so slips can split with ten people on one long route, or
+  with many very long names. Those in columns can too, with a larger crew.
+- An edit while the computer's date is wrong can lose yesterday's plan, and the stamps with it.
 - A tab that's still running a version from before early laps drops them when it saves. Reload it first.
 
 ## The code
