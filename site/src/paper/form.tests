@@ -166,6 +166,8 @@ fn Session.make(edit self, tab: BrowserTab, kind: Edit, who: Int, roll: Int) {
       self = Session { now: @now, yesterday: @yesterday }
     }
     :sleep_on_it => {
+      // A tooltip under the resting pointer would have timers to run all night.
+      tab.hover("Print")
       wait(24h)
       @yesterday = @now
     }
