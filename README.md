@@ -29,7 +29,7 @@ A click or a key changes only what it was aimed at.
 - **One click or tap works the control that it began on,** since nothing moves while it's pressed. If
   a menu is open, a click outside it only closes the menu.
 - **Ctrl+Z and Ctrl+Shift+Z** do just what Undo and Redo do, even in a field. So does the Undo in the
-  browser's own menus.
+  browser's own menus, when the browser offers it.
 - **After a removal, Space and Enter change nothing,** until you move to another control. That goes for
   a patroller, an early lap, and a run that's taken off in its chain or on the map. The keyboard rests
   there, and Tab goes on from that row, chain or run. It also steps out of a row's controls when undo

@@ -6,16 +6,33 @@ sys.dont_write_bytecode = True
 
 from chromium import open_tab, serve_site
 
-NAMES = "[...document.querySelectorAll('.slip h3')].map(it => it.textContent)"
+FORM = "document.querySelector('.form').textContent"
+
+
+def edit_twice(tab, button):
+    """Types a name and then presses a button, and gives the form before, between and after."""
+    forms = [tab.evaluate(FORM)]
+    tab.rename(2, "Greta")
+    forms.append(tab.evaluate(FORM))
+    tab.click(button)
+    tab.settle()
+    forms.append(tab.evaluate(FORM))
+    assert len(set(forms)) == 3
+    return forms
+
+
+def form_after_undo(tab):
+    tab.call("Input.dispatchKeyEvent", type="rawKeyDown", commands=["undo"])
+    tab.settle()
+    return tab.evaluate(FORM)
+
 
 with serve_site() as site, open_tab(*site) as tab:
-    sample = tab.evaluate(NAMES)
-    tab.rename(2, "Greta")
-    renamed = tab.evaluate(NAMES)
-    tab.click("Add a patroller")
-    tab.wait_until(f"{NAMES}.length == 7")
+    sample, renamed, _ = edit_twice(tab, "Remove Cornice from Dmitri’s route")
+    assert form_after_undo(tab) == renamed
+    assert form_after_undo(tab) == sample
 
-    for expected in [renamed, sample]:
-        tab.call("Input.dispatchKeyEvent", type="rawKeyDown", commands=["undo"])
-        tab.settle()
-        assert tab.evaluate(NAMES) == expected, tab.evaluate(NAMES)
+    # A change of crew makes the fields afresh, and then the browser offers no Undo.
+    *_, with_a_new_row = edit_twice(tab, "Add a patroller")
+    assert not tab.evaluate("document.queryCommandEnabled('undo')")
+    assert form_after_undo(tab) == with_a_new_row
