@@ -3,7 +3,7 @@
 An editor for a ski patrol's end-of-day sweep of Mount Vesper, an invented mountain. Beside your
 edits it draws a black-and-white form, with a tear-off slip for each patroller that says where to
 stop, whom to wait for and what's wrong above. It's a web page with no server of its own, written in
-Stet. It has to be served as plain files, by any web server, and won't open straight from a file.
+Stet. It has to be served as plain files, and won't open straight from a file.
 Stet's pages are experimental, and this one has been tried only in Chromium.
 
     stet run --watch       # serves the page, and prints its address
@@ -169,9 +169,10 @@ These are **only tested**:
 
 - **Where the proofs stop.** How a name is tidied, which names are blank or read alike, and that two
   numbered headings never do; the order of the faults and the waits, and that none is listed twice;
-  the order of the runs in a "No open way" line, and of the "Keep guests off" lines; the counts in a verdict that isn't "Ready to print";
-  that a way is suggested when there is one, and that it's the best; the sample's routes; and the
-  exact times. The sweep's times are checked against patrollers who know nothing but their slips.
+  the order of the runs in a "No open way" line, and of the "Keep guests off" lines; the counts in a
+  verdict that isn't "Ready to print"; that a way is suggested when there is one, and that it's the
+  best; the sample's routes; and the exact times. The sweep's times are checked against patrollers who
+  know nothing but their slips.
 - **Of early laps:** the route that a new one starts as; which runs read "Rope off" or "(stays open)",
   and their boxes; and the words, order and times of the leader's lines. paper/early_lap.tests and
   paper/hold.tests have these, and so does the plain model.
@@ -181,16 +182,16 @@ These are **only tested**:
   slips, their times, the leader's part and the verdict with a plain model, in model.tests.
   paper/warnings.tests checks the warnings' words and their order, and the choice of "it" or "them".
   test/crash.py checks that edits outlast a browser that's killed three seconds later.
-  test/clicks.py presses each control with a real pointer, and checks that none of them moves.
-  desk.tests tries the keys for Undo and Redo at each stop of Tab, and test/edit_menu.py the browser's Undo.
-  editor/removals.tests tries the keys after each kind of removal. test/directions.py reads where
-  each character is drawn, with a crew of Hebrew and Arabic names.
+- **Clicks, keys and directions.** test/clicks.py presses each button and field with a real pointer,
+  and checks that none of them moves. desk.tests tries the keys for Undo and Redo at each stop of Tab,
+  and test/edit_menu.py the browser's own Undo. editor/removals.tests tries the keys after each kind of
+  removal. test/directions.py reads where each character is drawn, with Hebrew and Arabic names.
 - **The paper.** test/paper.py prints the built page to PDF in Chromium, on A4 and Letter, with crews
   of up to 14. It checks that all of the preview's text is there in black and white, that no slip is
   split across pages, and that the first page has the faults, the "No open way" and "Keep guests
-  off" lines and the unswept box, under a black banner. It also checks that a slip's warnings stand out from its waits.
-  With early laps it tries crews of up to 10 who all have one, and 14 of whom one does, and checks the
-  leader's lines and the laps' headings.
+  off" lines and the unswept box, under a black banner. It also checks that a slip's warnings stand out
+  from its waits. With early laps it tries crews of up to 10 who all have one, and 14 of whom one does,
+  and checks the leader's lines and the laps' headings.
   paper/printout.tests measures that banner and the boxes for initials. No real printer has been tried.
 
 One rule is **checked at run time**: a saved plan in which a route climbs is refused as it's read.
@@ -242,7 +243,7 @@ One rule is **checked at run time**: a saved plan in which a route climbs is ref
 ## The code
 
 The rules are the plain files at the top of site/src, and desk.stet holds the state. editor/ and
-paper/ draw the two halves of the page.
+paper/ draw the two halves of the page, and crew_names.stet draws a list of names for either.
 
 It uses Stet's look, icons, tabs, menus, toasts, tooltips, shortcuts and extra/undo. These parts were
 left out:
