@@ -210,6 +210,7 @@ One rule is **checked at run time**: a saved plan in which a route climbs is ref
   runs yet still puts the hold on its owner's slip.
 - A roped run has two boxes for initials, one for the rope and one for sweeping it.
 - All that's typed in one visit to a field is one step to undo.
+- A start time that's cleared or half typed is ignored, and the sheet keeps the last whole one.
 - A sheet with unswept runs or faults can be printed, and says so at the top.
 - Times are estimates on a 24-hour clock, and are left off while any route has a gap.
 - Names read alike if they differ only in case, spacing or invisible characters. One that's blank or
@@ -239,6 +240,8 @@ One rule is **checked at run time**: a saved plan in which a route climbs is ref
   with many very long names. Those in columns can too, with a larger crew.
 - An edit while the computer's date is wrong can lose yesterday's plan, and the stamps with it.
 - A tab that's still running a version from before early laps drops them when it saves. Reload it first.
+- A phone can cut off the end of a run's menu, until the menu is scrolled sideways.
+- While a notice shows, Tab doesn't reach the preview.
 
 ## The code
 
