@@ -1,4 +1,5 @@
 import test_tabs { css, open_tab }
+import ./driving { toggle_on_the_map }
 import ./reading { faults, slip_lines, slip_names, unswept }
 
 with test_tabs
@@ -65,16 +66,6 @@ test "the times follow the start, past midnight too, and go while a route has a 
   expect tab.count(css(".slip time")) == 0 and tab.texts(css(".facts dd"))[2] == "–"
 }
 
-test "only the form is printed, and the sample's fits on one sheet" {
-  tab = open_tab("/")
-
-  // Inside the margins, A4 is 703 pixels wide and US Letter is 965 high.
-  tab.resize(703, 965)
-  tab.set_printing(true)
-  expect not tab.is_visible(css(".editor")) and tab.is_visible(css(".form"))
-  expect tab.bounding_box(css(".form")).height <= 965.0
-}
-
 test "the page fits a phone, even with a long name" {
   tab = open_tab("/")
   tab.resize(360, 740)
@@ -97,7 +88,7 @@ test "a slip with two laps fits the form at any width" {
 test "on a desk, notices keep clear of the form and the list of routes" {
   tab = open_tab("/")
   tab.type("Name of patroller 1", "W".repeat(30))
-  tab.press_in("Ore Chute on the map", "enter")
+  toggle_on_the_map(tab, ["Ore Chute"])
   for width in [1000, 1366, 2200] {
     tab.resize(width, 768)
     notice = tab.bounding_box(css(".toast"))

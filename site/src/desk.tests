@@ -1,5 +1,6 @@
 import test_tabs { BrowserTab, css, open_blank_tab, open_tab, wait }
-import ./reading { chain, flip_run, slip_lines, slip_names, stamped, unswept }
+import ./driving { flip_run, take_off }
+import ./reading { chain, slip_lines, slip_names, stamped, unswept }
 
 with test_tabs
 
@@ -251,9 +252,7 @@ test "wherever the cursor is, the keys for Undo and Redo do just what the button
   )
 
   tab = open_tab("/")
-  for name in ["Cleo", "Dmitri", "Esme", "Finn"] {
-    tab.press_in("Take {name} off the sweep", "enter")
-  }
+  take_off(tab, ["Cleo", "Dmitri", "Esme", "Finn"])
 
   // Tab doesn't go on past a notice.
   wait(10s)

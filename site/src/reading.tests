@@ -1,5 +1,5 @@
-// Helpers that read the page back, for the page tests.
-import test_tabs { BrowserTab, css, role }
+// Helpers that read the page back, for the page tests. Those that work it are in driving.tests.
+import test_tabs { BrowserTab, css }
 import ./plan { Lap }
 
 // Each line of the slip that has this number.
@@ -54,6 +54,7 @@ pub fn faults(tab: BrowserTab) -> List<Text> { tab.texts(css(".faults li")) }
 
 pub fn early_lap_lines(tab: BrowserTab) -> List<Text> { tab.texts(css(".early-lap p")) }
 
+// The last of the `early_lap_lines`, as it reads with these names.
 pub fn radio(names: Str) -> Text { "Radio {names} when the early lap is down." }
 
 pub fn verdict(tab: BrowserTab) -> Text { tab.texts(css(".verdict")).join("") }
@@ -64,39 +65,4 @@ pub fn chain(tab: BrowserTab, number: Int) -> List<Text> {
 
 pub fn early_chain(tab: BrowserTab, number: Int) -> List<Text> {
   tab.texts(css("#chain-early-{number} > li"))
-}
-
-// Opens a closed run or closes an open one, and goes back to the routes.
-pub fn flip_run(tab: BrowserTab, run: Str) {
-  tab.click("Open or close runs")
-  tab.click("{run} is open")
-  tab.click("Edit routes")
-}
-
-pub fn pick_lift(tab: BrowserTab, name: Str, lift: Str, lap: Lap = :sweep) {
-  tab.click(if lap == :early { "{name}’s early lift" } else { "{name}’s lift" })
-  tab.click(role(:option, lift))
-}
-
-// From the sample, this has Anouk rope off Tea Road and Snowshoe.
-pub fn cover_for_finn(tab: BrowserTab) {
-  tab.click("Take Finn off the sweep")
-  tab.click("Add an early lap for Anouk")
-}
-
-// From the sample, this has Bashir and Esme rope off five runs, and both ways down from Larch Top.
-pub fn cover_for_two(tab: BrowserTab) {
-  for name in ["Anouk", "Finn"] { tab.press_in("Take {name} off the sweep", "enter") }
-  for name in ["Bashir", "Esme"] { tab.press_in("Add an early lap for {name}", "enter") }
-}
-
-// From the sample, this has Finn ski Tea Road, Cutoff and Home Run early.
-pub fn rope_off_cutoff(tab: BrowserTab) {
-  flip_run(tab, "Cutoff")
-  tab.click("Add an early lap for Finn")
-}
-
-pub fn rope_off_keyhole(tab: BrowserTab) {
-  flip_run(tab, "Keyhole")
-  tab.click("Add an early lap for Finn")
 }

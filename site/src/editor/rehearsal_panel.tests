@@ -1,5 +1,5 @@
 import test_tabs { css, open_tab, wait }
-import ../reading { cover_for_finn, flip_run, pick_lift, rope_off_cutoff, rope_off_keyhole }
+import ../driving { cover_for_finn, flip_run, pick_lift, rope_off_cutoff, rope_off_keyhole }
 
 with test_tabs
 

@@ -1,7 +1,7 @@
 import test_tabs { css, open_tab }
+import ../driving { cover_for_finn, flip_run, pick_lift, toggle_on_the_map }
 import ../reading {
-  chain, cover_for_finn, early_chain, faults, flip_run, pick_lift, slip_legs, slip_lines,
-  slip_names, unswept, verdict,
+  chain, early_chain, faults, slip_legs, slip_lines, slip_names, unswept, verdict,
 }
 
 with test_tabs
@@ -176,7 +176,7 @@ test "the page says which lap the map edits, which is the sweep once the early l
 
   tab.click(each("Undo", "Remove Cleo’s early lap"))
   expect tab.texts(css(".hint b")) == ["Cleo’s"]
-  tab.press_in("Home Run on the map", "enter")
+  toggle_on_the_map(tab, ["Home Run"])
   expect chain(tab, 3) == ["Headwall", "The Gully", "Gap: Creek Bridge to Base"]
 }
 

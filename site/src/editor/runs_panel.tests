@@ -1,5 +1,6 @@
 import test_tabs { css, open_tab }
-import ../reading { cover_for_finn, faults, slip_legs, unswept, verdict }
+import ../driving { cover_for_finn }
+import ../reading { faults, slip_legs, unswept, verdict }
 
 with test_tabs
 

@@ -1,5 +1,6 @@
 import test_tabs { css, open_tab }
-import ../reading { chain, cover_for_two, unswept }
+import ../driving { cover_for_two, toggle_on_the_map }
+import ../reading { chain, unswept }
 
 with test_tabs
 
@@ -7,7 +8,7 @@ test "a click opens or closes a run, while that tab is showing" {
   tab = open_tab("/")
   tab.click("Open or close runs")
   tab.click("Cutoff on the map")
-  tab.press_in("Sundog on the map", "enter")
+  toggle_on_the_map(tab, ["Sundog"])
   expect tab.texts(css(".piste.unswept .run-name")) == ["Cutoff"] and unswept(tab) == ["Cutoff"]
   expect tab.texts(css(".piste.closed .run-name")) == ["Sundog", "Keyhole", "Last Light"]
 }

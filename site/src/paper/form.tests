@@ -2,12 +2,11 @@
 // with the model after each one.
 import random
 import test_tabs { BrowserTab, css, open_tab, wait }
+import ../driving { flip_run, pick_lift, toggle_on_the_map }
 import ../model { Draft, Person, Way }
 import ../mountain { Lift }
 import ../plan { Lap }
-import ../reading {
-  early_lap_lines, faults, flip_run, keep_off_lines, no_open_way, pick_lift, unswept, verdict,
-}
+import ../reading { early_lap_lines, faults, keep_off_lines, no_open_way, unswept, verdict }
 
 with test_tabs
 
@@ -86,7 +85,7 @@ fn Session.make(edit self, tab: BrowserTab, kind: Edit, who: Int, roll: Int) {
     }
     :click_the_map => {
       tab.click("Edit {route}")
-      tab.press_in("{any_run.label} on the map", "enter")
+      toggle_on_the_map(tab, [any_run.label])
       if way.runs.has(any_run) {
         @change_way(who, lap, it => it.runs.retain(run => run != any_run))
       } else if not @now.closed.has(any_run) {

@@ -1,9 +1,9 @@
 // Whose slips have the hold, and whom the leader radios. Each test starts from the sample plan.
 import test_tabs { css, open_tab }
-import ../reading {
-  chain, cover_for_finn, early_chain, early_lap_lines, flip_run, holding, pick_lift, radio,
-  rope_off_cutoff, slip_warnings, stamped,
+import ../driving {
+  add_early_laps, cover_for_finn, flip_run, pick_lift, rope_off_cutoff, toggle_on_the_map,
 }
+import ../reading { chain, early_chain, early_lap_lines, holding, radio, slip_warnings, stamped }
 
 with test_tabs
 
@@ -24,7 +24,7 @@ test "an edit to a sweep route brings the hold, with no times too, and an undo t
   rope_off_cutoff(tab)
   form = tab.texts(css(".form"))
   tab.click("Edit Bashir’s route")
-  tab.press_in("Cutoff on the map", "enter")
+  toggle_on_the_map(tab, ["Cutoff"])
   expect chain(tab, 2) == ["Skyline", "Sundog", "Cutoff", "Gap: Creek Bridge to Base"]
   expect holding(tab) == ["Bashir", "Cleo", "Dmitri", "Finn"]
   expect early_lap_lines(tab) == ["Early lap: Finn", radio("Bashir, Cleo, Dmitri and Finn")]
@@ -48,10 +48,10 @@ test "a closed run is still shared, and someone with no hold is still warned" {
 test "each early lap holds its owner and those who share its runs" {
   tab = open_tab("/")
   flip_run(tab, "Cutoff")
-  tab.press_in("Add an early lap for Anouk", "enter")
+  add_early_laps(tab, ["Anouk"])
   expect early_chain(tab, 1) == ["Tea Road", "Cutoff", "Home Run"]
   expect early_lap_lines(tab)[2..] == [radio("Anouk, Cleo, Dmitri and Finn")]
-  tab.press_in("Add an early lap for Esme", "enter")
+  add_early_laps(tab, ["Esme"])
   expect early_chain(tab, 5) == ["Tea Road", "Main Street"]
   expect holding(tab) == ["Anouk", "Bashir", "Cleo", "Dmitri", "Esme", "Finn"]
   expect early_lap_lines(tab)[2..] == [radio("Anouk, Bashir, Cleo, Dmitri, Esme and Finn")]

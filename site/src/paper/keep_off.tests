@@ -1,17 +1,12 @@
 // What the leader is told of a lift that has no way down. Each test starts from the sample plan.
-import test_tabs { BrowserTab, css, open_tab }
-import ../reading {
-  chain, cover_for_two, early_chain, early_lap_lines, flip_run, keep_off_lines, verdict,
-}
+import test_tabs { css, open_tab }
+import ../driving { add_early_laps, cover_for_two, flip_run, take_off, toggle_on_the_map }
+import ../reading { chain, early_chain, early_lap_lines, keep_off_lines, verdict }
 
 with test_tabs
 
 fn keep_off(lift: Str) -> Text {
   "Keep guests off the {lift}. Every way down from it is closed or roped."
-}
-
-fn toggle_on_the_map(tab: BrowserTab, runs: [Str]) {
-  for run in runs { tab.press_in("{run} on the map", "enter") }
 }
 
 test "a ready sheet keeps guests off a lift whose runs are all closed, until one is opened" {
@@ -29,14 +24,14 @@ test "a ready sheet keeps guests off a lift whose runs are all closed, until one
 test "guests are kept off a lift whose one open run ends in ropes" {
   tab = open_tab("/")
   flip_run(tab, "High Road")
-  for name in ["Anouk", "Bashir", "Finn"] { tab.press_in("Take {name} off the sweep", "enter") }
+  take_off(tab, ["Anouk", "Bashir", "Finn"])
   tab.click("Edit Esme’s route")
   toggle_on_the_map(tab, ["Headwall", "The Gully", "Home Run"])
   expect chain(tab, 3) == chain(tab, 1)
 
   tab.click("Add an early lap for Esme")
   toggle_on_the_map(tab, ["Skyline", "Sundog"])
-  for name in ["Dmitri", "Cleo"] { tab.press_in("Add an early lap for {name}", "enter") }
+  add_early_laps(tab, ["Dmitri", "Cleo"])
   toggle_on_the_map(tab, ["Larch Glade", "Meadow"])
   expect early_chain(tab, 1) == ["Larch Glade", "Meadow"]
   expect early_chain(tab, 2) == ["Wingtip", "Lantern", "Main Street"]

@@ -1,6 +1,7 @@
 // The form under its print styles. test/paper.py goes on to print it, and reads the pages.
 import test_tabs { BrowserTab, css, open_tab }
-import ../reading { faults, flip_run, slip_lines, stamped, unswept }
+import ../driving { flip_run, put_on_paper }
+import ../reading { faults, slip_lines, stamped, unswept }
 
 with test_tabs
 
@@ -12,10 +13,11 @@ fn open_troubled_sheet() -> BrowserTab {
   tab
 }
 
-// Inside the margins, A4 is 703 pixels wide and US Letter is 965 high.
-fn put_on_paper(tab: BrowserTab) {
-  tab.resize(703, 965)
-  tab.set_printing(true)
+test "only the form is printed, and the sample's fits on one sheet" {
+  tab = open_tab("/")
+  put_on_paper(tab)
+  expect not tab.is_visible(css(".editor")) and tab.is_visible(css(".form"))
+  expect tab.bounding_box(css(".form")).height <= 965.0
 }
 
 test "the printout says all that the preview does, and nothing else" {

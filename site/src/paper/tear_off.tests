@@ -1,5 +1,6 @@
 import test_tabs { css, open_tab, wait }
-import ../reading { flip_run, pick_lift, stamped }
+import ../driving { flip_run, pick_lift, toggle_on_the_map }
+import ../reading { stamped }
 
 with test_tabs
 
@@ -49,6 +50,6 @@ test "a Sam who moves up to another Sam's number and route is stamped" {
   wait(24h)
   tab.click("Take Anouk off the sweep")
   tab.click("Edit Sam (2)’s route")
-  for run in ["Skyline", "Sundog", "Main Street"] { tab.press_in("{run} on the map", "enter") }
+  toggle_on_the_map(tab, ["Skyline", "Sundog", "Main Street"])
   expect stamped(tab).has("Sam (2)")
 }

@@ -1,6 +1,7 @@
 // What the form says of trouble on the hill. Each test starts from the sample plan.
 import test_tabs { css, open_tab }
-import ../reading { flip_run, no_open_way, slip_lines, slip_warnings, unswept, verdict }
+import ../driving { flip_run, take_off }
+import ../reading { no_open_way, slip_lines, slip_warnings, unswept, verdict }
 
 with test_tabs
 
@@ -26,7 +27,7 @@ test "an unswept run is named at its foot, after the waits, and nowhere else" {
 test "unswept runs that end at one junction share a line, at the base too" {
   tab = open_tab("/")
   flip_run(tab, "Last Light")
-  for name in ["Anouk", "Finn"] { tab.press_in("Take {name} off the sweep", "enter") }
+  take_off(tab, ["Anouk", "Finn"])
   expect slip_lines(tab, 1).last() == "Unswept above: Last Light and Meadow"
 }
 
