@@ -183,7 +183,7 @@ These are **only tested**:
   paper/warnings.tests checks the warnings' words and their order, and the choice of "it" or "them".
   test/crash.py checks that edits outlast a browser that's killed three seconds later.
 - **Clicks, keys and directions.** test/clicks.py presses each button and field with a real pointer,
-  and checks that none of them moves. desk.tests tries the keys for Undo and Redo at each stop of Tab,
+  and checks that none of them moves. undo.tests tries the keys for Undo and Redo at each stop of Tab,
   and test/edit_menu.py the browser's own Undo. editor/removals.tests tries the keys after each kind of
   removal. test/directions.py reads where each character is drawn, with Hebrew and Arabic names.
 - **The paper.** test/paper.py prints the built page to PDF in Chromium, on A4 and Letter, with crews

@@ -1,8 +1,6 @@
 import test_tabs { css, open_tab }
 import ../driving { cover_for_finn, flip_run, pick_lift, toggle_on_the_map }
-import ../reading {
-  chain, early_chain, faults, slip_legs, slip_lines, slip_names, unswept, verdict,
-}
+import ../reading { chain, early_chain, faults, slip_legs, slip_lines, slip_names, unswept, verdict }
 
 with test_tabs
 
