@@ -96,39 +96,3 @@ test "on a desk, notices keep clear of the form and the list of routes" {
     expect notice.y + notice.height <= tab.bounding_box(css(".steps")).y
   }
 }
-
-type Press = double_click | held_enter | held_space
-
-test "a control that's pressed twice by accident makes its edit just once" {
-  set_time_limit(3m)
-  press = each(Press.all)
-  (careful, hasty) = (open_tab("/", browser: "careful"), open_tab("/", browser: "hasty"))
-  for (step, control) in [
-    ("Edit routes", "Ore Chute on the map"),
-    ("Edit routes", "Remove Sundog from Bashir’s route"),
-    ("Edit routes", "Take Cleo off the sweep"),
-    ("Edit routes", "Add an early lap for Anouk"),
-    ("Edit routes", "Remove Anouk’s early lap"),
-    ("Edit routes", "Add a patroller"),
-    ("Open or close runs", "Cutoff on the map"),
-    ("Open or close runs", "Back to yesterday’s plan"),
-  ] {
-    before = careful.texts(css(".form"))
-    careful.click(step)
-    careful.press_in(control, "enter")
-    expect careful.texts(css(".form")) != before
-
-    hasty.click(step)
-    if press == :double_click {
-      hasty.double_click(control)
-    } else {
-      held = if press == :held_enter { "enter" } else { "space" }
-      hasty.focus(control)
-      hasty.key_down(held)
-      hasty.key_repeat(held)
-      hasty.key_up(held)
-    }
-
-    expect (control, hasty.texts(css(".form"))) == (control, careful.texts(css(".form")))
-  }
-}

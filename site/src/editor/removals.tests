@@ -1,5 +1,6 @@
 // Where the keyboard is left when something has gone, and what it can do from there.
 import test_tabs { BrowserTab, css, open_tab }
+import ../reading { slip_names }
 
 with test_tabs
 
@@ -18,9 +19,10 @@ test "after any removal the keys change nothing, Tab goes on from there, and Ctr
   press = each(Press.all)
   tab = open_tab("/")
   tab.click("Add an early lap for Esme")
-  before = tab.texts(css(".form"))
+  (before, crew) = (tab.texts(css(".form")), slip_names(tab))
   for (control, next) in [
     ("Take Anouk off the sweep", "Edit Bashir’s route"),
+    ("Take Cleo off the sweep", "Edit Dmitri’s route"),
     ("Take Dmitri off the sweep", "Edit Esme’s route"),
     ("Take Esme off the sweep", "Edit Finn’s route"),
     ("Take Finn off the sweep", "Edit Esme’s route"),
@@ -32,6 +34,7 @@ test "after any removal the keys change nothing, Tab goes on from there, and Ctr
     if press == :click { tab.click(control) } else { tab.press_in(control, press.name) }
     expect tab.texts(css(".form")) != before
     expect_idle_keys(tab)
+    expect slip_names(tab) == crew.filter(name => control != "Take {name} off the sweep")
     tab.press("ctrl+z")
     expect tab.texts(css(".form")) == before
 

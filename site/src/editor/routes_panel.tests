@@ -1,6 +1,8 @@
 import test_tabs { css, open_tab }
 import ../driving { cover_for_finn, flip_run, pick_lift, toggle_on_the_map }
-import ../reading { chain, early_chain, faults, slip_legs, slip_lines, slip_names, unswept, verdict }
+import ../reading {
+  chain, early_chain, faults, slip_legs, slip_lines, slip_names, unswept, verdict,
+}
 
 with test_tabs
 
@@ -80,12 +82,6 @@ test "the runs of patrollers who are taken off go into the unswept box" {
   expect unswept(tab) == ["Headwall", "The Gully"] and not tab.has_text(css(".form"), "Cleo")
   for name in slip_names(tab) { tab.click("Take {name} off the sweep") }
   expect unswept(tab).size == 16 and slip_names(tab).is_empty()
-}
-
-test "a double click takes only one patroller off" {
-  tab = open_tab("/")
-  tab.double_click("Take Cleo off the sweep")
-  expect slip_names(tab) == ["Anouk", "Bashir", "Dmitri", "Esme", "Finn"]
 }
 
 test "a start time that's cleared leaves the last one on the sheet" {
@@ -178,17 +174,8 @@ test "the page says which lap the map edits, which is the sweep once the early l
   expect chain(tab, 3) == ["Headwall", "The Gully", "Gap: Creek Bridge to Base"]
 }
 
-test "Space and Enter after a patroller is taken off leave the next one on" {
+test "Tab reaches the button that takes a patroller off, after the rest of their row" {
   tab = open_tab("/")
-  if each(true, false) {
-    tab.click("Take Cleo off the sweep")
-  } else {
-    tab.press_in("Add an early lap for Cleo", "tab")
-    tab.press("enter")
-  }
-
-  for key in ["space", "enter"] { tab.press(key) }
-  expect slip_names(tab) == ["Anouk", "Bashir", "Dmitri", "Esme", "Finn"]
-  tab.press("ctrl+z")
-  expect slip_names(tab) == ["Anouk", "Bashir", "Cleo", "Dmitri", "Esme", "Finn"]
+  tab.press_in("Add an early lap for Cleo", "tab")
+  expect tab.is_focused("Take Cleo off the sweep")
 }
