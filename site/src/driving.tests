@@ -56,3 +56,9 @@ pub fn rope_off_keyhole(tab: BrowserTab) {
   flip_run(tab, "Keyhole")
   tab.click("Add an early lap for Finn")
 }
+
+// From the sample, this has Bashir and Cleo rope off five runs, and both ways down from Raven Knob.
+pub fn rope_off_raven_knob(tab: BrowserTab) {
+  take_off(tab, ["Dmitri", "Esme"])
+  add_early_laps(tab, ["Bashir", "Cleo"])
+}

@@ -1,5 +1,10 @@
 import test_tabs { css, open_tab, wait }
-import ../driving { cover_for_finn, flip_run, pick_lift, rope_off_cutoff, rope_off_keyhole }
+import ../driving {
+  cover_for_finn, flip_run, pick_lift, rope_off_cutoff, rope_off_keyhole, rope_off_raven_knob,
+  toggle_on_the_map,
+}
+import ../reading { verdict }
+import ./terrain { Curve }
 
 with test_tabs
 
@@ -58,6 +63,48 @@ test "guests from an unswept run come down the open runs below it" {
   expect tab.count(css(".guest.missed")) == 9 and tab.count(css(".guest")) == 9
 }
 
+test "with every run open, guests from three unswept runs drift onto all that lies below them" {
+  tab = open_tab("/")
+  for run in ["Keyhole", "Last Light", "Cutoff"] { flip_run(tab, run) }
+  expect tab.texts(css(".closed-runs dd")) == ["None"] and verdict(tab) == "3 runs unswept"
+  tab.click("Rehearse")
+  expect tab.texts(css(".hint")) == [
+    "Guests could be left on Keyhole, Last Light and Cutoff, and drift onto Lantern, The Gully, "
+      + "Snowshoe, Main Street, Meadow and Home Run behind the patrol.",
+  ]
+}
+
+test "guests from an unswept run that ends at the base drift nowhere, and the map takes no edits" {
+  tab = open_tab("/")
+  flip_run(tab, "Last Light")
+  tab.click("Rehearse")
+  expect tab.texts(css(".hint")) == ["Guests could be left on Last Light."]
+
+  form = tab.texts(css(".form"))
+  sundog = Curve(:sundog).at(0.5)
+  tab.point_at(css(".map"), sundog.x, sundog.y)
+  tab.pointer_down()
+  tab.pointer_up()
+  toggle_on_the_map(tab, ["Sundog"])
+  expect tab.texts(css(".form")) == form
+}
+
+test "Pause stops the clock, and Play goes on from there" {
+  tab = open_tab("/")
+  tab.set_frame_rate(4)
+  flip_run(tab, "Last Light")
+  tab.click("Rehearse")
+  tab.click("Play")
+  wait(2s)
+  tab.click("Pause")
+  expect tab.texts(css(".now")) == ["16:02"]
+  wait(5s)
+  expect tab.texts(css(".now")) == ["16:02"]
+  tab.click("Play")
+  wait(2s)
+  expect tab.texts(css(".now")) == ["16:05"]
+}
+
 test "an undo that opens a gap ends the rehearsal" {
   tab = open_tab("/")
   tab.click("Remove Sundog from Bashir’s route")
@@ -91,6 +138,24 @@ test "the early lap plays first while the others hold, and then rides back up fo
   tab.click("Play")
   wait(2s)
   expect tab.texts(css(".now")) == ["15:34"]
+}
+
+test "two on the early lap wait for each other, and ride back up together" {
+  tab = open_tab("/")
+  rope_off_raven_knob(tab)
+  tab.click("Rehearse")
+  tab.type("Minutes into the sweep", "-30")
+  expect tab.texts(css(".now")) == ["15:30"]
+  expect tab.texts(css(".doing")) == [
+    "Ready at Summit",
+    "Skiing Cornice early",
+    "Waiting at Raven Knob for Bashir",
+    "Holding at Larch Top",
+  ]
+  tab.type("Minutes into the sweep", "-10")
+  expect tab.texts(css(".now")) == ["15:50"]
+  expect tab.texts(css(".doing"))[1..]
+    == ["Riding the Summit Chair", "Riding the Summit Chair", "Ready at Larch Top"]
 }
 
 test "someone with no hold is ready from the beginning, and still sets off with the rest" {

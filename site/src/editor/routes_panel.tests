@@ -1,5 +1,5 @@
 import test_tabs { css, open_tab }
-import ../driving { cover_for_finn, flip_run, pick_lift, toggle_on_the_map }
+import ../driving { cover_for_finn, flip_run, pick_lift, take_off, toggle_on_the_map }
 import ../reading {
   chain, early_chain, faults, slip_legs, slip_lines, slip_names, unswept, verdict,
 }
@@ -46,6 +46,20 @@ test "swapping a run says what came off the route" {
   expect tab.is_visible("High Road and Larch Glade came off Anouk’s route.")
 }
 
+test "a run's menu offers only the open runs from its top, and says so if there are none" {
+  tab = open_tab("/")
+  tab.click("Swap Prospector on Dmitri’s route")
+  expect tab.texts(css(".menu-note")) == ["No other way down from Old Mine is open."]
+  expect tab.count(css(".offer")) == 0
+  tab.press("escape")
+
+  flip_run(tab, "Last Light")
+  tab.click("Swap Prospector on Dmitri’s route")
+  expect tab.texts(css(".menu-note")) == ["From Old Mine, take"]
+  expect tab.texts(css(".offer b, .offer em, .offer small"))
+    == ["Last Light", "unswept", "to Base, in place of Prospector and Home Run"]
+}
+
 test "a new patroller can be sent down the unswept runs in one step" {
   tab = open_tab("/")
   flip_run(tab, "Keyhole")
@@ -82,6 +96,27 @@ test "the runs of patrollers who are taken off go into the unswept box" {
   expect unswept(tab) == ["Headwall", "The Gully"] and not tab.has_text(css(".form"), "Cleo")
   for name in slip_names(tab) { tab.click("Take {name} off the sweep") }
   expect unswept(tab).size == 16 and slip_names(tab).is_empty()
+}
+
+test "with everyone taken off, the form has no slips, and the map asks for a patroller" {
+  tab = open_tab("/")
+  take_off(tab, ["Anouk", "Bashir", "Cleo", "Dmitri", "Esme", "Finn"])
+  expect tab.is_visible("Finn is off the sweep.")
+  expect tab.texts(css(".hint")) == ["Nobody is on the sweep yet."]
+  expect verdict(tab) == "16 runs unswept" and tab.texts(css(".facts dd"))[2] == "–"
+  expect tab.count(css(".slip, .roll")) == 0
+
+  form = tab.texts(css(".form"))
+  tab.click("Skyline on the map")
+  expect tab.is_visible("Add a patroller first.") and tab.texts(css(".form")) == form
+}
+
+test "a name stops at 30 letters, in its field and on its slip" {
+  tab = open_tab("/")
+  tab.press_in("Name of patroller 1", "ctrl+a")
+  for letter in "abcdefghijklmnopqrstuvwxyzabcdefg".chars { tab.press("{letter}") }
+  expect tab.value("Name of patroller 1") == "abcdefghijklmnopqrstuvwxyzabcd"
+  expect slip_names(tab)[0] == "abcdefghijklmnopqrstuvwxyzabcd"
 }
 
 test "a start time that's cleared leaves the last one on the sheet" {

@@ -1,7 +1,9 @@
 // What the leader is told of a lift that has no way down. Each test starts from the sample plan.
 import test_tabs { css, open_tab }
-import ../driving { add_early_laps, cover_for_two, flip_run, take_off, toggle_on_the_map }
-import ../reading { chain, early_chain, early_lap_lines, keep_off_lines, verdict }
+import ../driving {
+  add_early_laps, cover_for_two, flip_run, rope_off_raven_knob, take_off, toggle_on_the_map,
+}
+import ../reading { chain, early_chain, early_lap_lines, keep_off_lines, no_open_way, verdict }
 
 with test_tabs
 
@@ -57,4 +59,21 @@ test "a lift that has a Shut line gets no other" {
   cover_for_two(tab)
   expect early_lap_lines(tab).has("Shut the Larch T-bar to guests by 15:25.")
   expect keep_off_lines(tab).is_empty()
+}
+
+test "one lift can be shut while guests are kept off another" {
+  tab = open_tab("/")
+  rope_off_raven_knob(tab)
+  lines: List<Text> = [
+    "Early lap: Bashir and Cleo, 15:28 to 15:48",
+    "Roped: Cornice 15:28, Wingtip 15:33, Ore Chute 15:33, Lantern 15:37 and Prospector 15:39",
+    "Shut the Raven Chair to guests by 15:24.",
+    "Radio Bashir, Cleo and Finn when the early lap is down.",
+  ]
+  expect verdict(tab) == "Ready to print" and early_lap_lines(tab) == lines
+
+  for run in ["Larch Glade", "Tea Road"] { flip_run(tab, run) }
+  expect verdict(tab) == "2 closed runs in use" and early_lap_lines(tab) == lines
+  expect no_open_way(tab) == ["No open way to the base from High Road.", "Close it, or open a way."]
+  expect keep_off_lines(tab) == [keep_off("Larch T-bar")]
 }
