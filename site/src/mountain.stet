@@ -113,6 +113,16 @@ pub fn ways(from: Junction, to: Junction) -> List<List<Run>> {
   found
 }
 
+// Whether there's a way down from one junction to the other that uses none of the barred runs. The
+// patrol is barred from closed runs, and guests from roped ones too.
+pub fn has_way_down(from: Junction, to: Junction, barred: [Run]) -> Bool {
+  claim result == any runs: List<Run> {
+    is_way(runs, from, to) and every run in runs { not barred.has(run) }
+  }
+
+  ways(from, to).any(way => way.all(run => not barred.has(run)))
+}
+
 // Whether someone here could get there without a lift.
 pub fn Junction.leads_to(self, other: Junction) -> Bool {
   claim result == can_ski(self, other)

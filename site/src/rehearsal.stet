@@ -1,9 +1,8 @@
 // Where everyone is at some minute of a sweep that goes to plan. The early lap is before minute 0.
-import ./mountain { Junction, Lift, Run }
+import ./mountain { Junction, Lift, Run, has_way_down }
 import ./plan { Lap, Plan }
 import ./sheet { Sheet }
 import ./slip { Descent, Slip }
-import ./stranded { has_open_way }
 import ./timetable { Timetable }
 
 pub type Whereabouts =
@@ -51,10 +50,9 @@ pub fn share_ridden(lift: Lift, times: Timetable, minute: F64) -> F64 {
 
 // The swept runs that a guest who was left on an unswept one could still come down.
 pub fn exposed_runs(plan: Plan, sheet: Sheet) -> List<Run> {
-  // To a guest, a roped run is a closed one.
-  hill = Plan { ..plan, closed: plan.closed + sheet.roped }
-  swept = Run.all.filter(run => hill.is_open(run) and not sheet.unswept.has(run))
-  swept.filter(run => sheet.unswept.any(missed => has_open_way(hill, missed.bottom, run.top)))
+  barred = plan.closed + sheet.roped
+  swept = Run.all.filter(run => not barred.has(run) and not sheet.unswept.has(run))
+  swept.filter(run => sheet.unswept.any(missed => has_way_down(missed.bottom, run.top, barred)))
 }
 
 // How far down a run each of its make-believe guests is. They ski faster than the patrol, and keep

@@ -1,7 +1,7 @@
 // All that the printed form says about a plan.
 import ./fault { Fault, faults_in, is_fault }
 import ./hold { is_concerned }
-import ./mountain { Lift, Run, is_way, ways }
+import ./mountain { Lift, Run, has_way_down, is_way }
 import ./plan { Lap, Plan }
 import ./slip { Slip, is_right_lap, warns_rightly_on }
 import ./stranded { Stranded, has_right_runs }
@@ -123,8 +123,10 @@ pub fn Sheet.new(plan: Plan) -> Sheet {
 
   roped = Run.all.filter(run => plan.is_roped(run))
   lifts_to_shut = Lift.all.filter(lift => is_roped_in(plan, roped, lift))
-  lifts_to_keep_off =
-    Lift.all.filter(lift => not lifts_to_shut.has(lift) and not has_way_down(plan, roped, lift))
+  barred = plan.closed + roped
+  lifts_to_keep_off = Lift.all.filter(
+    lift => not lifts_to_shut.has(lift) and not has_way_down(lift.top, :base, barred)
+  )
   to_radio = those_who_hold(slips)
   Sheet {
     slips,
@@ -155,12 +157,6 @@ fn is_roped_in(plan: Plan, roped: [Run], lift: Lift) -> Bool {
 
   ways_down = Run.all.filter(run => run.top == lift.top and plan.is_open(run))
   not ways_down.is_empty() and ways_down.all(run => roped.has(run))
-}
-
-fn has_way_down(plan: Plan, roped: [Run], lift: Lift) -> Bool {
-  claim result == guests_can_get_down(plan, roped, lift)
-
-  ways(lift.top, :base).any(way => way.all(run => plan.is_open(run) and not roped.has(run)))
 }
 
 pub proof fn slips_have_the_crews_runs(plan: Plan, slips: [Slip], lap: Lap, run: Run) {

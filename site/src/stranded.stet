@@ -1,5 +1,5 @@
 // The open runs that no route can sweep, since a closed run can't be used to get to or from them.
-import ./mountain { Junction, Lift, Run, is_way, ways }
+import ./mountain { Junction, Lift, Run, has_way_down, is_way }
 import ./plan { Plan }
 
 // A run may be in both lists.
@@ -28,8 +28,8 @@ pub fn Stranded.new(plan: Plan) -> Stranded {
 
   open_runs = Run.all.filter(run => plan.is_open(run))
   Stranded {
-    no_way_in: open_runs.filter(run => not Lift.all.any(it => has_open_way(plan, it.top, run.top))),
-    no_way_out: open_runs.filter(run => not has_open_way(plan, run.bottom, :base)),
+    no_way_in: open_runs.filter(run => not Lift.all.any(it => has_way_down(it.top, run.top, plan.closed))),
+    no_way_out: open_runs.filter(run => not has_way_down(run.bottom, :base, plan.closed)),
   }
 }
 
@@ -40,12 +40,6 @@ pub fn Stranded.runs(self) -> List<Run> {
   }
 
   Run.all.filter(run => @no_way_in.has(run) or @no_way_out.has(run))
-}
-
-pub fn has_open_way(plan: Plan, from: Junction, to: Junction) -> Bool {
-  claim result == is_joined(plan, from, to)
-
-  ways(from, to).any(way => way.all(run => plan.is_open(run)))
 }
 
 // Some unbroken route of open runs, from a lift to the base, includes the run.
