@@ -1,7 +1,8 @@
 // All that the printed form says about a plan.
 import ./fault { Fault, faults_in, is_fault }
 import ./hold { is_concerned }
-import ./mountain { Lift, Run, has_way_down, is_way }
+import ./lifts { StoppedLifts, shuts_rightly, strands_no_rider }
+import ./mountain { Run }
 import ./plan { Lap, Plan }
 import ./slip { Slip, is_right_lap, warns_rightly_on }
 import ./stranded { Stranded, has_right_runs }
@@ -10,10 +11,7 @@ pub data Sheet {
   slips: List<Slip>,
   unswept: List<Run>,
   roped: List<Run>,
-  // A guest who rode one of these would find a rope across every open way down.
-  lifts_to_shut: List<Lift>,
-  // These have no way down either, because of closed runs, or of ropes lower down.
-  lifts_to_keep_off: List<Lift>,
+  lifts: StoppedLifts,
   // The leader radios these, by their place in the crew, when the early lap is down.
   to_radio: List<Size>,
   stranded: Stranded,
@@ -51,43 +49,13 @@ pub spec fn warns_rightly(sheet: Sheet, plan: Plan) -> Bool {
   }
 }
 
-// A run is roped exactly when it's open, on an early lap and on no sweep route. A lift is shut
-// exactly when open runs leave its top and all are roped.
+// A run is roped exactly when it's open, on an early lap and on no sweep route.
 pub spec fn ropes_rightly(sheet: Sheet, plan: Plan) -> Bool {
-  (every run: Run {
+  every run: Run {
     sheet.roped.has(run)
       == (not plan.closed.has(run)
         and plan.crew.any(it => it.early_lap is some(route) and route.runs.has(run))
         and not plan.crew.any(it => it.route.runs.has(run)))
-  })
-    and (every lift: Lift {
-      sheet.lifts_to_shut.has(lift) == has_only_ropes_below(plan, sheet.roped, lift)
-    })
-}
-
-spec fn has_only_ropes_below(plan: Plan, roped: [Run], lift: Lift) -> Bool {
-  (any run: Run { run.top == lift.top and not plan.closed.has(run) }) and every run: Run {
-    run.top != lift.top or plan.closed.has(run) or roped.has(run)
-  }
-}
-
-// No lift takes guests to a top that they can't leave, unless the leader is told to stop it. She's
-// told once, and never of a lift that has a way down.
-spec fn strands_no_rider(sheet: Sheet, plan: Plan) -> Bool {
-  every lift: Lift {
-    (is_shut, is_kept_off) = (sheet.lifts_to_shut.has(lift), sheet.lifts_to_keep_off.has(lift))
-    if guests_can_get_down(plan, sheet.roped, lift) {
-      not is_shut and not is_kept_off
-    } else {
-      is_shut != is_kept_off
-    }
-  }
-}
-
-spec fn guests_can_get_down(plan: Plan, roped: [Run], lift: Lift) -> Bool {
-  any runs: List<Run> {
-    is_way(runs, lift.top, :base)
-      and every run in runs { not plan.closed.has(run) and not roped.has(run) }
   }
 }
 
@@ -109,7 +77,8 @@ pub fn Sheet.new(plan: Plan) -> Sheet {
   claim is_right_sheet(result, plan)
   claim warns_rightly(result, plan)
   claim ropes_rightly(result, plan)
-  claim strands_no_rider(result, plan)
+  claim shuts_rightly(result.lifts, plan, result.roped)
+  claim strands_no_rider(result.lifts, plan, result.roped)
   claim holds_rightly(result, plan)
   claim radios_rightly(result)
 
@@ -122,19 +91,12 @@ pub fn Sheet.new(plan: Plan) -> Sheet {
   }
 
   roped = Run.all.filter(run => plan.is_roped(run))
-  lifts_to_shut = Lift.all.filter(lift => is_roped_in(plan, roped, lift))
-  barred = plan.closed + roped
-  lifts_to_keep_off = Lift.all.filter(
-    lift => not lifts_to_shut.has(lift) and not has_way_down(lift.top, :base, barred)
-  )
-  to_radio = those_who_hold(slips)
   Sheet {
     slips,
     unswept,
     roped,
-    lifts_to_shut,
-    lifts_to_keep_off,
-    to_radio,
+    lifts: StoppedLifts(plan, roped),
+    to_radio: those_who_hold(slips),
     stranded: Stranded(plan),
     faults: faults_in(plan),
   }
@@ -150,13 +112,6 @@ fn those_who_hold(slips: [Slip]) -> List<Size> {
   }
 
   found
-}
-
-fn is_roped_in(plan: Plan, roped: [Run], lift: Lift) -> Bool {
-  claim result == has_only_ropes_below(plan, roped, lift)
-
-  ways_down = Run.all.filter(run => run.top == lift.top and plan.is_open(run))
-  not ways_down.is_empty() and ways_down.all(run => roped.has(run))
 }
 
 pub proof fn slips_have_the_crews_runs(plan: Plan, slips: [Slip], lap: Lap, run: Run) {

@@ -1,5 +1,6 @@
 // Whether the sheet is ready to go up the hill, and if it isn't, why.
 import ./fault { Fault, is_fault }
+import ./lifts { shuts_rightly }
 import ./mountain { Lift, Run, is_way }
 import ./plan { Lap, Plan }
 import ./route { Leg, Route, has_leg, no_gap_is_missed }
@@ -119,8 +120,8 @@ pub proof fn no_run_ends_in_ropes(plan: Plan, sheet: Sheet, run: Run) {
 
 // Nor does a lift that's left running take a guest to where ropes have taken the last way down.
 pub proof fn no_lift_ends_in_ropes(plan: Plan, sheet: Sheet, lift: Lift) {
-  require ropes_rightly(sheet, plan)
-  require not sheet.lifts_to_shut.has(lift) and sheet.roped.any(run => run.top == lift.top)
+  require ropes_rightly(sheet, plan) and shuts_rightly(sheet.lifts, plan, sheet.roped)
+  require not sheet.lifts.to_shut.has(lift) and sheet.roped.any(run => run.top == lift.top)
   claim any run: Run { run.top == lift.top and is_left_open(plan, sheet, run) }
 }
 

@@ -1,7 +1,10 @@
 // What the form says of an early lap. Each test starts from the sample plan.
 import test_tabs { css, open_tab, wait }
 import ../driving { cover_for_finn, cover_for_two, flip_run, rope_off_keyhole }
-import ../reading { early_chain, early_lap_lines, faults, holding, lap_lines, radio, slip_warnings, stamped, unswept, verdict }
+import ../reading {
+  early_chain, early_lap_lines, faults, holding, lap_lines, radio, slip_warnings, stamped, unswept,
+  verdict,
+}
 
 with test_tabs
 

@@ -38,7 +38,7 @@ pub view Form(plan: Plan, yesterday: Plan, sheet: Sheet, day: Date) {
     </dl>
     <UnsweptBox plan={plan} unswept={sheet.unswept}/>
     if not sheet.stranded.runs().is_empty() { <NoOpenWay stranded={sheet.stranded}/> }
-    if not sheet.lifts_to_keep_off.is_empty() { <KeepOff lifts={sheet.lifts_to_keep_off}/> }
+    if not sheet.lifts.to_keep_off.is_empty() { <KeepOff lifts={sheet.lifts.to_keep_off}/> }
     if not sheet.faults.is_empty() { <Faults names={@names} faults={sheet.faults}/> }
     if plan.has_early_lap() {
       <EarlyLap plan={plan} sheet={sheet} names={@names} times={@times}/>
@@ -142,7 +142,7 @@ view EarlyLap(plan: Plan, sheet: Sheet, names: [Text], times: Timetable?) {
       }
     </p>
     if not ropes.is_empty() { <p><b>"Roped:"</b> " {in_a_list(ropes)}"</p> }
-    for lift in sheet.lifts_to_shut {
+    for lift in sheet.lifts.to_shut {
       deadline =
         times.map(due => "by {clock_time(plan, due.all_in(:early, lift.top) - lift.minutes)}")
       <p><b>"Shut the {lift.label} to guests {deadline else "early"}."</b></p>
