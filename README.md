@@ -136,19 +136,19 @@ someone's route.
 | A slip has the hold exactly when its owner has an early lap, or their sweep shares a run with one, or their sweep leaves a junction where a roped run ends. With no early lap, nobody holds. | hold.stet, sheet.stet, safety.stet |
 | The leader is told to radio exactly those whose slips have the hold, once each and in the crew's order. | sheet.stet |
 | At the end of the sweep, every slip waits for, or warns of, each colleague who has an early lap. So a roped run that ends at the base needs no hold. | safety.stet |
-| A lift is to be shut exactly when open runs leave its top and all of them are roped. | sheet.stet |
-| On a sheet that's "Ready to print", ropes trap no guest: from each open run that isn't roped, and from each lift that's left running with a rope at its top, open runs with no rope lead to the base. On other sheets, a guest who takes the wrong run can still come to a rope. | verdict.stet |
+| A lift is to be shut exactly when open runs leave its top and all of them are roped. | lifts.stet |
+| On a sheet that's "Ready to print", ropes trap no guest: from each open run that isn't roped, and from each lift that's left running with a rope at its top, open runs with no rope lead to the base. On other sheets, a guest who takes the wrong run can still come to a rope. | safety.stet |
 
 | Faults and warnings | Where |
 |-|-|
 | The leader's list has every fault, on either lap, and nothing else. | fault.stet, sheet.stet |
-| The verdict is "Ready to print" exactly when every open run is on a route, no closed run is, and each route is unbroken from its lift to the base. Early laps count as routes. | verdict.stet |
-| A sheet that's "Ready to print" has no "No open way" line, and no warning on any slip. | verdict.stet |
+| The verdict is "Ready to print" exactly when every open run is on a route, no closed run is, and each route is unbroken from its lift to the base. Early laps count as routes. | readiness.stet |
+| A sheet that's "Ready to print" has no "No open way" line, and no warning on any slip. | readiness.stet |
 | A stop warns of a colleague exactly when they stop there on the same lap and have a fault above it. A fault on their early lap counts as above their whole sweep. Each is named once, in the crew's order. | slip.stet, fault.stet |
 | Nobody waits unwarned for a colleague whose own route has a fault on the way there. At the end of the sweep, every slip warns of each colleague who has a fault. | safety.stet |
 | A stop warns of a run exactly when it's in the unswept box and ends there, and keeps the box's order. | slip.stet, sheet.stet |
 | An open run is in a "No open way" line exactly when no unbroken route of open runs, from a lift to the base, could include it. Each line has just the runs that "Warnings" describes. A roped run counts as open here. | stranded.stet |
-| On every sheet, ready or not, each lift has exactly one of these: a way to the base on open runs without ropes, a "Shut" line, or a "Keep guests off" line. | sheet.stet |
+| On every sheet, ready or not, each lift has exactly one of these: a way to the base on open runs without ropes, a "Shut" line, or a "Keep guests off" line. | lifts.stet |
 
 | Edits | Where |
 |-|-|

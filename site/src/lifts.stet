@@ -11,7 +11,9 @@ pub data StoppedLifts {
 
 // A lift is shut exactly when open runs leave its top and all are roped.
 pub spec fn shuts_rightly(lifts: StoppedLifts, plan: Plan, roped: [Run]) -> Bool {
-  every lift: Lift { lifts.to_shut.has(lift) == has_only_ropes_below(plan, roped, lift) }
+  every lift: Lift {
+    lifts.to_shut.has(lift) == has_only_ropes_below(plan, roped, lift)
+  }
 }
 
 spec fn has_only_ropes_below(plan: Plan, roped: [Run], lift: Lift) -> Bool {

@@ -2,8 +2,10 @@
 // the first `require` of each of these, so they hold for every sheet that the page can make.
 import ./fault { Fault, has_trouble_above, is_fault }
 import ./hold { is_concerned }
-import ./mountain { Junction, Run }
+import ./lifts { shuts_rightly }
+import ./mountain { Junction, Lift, Run }
 import ./plan { Lap, Plan }
+import ./readiness { is_ready_just_when_sound }
 import ./route { Leg, has_leg }
 import ./sheet {
   Sheet, holds_rightly, ropes_rightly, slips_have_the_crews_runs, is_on_a_slip, is_right_sheet,
@@ -12,6 +14,7 @@ import ./sheet {
 import ./slip {
   Arrival, Descent, Stop, has_right_waits, has_right_warnings, is_right_lap, warns_rightly_on,
 }
+import ./verdict { Verdict }
 
 // Someone who has no early lap has no stops or legs on it.
 spec fn stops_of(sheet: Sheet, lap: Lap, who: Int) -> [Stop] {
@@ -94,6 +97,37 @@ pub proof fn the_early_lap_is_awaited_at_the_base(
   } else {
     trouble_is_known_at_the_base(plan, sheet, who, Fault { who: early, lap: :sweep, leg: last })
   }
+}
+
+// The ropes trap no guest on a sheet that's "Ready to print". A run that's open and isn't roped
+// ends at the base, or at the top of another such run.
+pub proof fn no_run_ends_in_ropes(plan: Plan, sheet: Sheet, run: Run) {
+  require is_right_sheet(sheet, plan) and ropes_rightly(sheet, plan)
+  require Verdict(sheet).is_ready and is_left_open(plan, sheet, run)
+  claim run.bottom == :base
+    or any next: Run { next.top == run.bottom and is_left_open(plan, sheet, next) }
+
+  // It's on someone's sweep, and so is the run that they take next.
+  is_ready_just_when_sound(plan, sheet)
+  sweeper = plan.crew.first_where(it => it.route.runs.has(run)) else return
+  at = sweeper.route.runs.find(run) else return
+  next = sweeper.route.runs.get(at + 1) else return
+  prove sweeper.skis(:sweep, next) and plan.is_skied(:sweep, next)
+  prove next.top == run.bottom and is_left_open(plan, sheet, next)
+}
+
+// Nor does a lift that isn't shut take a guest to where ropes have taken the last way down.
+// `strands_no_rider` would be content with a "Keep guests off" line for a lift with a rope at its
+// top. This adds that it has a run left open, and on a ready sheet `no_run_ends_in_ropes` leads
+// from that run to the base. So there, such a lift is either shut or has a way down.
+pub proof fn no_lift_ends_in_ropes(plan: Plan, sheet: Sheet, lift: Lift) {
+  require ropes_rightly(sheet, plan) and shuts_rightly(sheet.lifts, plan, sheet.roped)
+  require not sheet.lifts.to_shut.has(lift) and sheet.roped.any(run => run.top == lift.top)
+  claim any run: Run { run.top == lift.top and is_left_open(plan, sheet, run) }
+}
+
+spec fn is_left_open(plan: Plan, sheet: Sheet, run: Run) -> Bool {
+  not plan.closed.has(run) and not sheet.roped.has(run)
 }
 
 // Nobody stands in the cold for an early lap that there isn't.

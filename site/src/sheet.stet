@@ -1,4 +1,4 @@
-// All that the printed form says about a plan.
+// Who sweeps what, who waits for whom, and what's wrong with a plan.
 import ./fault { Fault, faults_in, is_fault }
 import ./hold { is_concerned }
 import ./lifts { StoppedLifts, shuts_rightly, strands_no_rider }

@@ -28,9 +28,21 @@ pub fn Stranded.new(plan: Plan) -> Stranded {
 
   open_runs = Run.all.filter(run => plan.is_open(run))
   Stranded {
-    no_way_in: open_runs.filter(run => not Lift.all.any(it => has_way_down(it.top, run.top, plan.closed))),
-    no_way_out: open_runs.filter(run => not has_way_down(run.bottom, :base, plan.closed)),
+    no_way_in: open_runs.filter(run => not has_way_in(plan, run)),
+    no_way_out: open_runs.filter(run => not has_way_out(plan, run)),
   }
+}
+
+fn has_way_in(plan: Plan, run: Run) -> Bool {
+  claim result == any lift: Lift { is_joined(plan, lift.top, run.top) }
+
+  Lift.all.any(lift => has_way_down(lift.top, run.top, plan.closed))
+}
+
+fn has_way_out(plan: Plan, run: Run) -> Bool {
+  claim result == is_joined(plan, run.bottom, :base)
+
+  has_way_down(run.bottom, :base, plan.closed)
 }
 
 // Those in either list, once each.

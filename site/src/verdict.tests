@@ -1,3 +1,5 @@
+import ./plan { Plan }
+
 test "the verdict counts every gap, but a closed run only once however many have it" {
   var plan = Plan.sample()
   expect Verdict(Sheet(plan)) == Verdict { is_ready: true, words: "Ready to print" }

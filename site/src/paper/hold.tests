@@ -1,6 +1,8 @@
 // Whose slips have the hold, and whom the leader radios. Each test starts from the sample plan.
 import test_tabs { css, open_tab }
-import ../driving { add_early_laps, cover_for_finn, flip_run, pick_lift, rope_off_cutoff, toggle_on_the_map }
+import ../driving {
+  add_early_laps, cover_for_finn, flip_run, pick_lift, rope_off_cutoff, toggle_on_the_map,
+}
 import ../reading { chain, early_chain, early_lap_lines, holding, radio, slip_warnings, stamped }
 
 with test_tabs
