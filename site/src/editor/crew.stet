@@ -7,6 +7,7 @@ import ../mountain { Lift, Run }
 import ../plan { Lap, Patroller }
 import ../route { Route }
 import ../words { run_names }
+import ./focus
 
 const colors: [Literal; 8] = [
   "#1f63c6", "#b85c00", "#7a3fc4", "#0b7f76", "#b82f82", "#567d0e", "#6b4a32", "#44546a",
@@ -41,7 +42,7 @@ pub fn is_chosen(who: Size, lap: Lap) -> Bool { @chosen == who and @chosen_lap =
 pub fn add_patroller() {
   desk.change(it => it.crew.push(Patroller { name: "", route: Route(:summit_chair) }))
   choose(desk.plan.crew.size - 1, :sweep)
-  Window.focus("name-{@last_chosen}")
+  Window.focus(focus.name_id(@last_chosen))
 }
 
 pub fn remove_patroller(who: Size) {
@@ -49,14 +50,14 @@ pub fn remove_patroller(who: Size) {
   if @chosen == who { @last_lap = :sweep }
   if who < @last_chosen { @last_chosen -= 1 }
   desk.change(it => _ = it.crew.remove(who))
-  if not desk.plan.crew.is_empty() { Window.focus("route-{min(who, desk.plan.crew.size - 1)}") }
+  if not desk.plan.crew.is_empty() { Window.focus(focus.row_id(min(who, desk.plan.crew.size - 1))) }
 }
 
 pub fn add_early_lap(who: Size) {
   choose(who, :early)
   route = advice.best_early_lap(desk.plan)
   desk.change(it => it.crew[who].set_route(:early, route))
-  Window.focus("early-lap-{who}")
+  Window.focus(focus.early_lap_id(who))
 }
 
 pub fn remove_early_lap(who: Size) { desk.change(it => it.crew[who].early_lap = none) }
@@ -74,7 +75,7 @@ pub fn toggle_run(run: Run) {
     remove_run(who, lap, run)
 
     // If the run kept the focus, Space would put it back.
-    Window.focus("beside-{run.name}")
+    Window.focus(focus.run_rest_id(run))
   } else if desk.plan.is_open(run) {
     add_runs(who, lap, [run])
   } else {

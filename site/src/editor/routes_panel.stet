@@ -8,13 +8,22 @@ import ../plan { Lap, Patroller }
 import ../route { Leg, Route }
 import ../words { run_names }
 import ./crew
+import ./focus
 import ./grade_mark { GradeMark }
+import ./presses { is_first_click }
 
 pub view RoutesPanel() {
   <Hint/>
-  <ol class="routes" tabindex="-1">
+
+  // The keyboard rests on the list once its last row has gone.
+  <ol class="routes" tabindex={focus.resting_place}>
     for who, patroller in desk.plan.crew key who {
-      <li class="route" id="route-{who}" style.--own={crew.color(who)} tabindex="-1">
+      <li
+        class="route"
+        id={focus.row_id(who)}
+        style.--own={crew.color(who)}
+        tabindex={focus.resting_place}
+      >
         // When someone comes or goes, a row can become another person's. Its controls are then made
         // afresh, so that the focus falls to the row and doesn't pass to one of theirs.
         <Laps key={desk.plan.crew.size} who={who} patroller={patroller}/>
@@ -22,7 +31,7 @@ pub view RoutesPanel() {
     }
   </ol>
   <footer>
-    <button class="ghost small" on.click={if event.click_count < 2 { crew.add_patroller() }}>
+    <button class="ghost small" on.click={if is_first_click(event) { crew.add_patroller() }}>
       <Icon name={icons.plus}/>"Add a patroller"
     </button>
     <label>
@@ -67,15 +76,8 @@ view Laps(who: Size, patroller: Patroller) {
   }
 }
 
-// The focus doesn't choose a row, since it passes through others on its way to the map.
 view SweepRow(who: Size, patroller: Patroller, name: Text) {
-  // A double click on "Add an early lap" leaves the new lap chosen.
-  <div
-    class="lap sweep"
-    class.chosen={crew.is_chosen(who, :sweep)}
-    tabindex="-1"
-    on.mousedown={if event.click_count < 2 { crew.choose(who, :sweep) }}
-  >
+  <LapRow who={who} lap={:sweep}>
     <button
       class="plain bib"
       aria-label="Edit {name}’s route"
@@ -85,7 +87,7 @@ view SweepRow(who: Size, patroller: Patroller, name: Text) {
       "{who + 1}"
     </button>
     <input
-      id="name-{who}"
+      id={focus.name_id(who)}
       aria-label="Name of patroller {who + 1}"
       placeholder="Name"
       maxlength="30"
@@ -100,34 +102,26 @@ view SweepRow(who: Size, patroller: Patroller, name: Text) {
       <button
         class="ghost add-lap"
         aria-label="Add an early lap for {name}"
-        on.click={if event.click_count < 2 { crew.add_early_lap(who) }}
+        on.click={if is_first_click(event) { crew.add_early_lap(who) }}
       >
         "Add an early lap"
       </button>
     }
-    // This doesn't choose the row. The second half of a double click would land on the next one.
-    <button
-      class="ghost icon small take-off"
-      aria-label="Take {name} off the sweep"
-      data-tip="Take off the sweep"
-      on.mousedown={event.stop_propagation()}
-      on.click={if event.click_count < 2 { crew.remove_patroller(who) }}
+    <RemoveButton
+      label="Take {name} off the sweep"
+      tip="Take off the sweep"
+      on.remove={crew.remove_patroller(who)}
     >
       <Icon name={icons.user_minus}/>
-    </button>
-  </div>
+    </RemoveButton>
+  </LapRow>
 }
 
 view EarlyRow(who: Size, route: Route, name: Text) {
-  <div
-    class="lap early"
-    class.chosen={crew.is_chosen(who, :early)}
-    tabindex="-1"
-    on.mousedown={crew.choose(who, :early)}
-  >
+  <LapRow who={who} lap={:early}>
     <button
       class="plain lap-name"
-      id="early-lap-{who}"
+      id={focus.early_lap_id(who)}
       aria-label="Edit {name}’s early lap"
       aria-pressed={crew.is_chosen(who, :early)}
       on.click={crew.choose(who, :early)}
@@ -135,16 +129,41 @@ view EarlyRow(who: Size, route: Route, name: Text) {
       <Icon name={icons.corner_down_right}/>"Early lap"
     </button>
     <RouteControls who={who} lap={:early} name={name} route={route}/>
-    <button
-      class="ghost icon small take-off"
-      aria-label="Remove {name}’s early lap"
-      data-tip="Remove the early lap"
-      on.mousedown={event.stop_propagation()}
-      on.click={if event.click_count < 2 { crew.remove_early_lap(who) }}
+    <RemoveButton
+      label="Remove {name}’s early lap"
+      tip="Remove the early lap"
+      on.remove={crew.remove_early_lap(who)}
     >
       <Icon name={icons.trash_2}/>
-    </button>
+    </RemoveButton>
+  </LapRow>
+}
+
+// A press anywhere in a lap's row chooses it, and one between its controls rests the keyboard
+// there. The focus doesn't choose a row, since it passes through others on its way to the map.
+view LapRow(who: Size, lap: Lap, children: view()) {
+  // "Add an early lap" is in the sweep's row, and a double click on it leaves the new lap chosen.
+  <div
+    class="lap {lap.name}"
+    class.chosen={crew.is_chosen(who, lap)}
+    tabindex={focus.resting_place}
+    on.mousedown={if lap == :early or is_first_click(event) { crew.choose(who, lap) }}
+  >
+    children()
   </div>
+}
+
+// A press on this doesn't choose its row, so the choice stays with whoever had it.
+view RemoveButton(label: Text, tip: Str, children: view(), on.remove) {
+  <button
+    class="ghost icon small take-off"
+    aria-label={label}
+    data-tip={tip}
+    on.mousedown={event.stop_propagation()}
+    on.click={if is_first_click(event) { on.remove() }}
+  >
+    children()
+  </button>
 }
 
 view RouteControls(who: Size, lap: Lap, name: Text, route: Route) {
@@ -157,11 +176,13 @@ view RouteControls(who: Size, lap: Lap, name: Text, route: Route) {
       </menus.Option>
     }
   </menus.Select>
+
+  // The keyboard rests on the chain when one of its runs is removed.
   <ol
     class="chain"
     id="chain-{lap.name}-{who + 1}"
     aria-label="{name}’s {lap.route_label}"
-    tabindex="-1"
+    tabindex={focus.resting_place}
   >
     for leg in route.legs() key leg.from {
       <Link who={who} lap={lap} name={name} route={route} leg={leg}/>

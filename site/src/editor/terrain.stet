@@ -48,10 +48,10 @@ pub fn Curve.new(run: Run, aside: F64 = 0.0) -> Curve {
   (top, bottom) = (spot(run.top), spot(run.bottom))
   (upper, lower) = swing(run)
   Curve {
-    start: beside(top, bottom, 0.0, aside),
-    upper: beside(top, bottom, 0.33, aside + upper),
-    lower: beside(top, bottom, 0.67, aside + lower),
-    end: beside(top, bottom, 1.0, aside),
+    start: off_the_line(top, bottom, 0.0, aside),
+    upper: off_the_line(top, bottom, 0.33, aside + upper),
+    lower: off_the_line(top, bottom, 0.67, aside + lower),
+    end: off_the_line(top, bottom, 1.0, aside),
   }
 }
 
@@ -86,7 +86,8 @@ pub fn between(a: Point, b: Point, share: F64) -> Point {
   Point { x: a.x + (b.x - a.x) * share, y: a.y + (b.y - a.y) * share }
 }
 
-fn beside(a: Point, b: Point, share: F64, aside: F64) -> Point {
+// The point that's this share of the way from a to b, and then `aside` from the line between them.
+fn off_the_line(a: Point, b: Point, share: F64, aside: F64) -> Point {
   on_line = between(a, b, share)
   scale = aside / distance(a, b)
   Point { x: on_line.x - (b.y - a.y) * scale, y: on_line.y + (b.x - a.x) * scale }

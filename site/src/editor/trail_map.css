@@ -4,7 +4,7 @@ path { fill: none; stroke-linecap: round }
 text { fill: #1f2a3d; font-size: 17px; text-anchor: middle; paint-order: stroke; stroke: #f1f1f8; stroke-width: 3px; stroke-linejoin: round }
 
 .piste { cursor: pointer }
-.piste, .beside { outline: none }
+.piste, .rest { outline: none }
 .step-rehearsal .piste { opacity: 1; pointer-events: none }
 .step-rehearsal .unswept .line { display: none }
 .reach { stroke: transparent; stroke-width: 40px }
@@ -21,7 +21,7 @@ text { fill: #1f2a3d; font-size: 17px; text-anchor: middle; paint-order: stroke;
 .piste.unswept .run-name { fill: #b91c13; font-weight: 700 }
 .piste.roped .snow { stroke: #ffd98a }
 .map .piste:focus-visible .snow { stroke: #ffc933 }
-.map .beside:focus-visible .piste .snow { stroke: #ffe9a3 }
+.map .rest:focus-visible .piste .snow { stroke: #ffe9a3 }
 @media (hover: hover) {
   .map .piste:hover .snow { stroke: #ffe9a3 }
 }

@@ -5,7 +5,9 @@ import ../plan { Lap }
 import ../rehearsal { share_swept }
 import ../timetable { Timetable }
 import ./crew
+import ./focus
 import ./playback
+import ./presses { is_first_click }
 import ./scenery { Scenery }
 import ./skiers { Patrol, Progress }
 import ./step { Step }
@@ -20,7 +22,10 @@ pub view TrailMap(step: Step) {
   <svg class="map step-{step.name}" viewBox="0 0 900 560" role="group" aria-label="Trail map">
     <Scenery/>
     for run in Run.all {
-      <g class="beside" id="beside-{run.name}" tabindex="-1"><Piste run={run} step={step}/></g>
+      // The keyboard rests here when the run comes off a route, and one Tab leads back to the run.
+      <g class="rest" id={focus.run_rest_id(run)} tabindex={focus.resting_place}>
+        <Piste run={run} step={step}/>
+      </g>
     }
     if step == :routes {
       for run in Run.all { <Tracks run={run}/> }
@@ -68,7 +73,7 @@ view Piste(run: Run, step: Step) {
   live is_on_route = crew.chosen is some(who) and desk.plan.crew[who].skis(crew.chosen_lap, run)
   live path = Curve(run).path()
 
-  // Doing this twice doesn't bring back the runs that were dropped, so repeats are ignored.
+  // Doing this twice doesn't bring back the runs that were dropped, so a held key counts once too.
   fn toggle() {
     match step {
       :runs => desk.change(it => it.set_open(run, not it.is_open(run)))
@@ -77,6 +82,7 @@ view Piste(run: Run, step: Step) {
     }
   }
 
+  // A rehearsal takes no edits, so Tab passes over the runs then.
   <g
     class="piste"
     class.closed={not @is_open}
@@ -87,7 +93,7 @@ view Piste(run: Run, step: Step) {
     aria-disabled={step == :rehearsal}
     aria-label="{run.label} on the map"
     aria-pressed={if step == :runs { @is_open } else { @is_on_route }}
-    on.click={if event.click_count < 2 { toggle() }}
+    on.click={if is_first_click(event) { toggle() }}
     on.keydown.enter={if not event.repeat { toggle() }}
     on.keydown.space.prevent={if not event.repeat { toggle() }}
   >
