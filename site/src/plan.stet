@@ -6,10 +6,7 @@ import ./names { as_read, earlier_place, is_same_person, tidied, told_apart }
 import ./route { Route }
 
 // A short crew skis some runs early, ropes them off, and rides back up for the sweep.
-pub table Lap | route_label: Str {
-  early       | "early lap"
-  sweep       | "route"
-}
+pub type Lap = early | sweep
 
 pub data Patroller { name: Text, route: Route, early_lap: Route? = none }
 

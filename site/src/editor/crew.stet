@@ -8,6 +8,7 @@ import ../plan { Lap, Patroller }
 import ../route { Route }
 import ../words { run_names }
 import ./focus
+import ./lap_words
 
 const colors: [Literal; 8] = [
   "#1f63c6", "#b85c00", "#7a3fc4", "#0b7f76", "#b82f82", "#567d0e", "#6b4a32", "#44546a",
@@ -94,9 +95,9 @@ pub fn add_runs(who: Size, lap: Lap, runs: [Run]) {
   tell_of_dropped_runs(who, lap, before)
 
   lift = route_of(who, lap).lift
-  purpose = if lap == :early { " to the early lap" } else { "" }
   if lift != before.lift {
-    toasts.show("{set_apart(desk.names[who])} now rides the {lift.label}{purpose}.")
+    name = set_apart(desk.names[who])
+    toasts.show("{name} now rides the {lift.label}{lap_words.ride_purpose(lap)}.")
   }
 }
 
@@ -120,6 +121,7 @@ fn change_route(who: Size, lap: Lap, make_change: fn(edit Route)) {
 fn tell_of_dropped_runs(who: Size, lap: Lap, before: Route) {
   dropped = before.runs.filter(run => not desk.plan.crew[who].skis(lap, run))
   if not dropped.is_empty() {
-    toasts.show("{run_names(dropped)} came off {set_apart(desk.names[who])}’s {lap.route_label}.")
+    name = set_apart(desk.names[who])
+    toasts.show("{run_names(dropped)} came off {name}’s {lap_words.route(lap)}.")
   }
 }

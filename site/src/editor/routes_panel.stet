@@ -10,6 +10,7 @@ import ../words { run_names }
 import ./crew
 import ./focus
 import ./grade_mark { GradeMark }
+import ./lap_words
 import ./presses { is_first_click }
 
 pub view RoutesPanel() {
@@ -53,15 +54,10 @@ view Hint() {
     if desk.plan.crew.is_empty() { <p class="hint">"Nobody is on the sweep yet."</p> }
     for who, patroller in desk.plan.crew key who {
       for lap in Lap.all.filter(it => patroller.route_on(it) is not none) {
+        (bold, rest) = lap_words.hint(lap, patroller.early_lap is not none)
         <p class="hint" class.unseen={not crew.is_chosen(who, lap)}>
           "Click a run on the map to put it on "
-          if lap == :early {
-            <b><bdi>{desk.names[who]}</bdi> "’s early lap"</b>
-          } else if patroller.early_lap is not none {
-            <b><bdi>{desk.names[who]}</bdi> "’s sweep"</b> " route"
-          } else {
-            <b><bdi>{desk.names[who]}</bdi> "’s"</b> " route"
-          }
+          <b><bdi>{desk.names[who]}</bdi> {bold}</b> {rest}
           ", or take it off. Pick a number to edit another."
         </p>
       }
@@ -80,7 +76,7 @@ view SweepRow(who: Size, patroller: Patroller, name: Text) {
   <LapRow who={who} lap={:sweep}>
     <button
       class="plain bib"
-      aria-label="Edit {name}’s route"
+      aria-label="Edit {name}’s {lap_words.route(:sweep)}"
       aria-pressed={crew.is_chosen(who, :sweep)}
       on.click={crew.choose(who, :sweep)}
     >
@@ -122,7 +118,7 @@ view EarlyRow(who: Size, route: Route, name: Text) {
     <button
       class="plain lap-name"
       id={focus.early_lap_id(who)}
-      aria-label="Edit {name}’s early lap"
+      aria-label="Edit {name}’s {lap_words.route(:early)}"
       aria-pressed={crew.is_chosen(who, :early)}
       on.click={crew.choose(who, :early)}
     >
@@ -168,7 +164,7 @@ view RemoveButton(label: Text, tip: Str, children: view(), on.remove) {
 
 view RouteControls(who: Size, lap: Lap, name: Text, route: Route) {
   // A plain <select> would ride each lift that the arrow keys pass, and drop runs for it.
-  <menus.Select class="lift" aria-label="{whose(name, lap)} lift">
+  <menus.Select class="lift" aria-label="{name}’s {lap_words.lift(lap)}">
     view label() { {route.lift.label} }
     for lift in Lift.all {
       <menus.Option selected={lift == route.lift} on.click={crew.ride(who, lap, lift)}>
@@ -181,7 +177,7 @@ view RouteControls(who: Size, lap: Lap, name: Text, route: Route) {
   <ol
     class="chain"
     id="chain-{lap.name}-{who + 1}"
-    aria-label="{name}’s {lap.route_label}"
+    aria-label="{name}’s {lap_words.route(lap)}"
     tabindex={focus.resting_place}
   >
     for leg in route.legs() key leg.from {
@@ -190,15 +186,11 @@ view RouteControls(who: Size, lap: Lap, name: Text, route: Route) {
   </ol>
 }
 
-fn whose(name: Str, lap: Lap) -> Text {
-  if lap == :early { "{name}’s early" } else { "{name}’s" }
-}
-
 view Link(who: Size, lap: Lap, name: Text, route: Route, leg: Leg) {
   if leg.run is some(run) {
     is_open = desk.plan.is_open(run)
     <li class="chain-link" class.broken={not is_open}>
-      <Menu class="plain" aria-label="Swap {run.label} on {name}’s {lap.route_label}">
+      <Menu class="plain" aria-label="Swap {run.label} on {name}’s {lap_words.route(lap)}">
         view label() {
           if is_open { {run.label} } else { "Closed: " <s>{run.label}</s> }
         }
@@ -206,7 +198,7 @@ view Link(who: Size, lap: Lap, name: Text, route: Route, leg: Leg) {
       </Menu>
       <button
         class="plain remove"
-        aria-label="Remove {run.label} from {name}’s {lap.route_label}"
+        aria-label="Remove {run.label} from {name}’s {lap_words.route(lap)}"
         on.click={crew.remove_run(who, lap, run)}
       >
         <Icon name={icons.x}/>
@@ -214,7 +206,7 @@ view Link(who: Size, lap: Lap, name: Text, route: Route, leg: Leg) {
     </li>
   } else {
     <li class="chain-link broken">
-      <Menu class="plain" aria-label="Fill {whose(name, lap)} gap from {leg.from.label}">
+      <Menu class="plain" aria-label="Fill {name}’s {lap_words.gap(lap)} from {leg.from.label}">
         view label() {
           "Gap: {leg.from.label} to {leg.to.label}" <Icon name={icons.chevron_down}/>
         }

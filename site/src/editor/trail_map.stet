@@ -6,6 +6,7 @@ import ../rehearsal { share_swept }
 import ../timetable { Timetable }
 import ./crew
 import ./focus
+import ./lap_words
 import ./playback
 import ./presses { is_first_click }
 import ./scenery { Scenery }
@@ -35,9 +36,7 @@ pub view TrailMap(step: Step) {
     for junction in Junction.all { <Signpost junction={junction} step={step}/> }
     if @rehearsed is some(times) { <Patrol times={times}/> }
     if step == :routes and desk.plan.has_early_lap() {
-      <text class="caption" x="886" y="32">
-        if crew.chosen_lap == :early { "Editing the early lap" } else { "Editing the sweep" }
-      </text>
+      <text class="caption" x="886" y="32">{lap_words.map_caption(crew.chosen_lap)}</text>
     }
     if not desk.sheet.roped.is_empty() {
       <Rope from={Point { x: 20.0, y: 535.0 }} to={Point { x: 46.0, y: 535.0 }}/>
