@@ -48,7 +48,7 @@ view Page() {
   >
     <Editor/>
     <div class="tray" role="region" aria-label="Print preview" tabindex="0">
-      <Form plan={desk.plan} yesterday={desk.yesterday} sheet={desk.sheet} day={desk.today}/>
+      <Form facts={desk.form_facts}/>
     </div>
   </main>
 }

@@ -3,13 +3,14 @@ import locale
 import storage
 import time { Date }
 import extra/undo { History }
+import ./form_facts { FormFacts }
 import ./logbook { Logbook }
 import ./plan { Plan }
 import ./sheet { Sheet }
 import ./timetable { Timetable }
 import ./verdict { Verdict }
 
-pub var today = local_date()
+var today = local_date()
 pub var history = History<Plan>.new()
 
 // Whether the last edit was typed in this visit to a field, so that the next key joins it.
@@ -33,6 +34,15 @@ pub live names = @plan.names()
 pub live sheet = Sheet(@plan)
 pub live times = Timetable.of(@plan)
 pub live verdict = Verdict(@sheet)
+
+pub live form_facts = FormFacts {
+  day: @today,
+  plan: @plan,
+  sheet: @sheet,
+  names: @names,
+  stamps: @plan.stamps(@yesterday),
+  times: @times,
+}
 
 // The patrol hut's computer may have this page open all season.
 task follow_the_date {

@@ -97,6 +97,16 @@ pub fn Plan.is_roped(self, run: Run) -> Bool {
 
 pub fn Plan.has_early_lap(self) -> Bool { @crew.any(it => it.early_lap is not none) }
 
+// Who has an early lap, by their place in the crew.
+pub fn Plan.early_skiers(self) -> List<Size> {
+  var found = List<Size>()
+  for who, patroller in @crew {
+    if patroller.early_lap is not none { found.push(who) }
+  }
+
+  found
+}
+
 // Who has this run on their route for any of these laps.
 pub fn Plan.sweepers(self, laps: [Lap], run: Run) -> List<Size> {
   claim every who: Size {

@@ -1,6 +1,6 @@
 // When each lap should reach each junction, in minutes after the sweep starts. The early lap's are
 // below zero.
-import ./mountain { Junction, Run }
+import ./mountain { Junction, Lift, Run }
 import ./plan { Lap, Plan }
 import ./route { Leg, has_leg }
 
@@ -96,3 +96,6 @@ pub fn Timetable.finishes(self, lap: Lap, run: Run) -> Int { @all_in(lap, run.to
 // When the first patroller sets off, which is 0 if there's no early lap. Nothing comes down into
 // the summit, so that's the time there, even if nobody starts from it.
 pub fn Timetable.begins(self) -> Int { @all_in(:early, :summit) }
+
+// A guest who gets on the lift by then is at its top before the early lap leaves it.
+pub fn Timetable.last_ride(self, lift: Lift) -> Int { @all_in(:early, lift.top) - lift.minutes }

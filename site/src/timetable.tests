@@ -1,4 +1,4 @@
-import ./mountain { Lift, ways }
+import ./mountain { ways }
 import ./plan { Patroller }
 import ./route { Route }
 import ./sheet { Sheet }

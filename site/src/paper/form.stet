@@ -1,20 +1,16 @@
 // The ruled form: the leader's part on top, and the tear-off slips below it.
 import locale
-import time { Date }
 import ../crew_names { CrewNames }
 import ../fault { Fault }
+import ../form_facts { FormFacts }
 import ../mountain { Lift, Run }
 import ../plan { Plan }
-import ../sheet { Sheet }
 import ../stranded { Stranded }
-import ../timetable { Timetable }
-import ../words { clock_time, in_a_list, run_names }
+import ../words { in_a_list, run_names }
 import ./tear_off { TearOff }
 
-pub view Form(plan: Plan, yesterday: Plan, sheet: Sheet, day: Date) {
-  live names = plan.names()
-  live stamps = plan.stamps(yesterday)
-  live times = Timetable.of(plan)
+pub view Form(facts: FormFacts) {
+  (plan, sheet) = (facts.plan, facts.sheet)
 
   <article class="form" aria-label="Sweep sheet">
     <header>
@@ -22,12 +18,9 @@ pub view Form(plan: Plan, yesterday: Plan, sheet: Sheet, day: Date) {
       <p>"{mountain.name} Ski Patrol" <br/> "Leader keeps this part"</p>
     </header>
     <dl class="facts">
-      <div><dt>"Date"</dt><dd>{locale.date(day)}</dd></div>
-      <div><dt>"Start"</dt><dd>{clock_time(plan, 0)}</dd></div>
-      <div>
-        <dt>"Due down"</dt>
-        <dd>{@times.map(it => clock_time(plan, it.all_in(:sweep, :base))) else "–"}</dd>
-      </div>
+      <div><dt>"Date"</dt><dd>{locale.date(facts.day)}</dd></div>
+      <div><dt>"Start"</dt><dd>{facts.start()}</dd></div>
+      <div><dt>"Due down"</dt><dd>{facts.due(:sweep, :base) else "–"}</dd></div>
       <div class="closed-runs">
         <dt>"Closed runs"</dt>
         <dd>
@@ -39,24 +32,11 @@ pub view Form(plan: Plan, yesterday: Plan, sheet: Sheet, day: Date) {
     <UnsweptBox plan={plan} unswept={sheet.unswept}/>
     if not sheet.stranded.runs().is_empty() { <NoOpenWay stranded={sheet.stranded}/> }
     if not sheet.lifts.to_keep_off.is_empty() { <KeepOff lifts={sheet.lifts.to_keep_off}/> }
-    if not sheet.faults.is_empty() { <Faults names={@names} faults={sheet.faults}/> }
-    if plan.has_early_lap() {
-      <EarlyLap plan={plan} sheet={sheet} names={@names} times={@times}/>
-    }
-    if not plan.crew.is_empty() { <Roll names={@names}/> }
+    if not sheet.faults.is_empty() { <Faults names={facts.names} faults={sheet.faults}/> }
+    if plan.has_early_lap() { <EarlyLap facts={facts}/> }
+    if not plan.crew.is_empty() { <Roll names={facts.names}/> }
     <div class="slips">
-      for who, slip in sheet.slips key who {
-        <TearOff
-          plan={plan}
-          names={@names}
-          who={who}
-          slip={slip}
-          roped={sheet.roped}
-          times={@times}
-          day={day}
-          is_new={@stamps[who]}
-        />
-      }
+      for who, slip in sheet.slips key who { <TearOff facts={facts} who={who} slip={slip}/> }
     </div>
   </article>
 }
@@ -126,32 +106,35 @@ view Faults(names: [Text], faults: [Fault]) {
   </section>
 }
 
-view EarlyLap(plan: Plan, sheet: Sheet, names: [Text], times: Timetable?) {
-  everyone = List.filled_by(plan.crew.size, who => Size(who))
-  people = everyone.filter(who => plan.crew[who].early_lap is not none)
-  ropes = sheet.roped.map(run => match times {
-    some(due) => "{run.label} {clock_time(plan, due.all_in(:early, run.top))}"
-    none => "{run.label}"
-  })
+view EarlyLap(facts: FormFacts) {
+  sheet = facts.sheet
 
   <section class="early-lap">
     <p>
-      <b>"Early lap:"</b> " " <CrewNames names={names} people={people}/>
-      if times is some(due) {
-        ", {clock_time(plan, due.begins())} to {clock_time(plan, due.all_in(:early, :base))}"
+      <b>"Early lap:"</b> " " <CrewNames names={facts.names} people={facts.plan.early_skiers()}/>
+      if (facts.early_start(), facts.due(:early, :base)) is (some(from), some(to)) {
+        ", {from} to {to}"
       }
     </p>
-    if not ropes.is_empty() { <p><b>"Roped:"</b> " {in_a_list(ropes)}"</p> }
+    if not sheet.roped.is_empty() {
+      <p><b>"Roped:"</b> " {in_a_list(sheet.roped.map(run => rope_words(facts, run)))}"</p>
+    }
     for lift in sheet.lifts.to_shut {
-      deadline =
-        times.map(due => "by {clock_time(plan, due.all_in(:early, lift.top) - lift.minutes)}")
-      <p><b>"Shut the {lift.label} to guests {deadline else "early"}."</b></p>
+      <p><b>"Shut the {lift.label} to guests {deadline_words(facts, lift)}."</b></p>
     }
     <p>
-      "Radio " <b><CrewNames names={names} people={sheet.to_radio}/></b>
+      "Radio " <b><CrewNames names={facts.names} people={sheet.to_radio}/></b>
       " when the early lap is down."
     </p>
   </section>
+}
+
+fn rope_words(facts: FormFacts, run: Run) -> Text {
+  if facts.due(:early, run.top) is some(due) { "{run.label} {due}" } else { run.label }
+}
+
+fn deadline_words(facts: FormFacts, lift: Lift) -> Text {
+  if facts.shut_by(lift) is some(deadline) { "by {deadline}" } else { "early" }
 }
 
 view Roll(names: [Text]) {

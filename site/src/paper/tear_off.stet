@@ -1,14 +1,13 @@
 // One patroller's slip, which has to make sense once it's torn off and in a pocket.
 import icons { Icon }
 import locale
-import time { Date }
 import ../crew_names { CrewNames }
+import ../form_facts { FormFacts }
 import ../mountain { Run }
 import ../plan { Lap, Plan }
 import ../route { Leg }
 import ../slip { Descent, Slip, Stop }
-import ../timetable { Timetable }
-import ../words { clock_time, run_names }
+import ../words { run_names }
 
 // A Letter page has room for about 54 lines of stops and legs. This leaves some for long names.
 const lines_in_a_column = 45
@@ -16,17 +15,9 @@ const lines_in_a_column = 45
 // This counts a lap's heading too.
 const lines_for_the_hold = 4
 
-// People ski their route from habit, so one that `is_new` since yesterday gets a stamp.
-pub view TearOff(
-  plan: Plan,
-  names: [Text],
-  who: Size,
-  slip: Slip,
-  roped: [Run],
-  times: Timetable?,
-  day: Date,
-  is_new: Bool,
-) {
+pub view TearOff(facts: FormFacts, who: Size, slip: Slip) {
+  (plan, roped) = (facts.plan, facts.sheet.roped)
+
   <section
     class="slip"
     class.two-laps={slip.early is not none}
@@ -36,8 +27,8 @@ pub view TearOff(
     <span class="scissors"><Icon name={icons.scissors}/></span>
     <header>
       <span class="slip-number">"{who + 1}"</span>
-      <h3><bdi>{names[who]}</bdi></h3>
-      if is_new { <span class="stamp">"New route"</span> }
+      <h3><bdi>{facts.names[who]}</bdi></h3>
+      if facts.stamps[who] { <span class="stamp">"New route"</span> }
     </header>
     <div class="laps">
       for lap in Lap.all {
@@ -54,12 +45,7 @@ pub view TearOff(
               </li>
             }
             for at, stop in descent.stops key at {
-              <StopLine
-                plan={plan}
-                names={names}
-                stop={stop}
-                minute={times?.all_in(lap, stop.junction)}
-              />
+              <StopLine names={facts.names} stop={stop} due={facts.due(lap, stop.junction)}/>
               if descent.legs.get(at) is some(leg) {
                 <LegLines plan={plan} roped={roped} lap={lap} leg={leg}/>
               }
@@ -68,7 +54,9 @@ pub view TearOff(
         </div>
       }
     </div>
-    <footer><span>"Go by sight, not by the clock."</span> <span>{locale.date(day)}</span></footer>
+    <footer>
+      <span>"Go by sight, not by the clock."</span> <span>{locale.date(facts.day)}</span>
+    </footer>
   </section>
 }
 
@@ -98,9 +86,9 @@ fn estimated_lines(stop: Stop) -> Int {
   3 + waits + warnings.sum(names => 2 + names / 3)
 }
 
-view StopLine(plan: Plan, names: [Text], stop: Stop, minute: Int?) {
+view StopLine(names: [Text], stop: Stop, due: Text?) {
   <li class="stop" class.wait={not stop.waits_for.is_empty()}>
-    if minute is some(due) { <time>{clock_time(plan, due)}</time> }
+    if due is some(clock) { <time>{clock}</time> }
     <p class="place">
       if not stop.waits_for.is_empty() { <strong>"Wait"</strong> " " }
       {stop.junction.label}
