@@ -1,14 +1,17 @@
-// A name may be written from right to left. Each is set apart from the words around it, in a <bdi>,
-// or the browser would turn the commas, numbers and other such names beside it around too.
+// A name may be written from right to left. Each is set apart from the words around it, or the
+// browser would turn the commas, numbers and other such names beside it around too. So draw every
+// name with what's here. Only a field can't be, and has `dir="auto"`.
+
+pub view CrewName(name: Str) { <bdi>{name}</bdi> }
 
 pub view CrewNames(names: [Text], people: [Size]) {
   for at, who in people key at {
     if at == people.size - 1 and at > 0 { " and " } else if at > 0 { ", " }
-    <bdi>{names[who]}</bdi>
+    <CrewName name={names[who]}/>
   }
 }
 
-// Does the job of a <bdi> in a notice, which is plain text.
+// Does the job of `CrewName` in a notice, which is plain text.
 pub fn set_apart(name: Str) -> Text {
   for char in name.chars {
     if is_right_to_left(char) { return "\u{2068}{name}\u{2069}" }

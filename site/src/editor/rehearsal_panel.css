@@ -1,11 +1,14 @@
 .timeline { display: grid; grid-template-columns: 24px 62px minmax(0, 1fr) 38%; align-items: center; gap: 8px; min-height: 34px; padding-inline: 6px }
 .play { grid-column: span 2 }
 input { width: 100%; min-width: 0; margin: 0 }
-b { overflow: hidden; font-weight: 600; text-align: left; text-overflow: ellipsis; white-space: nowrap }
+b { font-weight: 600 }
 .now { font-size: 18px; font-weight: 700; font-variant-numeric: tabular-nums }
 .doing { color: var(--muted-foreground); font-size: 12.5px; line-height: 1.2; overflow-wrap: anywhere }
 .doing.waiting { color: var(--foreground); font-weight: 600 }
 .hint.trouble { color: var(--alarm) }
+
+/* A long name is cut in its own element, so that it loses its end whichever way it reads. */
+b :global(bdi) { display: block; overflow: hidden; text-align: left; text-overflow: ellipsis; white-space: nowrap }
 
 /* A bar is a run, and the dotted line that shows between two of them is a wait. */
 .bars { position: relative; height: 12px }

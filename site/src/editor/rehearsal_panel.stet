@@ -1,6 +1,6 @@
 // The rehearsal's controls, and a line for each patroller that shows when they ski and wait.
 import icons { Icon }
-import ../crew_names { CrewNames }
+import ../crew_names { CrewName, CrewNames }
 import ../desk
 import ../plan { Lap }
 import ../rehearsal { Whereabouts, exposed_runs, whereabouts }
@@ -71,7 +71,7 @@ view Timeline(who: Size, slip: Slip, times: Timetable) {
 
   <div class="timeline" style.--own={crew.color(who)}>
     <span class="bib">"{who + 1}"</span>
-    <b dir="auto">{desk.names[who]}</b>
+    <b><CrewName name={desk.names[who]}/></b>
     <div class="bars" id="bars-{who + 1}" aria-hidden="true">
       for lap in Lap.all {
         descent = slip.descent(lap) else continue

@@ -2,6 +2,7 @@
 import icons { Icon }
 import widgets/menus { Menu, MenuItem }
 import ../advice
+import ../crew_names { CrewName }
 import ../desk
 import ../mountain { Lift, Run }
 import ../plan { Lap, Patroller }
@@ -57,7 +58,7 @@ view Hint() {
         (bold, rest) = lap_words.hint(lap, patroller.early_lap is not none)
         <p class="hint" class.unseen={not crew.is_chosen(who, lap)}>
           "Click a run on the map to put it on "
-          <b><bdi>{desk.names[who]}</bdi> {bold}</b> {rest}
+          <b><CrewName name={desk.names[who]}/> {bold}</b> {rest}
           ", or take it off. Pick a number to edit another."
         </p>
       }

@@ -1,6 +1,6 @@
 // The ruled form: the leader's part on top, and the tear-off slips below it.
 import locale
-import ../crew_names { CrewNames }
+import ../crew_names { CrewName, CrewNames }
 import ../fault { Fault }
 import ../form_facts { FormFacts }
 import ../mountain { Lift, Run }
@@ -94,7 +94,7 @@ view Faults(names: [Text], faults: [Fault]) {
       for at, fault in faults key at {
         <li>
           if fault.lap == :early { "Early lap: " }
-          <bdi>{names[fault.who]}</bdi>
+          <CrewName name={names[fault.who]}/>
           if fault.leg.run is some(run) {
             " is sent down {run.label}, which is closed."
           } else {
@@ -141,7 +141,7 @@ view Roll(names: [Text]) {
   <section class="roll">
     <h3>"Back at base: initial here"</h3>
     <ul>
-      for who, name in names key who { <li>"{who + 1} " <bdi>{name}</bdi></li> }
+      for who, name in names key who { <li>"{who + 1} " <CrewName name={name}/></li> }
     </ul>
   </section>
 }

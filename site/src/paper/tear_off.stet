@@ -1,7 +1,7 @@
 // One patroller's slip, which has to make sense once it's torn off and in a pocket.
 import icons { Icon }
 import locale
-import ../crew_names { CrewNames }
+import ../crew_names { CrewName, CrewNames }
 import ../form_facts { FormFacts }
 import ../mountain { Run }
 import ../plan { Lap, Plan }
@@ -27,7 +27,7 @@ pub view TearOff(facts: FormFacts, who: Size, slip: Slip) {
     <span class="scissors"><Icon name={icons.scissors}/></span>
     <header>
       <span class="slip-number">"{who + 1}"</span>
-      <h3><bdi>{facts.names[who]}</bdi></h3>
+      <h3><CrewName name={facts.names[who]}/></h3>
       if facts.stamps[who] { <span class="stamp">"New route"</span> }
     </header>
     <div class="laps">
@@ -101,7 +101,7 @@ view StopLine(names: [Text], stop: Stop, due: Text?) {
     } else {
       for arrival in stop.waits_for key arrival.who {
         <p class="awaited">
-          "for " <b><bdi>{names[arrival.who]}</bdi></b> " off {arrival.run.label}"
+          "for " <b><CrewName name={names[arrival.who]}/></b> " off {arrival.run.label}"
         </p>
       }
     }
