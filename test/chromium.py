@@ -65,15 +65,24 @@ class Tab:
         self.call("Page.navigate", url=self.address)
         self.wait_until("!window.isLeaving && document.querySelector('.form') != null")
 
-    def click(self, label):
-        buttons = "[...document.querySelectorAll('button')]"
-        self.evaluate(f"{buttons}.find(it => (it.ariaLabel ?? it.innerText) == '{label}').click()")
+    def texts(self, selector):
+        found = f"document.querySelectorAll({json.dumps(selector)})"
+        return self.evaluate(f"[...{found}].map(it => it.textContent)")
 
-    def rename(self, number, name):
-        field = f"document.querySelector('[aria-label=\"Name of patroller {number}\"]')"
-        self.evaluate(f"{field}.focus(); {field}.select()")
-        self.call("Input.insertText", text=name)
+    def resize(self, width, height):
+        size = {"width": width, "height": height, "deviceScaleFactor": 1}
+        self.call("Emulation.setDeviceMetricsOverride", mobile=width < 500, **size)
         self.settle()
+
+    def set_media(self, media):
+        self.call("Emulation.setEmulatedMedia", media=media)
+
+    def set_theme(self, theme):
+        feature = {"name": "prefers-color-scheme", "value": theme}
+        self.call("Emulation.setEmulatedMedia", features=[feature])
+
+    def clear_storage(self):
+        self.call("Storage.clearDataForOrigin", origin=self.address.rstrip("/"), storageTypes="all")
 
     def kill_browser(self):
         os.killpg(self.browser.pid, signal.SIGKILL)

@@ -7,6 +7,7 @@ import time
 sys.dont_write_bytecode = True
 
 from chromium import open_tab, serve_site
+from page import activate, control, edit, rename
 
 CONTROLS = "[...document.querySelectorAll('.editor :is(button, input, .lap, .map)')]"
 PLACES = f"{CONTROLS}.map(it => it.getBoundingClientRect()).map(it => [it.x, it.y])"
@@ -18,19 +19,9 @@ WITHIN_REACH = f"""{CONTROLS}.map(it => {{
 }})"""
 
 
-def labeled(label):
-    return f"document.querySelector('[aria-label=\"{label}\"]')"
-
-
-def resize(tab, width, height):
-    size = {"width": width, "height": height, "deviceScaleFactor": 1}
-    tab.call("Emulation.setDeviceMetricsOverride", mobile=width < 500, **size)
-    tab.settle()
-
-
 def start_over(tab, width, height):
-    resize(tab, width, height)
-    tab.call("Storage.clearDataForOrigin", origin=tab.address.rstrip("/"), storageTypes="all")
+    tab.resize(width, height)
+    tab.clear_storage()
     tab.load()
 
 
@@ -70,8 +61,8 @@ def check_cleos_cross(tab):
         print(f"Cleo's × at {width}", flush=True)
         start_over(tab, width, 720)
         if name:
-            tab.rename(1, name)
-        x, y = middle_of(tab, labeled("Remove The Gully from Cleo’s route"))
+            rename(tab, 1, name)
+        x, y = middle_of(tab, control("Remove The Gully from Cleo’s route"))
         click(tab, x, y + below)
         tab.wait_until(has_chain(3, ["Headwall", "Gap: Bowl Floor to Creek Bridge", "Home Run"]))
         assert tab.evaluate(chain(4)) == ["Cornice", "Ore Chute", "Prospector", "Home Run"]
@@ -82,7 +73,7 @@ def check_bashirs_controls(tab):
         "Remove Sundog from Bashir’s route":
             has_chain(2, ["Skyline", "Gap: The Saddle to Midway Hut", "Main Street"]),
         "Add an early lap for Bashir": has_chain(2, ["Tea Road", "Main Street"], lap="early"),
-        "Bashir’s lift": f"{labeled('Bashir’s lift')}.ariaExpanded == 'true'",
+        "Bashir’s lift": f"{control('Bashir’s lift')}.ariaExpanded == 'true'",
     }
     for width, height, name, press in [
         (1200, 800, None, click),
@@ -94,21 +85,20 @@ def check_bashirs_controls(tab):
             print(f"{label} at {width}, by a {press.__name__}", flush=True)
             start_over(tab, width, height)
             if width != 360:
-                tab.click("Add an early lap for Anouk")
-                tab.wait_until("document.querySelector('.lap.early') != null")
+                edit(tab, "Add an early lap for Anouk")
             if name:
-                tab.rename(1, name)
-            press(tab, *middle_of(tab, labeled(label)))
+                rename(tab, 1, name)
+            press(tab, *middle_of(tab, control(label)))
             tab.wait_until(outcome)
 
 
-def check_press(tab, control):
+def check_press(tab, element):
     """A click is only sure of its control if nothing moves while the button is down."""
-    x, y = middle_of(tab, control)
+    x, y = middle_of(tab, element)
     before = tab.evaluate(PLACES)
     mouse(tab, "mousePressed", x, y)
     tab.settle()
-    assert tab.evaluate(PLACES) == before, f"a press on {control} moves a control"
+    assert tab.evaluate(PLACES) == before, f"a press on {element} moves a control"
 
     # Letting go elsewhere leaves the plan as it is.
     mouse(tab, "mouseReleased", 0, 0)
@@ -116,24 +106,22 @@ def check_press(tab, control):
 
 def check_that_presses_move_nothing(tab):
     start_over(tab, 1280, 720)
-    for name in ["Anouk", "Dmitri"]:
-        tab.click(f"Add an early lap for {name}")
-        tab.settle()
-    tab.click("Remove Headwall from Cleo’s route")
+    edit(tab, "Add an early lap for Anouk", "Add an early lap for Dmitri")
+    edit(tab, "Remove Headwall from Cleo’s route")
     for number, name in enumerate(["W" * 30, "", "Christopher Anderson", "Al"], start=1):
-        tab.rename(number, name)
+        rename(tab, number, name)
 
     for width in range(320, 1800, 120):
         print(f"a press on each lap at {width}", flush=True)
-        resize(tab, width, 720)
+        tab.resize(width, 720)
         for at in range(8):
             check_press(tab, f"document.querySelectorAll('.lap > :first-child')[{at}]")
 
     for step in ["Open or close runs", "Rehearse", "Edit routes"]:
-        tab.click(step)
+        activate(tab, step)
         for width in [360, 1280]:
             print(f"a press on each control of “{step}” at {width}", flush=True)
-            resize(tab, width, 720)
+            tab.resize(width, 720)
             for at in range(tab.evaluate(f"{CONTROLS}.length")):
                 check_press(tab, f"{CONTROLS}[{at}]")
 

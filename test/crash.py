@@ -7,14 +7,13 @@ import time
 sys.dont_write_bytecode = True
 
 from chromium import open_tab, serve_site
-
-FORM = "document.querySelector('.form').textContent"
+from page import FORM, edit
 
 with serve_site() as site:
     with open_tab(*site) as tab:
         # Chromium writes the first change to disk promptly, and holds the later ones back.
         for name in ["Anouk", "Bashir", "Cleo", "Dmitri"]:
-            tab.click(f"Take {name} off the sweep")
+            edit(tab, f"Take {name} off the sweep")
             tab.wait_until(f"!{FORM}.includes('{name}')")
             time.sleep(3)
         sheet = tab.evaluate(FORM)

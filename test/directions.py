@@ -6,6 +6,7 @@ import sys
 sys.dont_write_bytecode = True
 
 from chromium import open_tab, serve_site
+from page import activate, control, flip_runs, rename, rope_off_cutoff, without_spaces
 
 # Gives each block of text, as its visible characters with the middle of each.
 BLOCKS = """selector => {
@@ -45,46 +46,29 @@ def drawn(tab, selector):
     return ["".join(block[at][0] for line in lines_of(block) for at in line) for block in blocks]
 
 
-def squashed(text):
-    return "".join(text.split())
-
-
-def click(tab, *labels):
-    for label in labels:
-        tab.click(label)
-        tab.settle()
-
-
-def flip_run(tab, run):
-    click(tab, "Open or close runs")
-    tab.evaluate(f"document.querySelector('[aria-label=\"{run} is open\"]').click()")
-    click(tab, "Edit routes")
-
-
 def check_the_early_lap(tab):
     cleo, dmitri, finn = "עומר", "ليلى", "דנה"
-    flip_run(tab, "Cutoff")
-    click(tab, "Add an early lap for Finn")
+    rope_off_cutoff(tab)
     for number, name in [(6, finn), (3, cleo), (4, dmitri)]:
-        tab.rename(number, name)
+        rename(tab, number, name)
 
     # From the left, such a name is met at its last letter.
     cleo, dmitri, finn = cleo[::-1], dmitri[::-1], finn[::-1]
     for media in ["print", "screen"]:
-        tab.call("Emulation.setEmulatedMedia", media=media)
+        tab.set_media(media)
         for selector, line in [
             (".early-lap p:first-child", f"Early lap: {finn}, 15:39 to 15:54"),
             (".early-lap p:last-child",
              f"Radio {cleo}, {dmitri} and {finn} when the early lap is down."),
             ("#slip-1 .stop:last-child .awaited", f"for Bashir, {cleo}, {dmitri}, Esme and {finn}"),
         ]:
-            assert drawn(tab, selector) == [squashed(line)], (media, drawn(tab, selector))
+            assert drawn(tab, selector) == [without_spaces(line)], (media, drawn(tab, selector))
 
 
 def check_each_line(tab):
     """Each name is drawn from right to left, and all else from left to right."""
-    headings = tab.evaluate("[...document.querySelectorAll('.slip h3')].map(it => it.textContent)")
-    names = "|".join(re.escape(squashed(it)) for it in headings)
+    headings = tab.texts(".slip h3")
+    names = "|".join(re.escape(without_spaces(it)) for it in headings)
     for block in tab.evaluate(f"({BLOCKS})('body')"):
         text = "".join(char for char, _, _ in block)
         order = [(at, 0) for at in range(len(text))]
@@ -98,20 +82,19 @@ def check_each_line(tab):
 def check_everywhere(tab):
     # A name that ends in a mark or a number is out of order even among Latin words.
     names = ["שרה!", "علي 2", "נועה", "נועה", "مريم.", "יוסי ב׳ 3"]
-    click(tab, "Back to yesterday’s plan")
+    activate(tab, "Back to yesterday’s plan")
     for number, name in enumerate(names, start=1):
-        tab.rename(number, name)
+        rename(tab, number, name)
     assert tab.evaluate("document.querySelectorAll('.route input:dir(rtl)').length") == len(names)
 
-    click(tab, *[f"Add an early lap for {name}" for name in names[:2]])
-    for run in ["Skyline", "Home Run", "Meadow"]:
-        flip_run(tab, run)
+    activate(tab, *[f"Add an early lap for {name}" for name in names[:2]])
+    flip_runs(tab, "Skyline", "Home Run", "Meadow")
     for who, lap in [(0, "early lap"), (0, "route"), (4, "route")]:
-        click(tab, f"Edit {names[who]}’s {lap}")
+        activate(tab, f"Edit {names[who]}’s {lap}")
         check_each_line(tab)
 
-    click(tab, "Rehearse")
-    slider = "document.querySelector('[type=range]')"
+    activate(tab, "Rehearse")
+    slider = control("Minutes into the sweep")
     for minute in range(-20, 28, 4):
         tab.evaluate(f"{slider}.value = {minute}")
         tab.evaluate(f"{slider}.dispatchEvent(new Event('input', {{ bubbles: true }}))")
@@ -119,20 +102,17 @@ def check_everywhere(tab):
         check_each_line(tab)
 
     # This leaves gaps, notices of a dropped run and a new lift, and runs that are roped.
-    click(tab, "Edit routes", f"Edit {names[5]}’s route")
-    tab.evaluate("""document.querySelector('[aria-label="The Gully on the map"]')
-        .dispatchEvent(new MouseEvent('click', { bubbles: true }))""")
-    click(tab, "Open or close runs")
+    activate(tab, "Edit routes", f"Edit {names[5]}’s route")
+    activate(tab, "The Gully on the map", "Open or close runs")
     assert tab.evaluate("document.querySelectorAll('.toast').length") == 2
     check_each_line(tab)
-    click(tab, "Edit routes", f"Take {names[4]} off the sweep", "Undo")
+    activate(tab, "Edit routes", f"Take {names[4]} off the sweep", "Undo")
     for media in ["screen", "print"]:
-        tab.call("Emulation.setEmulatedMedia", media=media)
+        tab.set_media(media)
         check_each_line(tab)
 
 
 with serve_site() as site, open_tab(*site) as tab:
-    tab.call("Emulation.setDeviceMetricsOverride",
-             width=1280, height=720, deviceScaleFactor=1, mobile=False)
+    tab.resize(1280, 720)
     check_the_early_lap(tab)
     check_everywhere(tab)

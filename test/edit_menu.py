@@ -5,17 +5,15 @@ import sys
 sys.dont_write_bytecode = True
 
 from chromium import open_tab, serve_site
-
-FORM = "document.querySelector('.form').textContent"
+from page import FORM, edit, rename
 
 
 def edit_twice(tab, button):
     """Types a name and then presses a button, and gives the form before, between and after."""
     forms = [tab.evaluate(FORM)]
-    tab.rename(2, "Greta")
+    rename(tab, 2, "Greta")
     forms.append(tab.evaluate(FORM))
-    tab.click(button)
-    tab.settle()
+    edit(tab, button)
     forms.append(tab.evaluate(FORM))
     assert len(set(forms)) == 3
     return forms

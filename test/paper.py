@@ -8,6 +8,7 @@ from collections import Counter
 sys.dont_write_bytecode = True
 
 from chromium import open_tab, serve_site
+from page import FORM, activate, edit, flip_runs, rope_off_cutoff, without_spaces
 from pdf import BLACK, WHITE, read_pages
 
 PAPERS = {"A4": (8.27, 11.69), "Letter": (8.5, 11)}
@@ -36,7 +37,7 @@ def load_plan(tab, crew_size, routes, closed, early_lap=None, early_from=0):
             patroller["early_lap"] = {"lift": lift, "runs": runs}
     plan = {"crew": crew, "closed": closed, "start": "16:00:00"}
     logbook = json.dumps({"plan": plan, "earlier": plan, "edited_on": None})
-    tab.call("Storage.clearDataForOrigin", origin=tab.address.rstrip("/"), storageTypes="all")
+    tab.clear_storage()
     tab.evaluate(f"localStorage.setItem('logbook', {json.dumps(logbook)})")
     tab.load()
 
@@ -45,48 +46,18 @@ def load_troubled_plan(tab, crew_size):
     load_plan(tab, crew_size, ROUTES, closed=["prospector"])
 
     # An edit gets a slip stamped.
-    tab.click("Remove Meadow from Finn’s route")
+    edit(tab, "Remove Meadow from Finn’s route")
     tab.wait_until("document.querySelector('.stamp') != null")
-    assert len(previewed(tab, ".slip")) == crew_size
+    assert len(tab.texts(".slip")) == crew_size
 
 
-def flip_runs(tab, *runs):
-    tab.click("Open or close runs")
-    for run in runs:
-        switch = f"document.querySelector('[aria-label=\"{run} is open\"]')"
-        before = json.dumps(previewed(tab, ".form")[0])
-        tab.wait_until(f"{switch} != null")
-        tab.evaluate(f"{switch}.click()")
-        tab.wait_until(f"document.querySelector('.form').textContent != {before}")
-
-
-def cover_for_two(tab):
-    absent = [f"Take {name} off the sweep" for name in ["Anouk", "Finn"]]
-    for label in absent + [f"Add an early lap for {name}" for name in ["Bashir", "Esme"]]:
-        before = json.dumps(previewed(tab, ".form")[0])
-        tab.click(label)
-        tab.wait_until(f"document.querySelector('.form').textContent != {before}")
-
-
-def rope_off_cutoff(tab):
-    flip_runs(tab, "Cutoff")
-    tab.click("Edit routes")
-    tab.wait_until("document.querySelector('.add-lap') != null")
-    tab.click("Add an early lap for Finn")
-    tab.wait_until("document.querySelector('.early-lap') != null")
-
-
-def previewed(tab, selector):
-    return tab.evaluate(f"[...document.querySelectorAll('{selector}')].map(it => it.textContent)")
-
-
-def squashed(text):
+def folded(text):
     """Paper has its own line breaks, and sets some words in capitals."""
-    return "".join(text.split()).casefold()
+    return without_spaces(text).casefold()
 
 
 def words_on(page):
-    return squashed("".join(mark.text for mark in page))
+    return folded("".join(mark.text for mark in page))
 
 
 def in_flow(words):
@@ -99,11 +70,11 @@ def print_and_check(tab, inches):
     pages = read_pages(tab.print_to_pdf(inches))
     marks = [mark for page in pages for mark in page]
 
-    printed, preview = Counter(words_on(marks)), Counter(squashed(previewed(tab, ".form")[0]))
+    printed, preview = Counter(words_on(marks)), Counter(folded(tab.evaluate(FORM)))
     assert printed == preview, f"the paper lacks {preview - printed}, and adds {printed - preview}"
 
-    for slip in previewed(tab, ".slip"):
-        is_whole = any(in_flow(squashed(slip)) in in_flow(words_on(page)) for page in pages)
+    for slip in tab.texts(".slip"):
+        is_whole = any(in_flow(folded(slip)) in in_flow(words_on(page)) for page in pages)
         assert is_whole, f"no page has all of this slip: {slip}"
 
     for mark in marks:
@@ -116,8 +87,8 @@ def print_and_check(tab, inches):
 
 def check_sample(pages):
     assert len(pages) == 1, "the sample should fit on one sheet"
-    assert squashed("Unswept: none") in words_on(pages[0])
-    assert squashed("for Bashir off Sundog for Finn off Tea Road") in words_on(pages[0])
+    assert folded("Unswept: none") in words_on(pages[0])
+    assert folded("for Bashir off Sundog for Finn off Tea Road") in words_on(pages[0])
 
 
 def check_warnings(page):
@@ -133,7 +104,7 @@ def check_warnings(page):
         Dmitri is sent down Prospector, which is closed.
         Finn has a gap from Beaver Pond to Base.
     """
-    assert squashed(warnings) in words_on(page), "the first page should have the warnings"
+    assert folded(warnings) in words_on(page), "the first page should have the warnings"
 
     # The unswept box is headed in white on a black band, and only the title is larger.
     banner = next(mark for mark in page if mark.text.startswith("UNSWEPT"))
@@ -154,7 +125,7 @@ def check_trouble_above(pages):
         Bashir is sent down Skyline, which is closed.
         Dmitri is sent down Prospector, which is closed.
     """
-    assert squashed(leaders_part) in words_on(pages[0]), "the first page should have the warnings"
+    assert folded(leaders_part) in words_on(pages[0]), "the first page should have the warnings"
 
     cleos_slip = """
         Wait Bowl Floor     for Esme off Wingtip
@@ -166,7 +137,7 @@ def check_trouble_above(pages):
         Wait Base           for Anouk, Bashir, Dmitri, Esme and Finn
         Anouk, Bashir and Dmitri may not get here. Radio the leader.
     """
-    assert any(squashed(cleos_slip) in in_flow(words_on(page)) for page in pages)
+    assert any(folded(cleos_slip) in in_flow(words_on(page)) for page in pages)
 
 
 def check_early_lap(pages):
@@ -176,7 +147,7 @@ def check_early_lap(pages):
         Shut the Larch T-bar to guests by 15:25.
         Radio Bashir and Esme when the early lap is down.
     """
-    assert squashed(leaders_part) in words_on(pages[0]), "the first page should have the early lap"
+    assert folded(leaders_part) in words_on(pages[0]), "the first page should have the early lap"
 
     # On both slips, one lap is headed black on white, and the other white on black.
     marks = [mark for page in pages for mark in page if mark.text.startswith(("FIRST", "THEN"))]
@@ -190,8 +161,8 @@ def check_hold(pages):
         Roped: Cutoff 15:45
         Radio Cleo, Dmitri and Finn when the early lap is down.
     """
-    assert squashed(leaders_part) in words_on(pages[0]), "the first page should say whom to radio"
-    assert sum(words_on(page).count(squashed("Hold until")) for page in pages) == 3
+    assert folded(leaders_part) in words_on(pages[0]), "the first page should say whom to radio"
+    assert sum(words_on(page).count(folded("Hold until")) for page in pages) == 3
 
 
 def check_keep_off(pages):
@@ -202,7 +173,7 @@ def check_keep_off(pages):
         Keep guests off the Larch T-bar. Every way down from it is closed or roped.
         Mend before the sweep
     """
-    assert squashed(leaders_part) in words_on(pages[0]), "the first page should have the lifts"
+    assert folded(leaders_part) in words_on(pages[0]), "the first page should have the lifts"
 
 
 def check_warnings_stand_out(tab):
@@ -213,20 +184,15 @@ def check_warnings_stand_out(tab):
                 .map(it => [it.fontWeight, it.borderLeftWidth, it.borderLeftColor].join(' '))
         """))
 
-    tab.call("Emulation.setEmulatedMedia", media="print")
+    tab.set_media("print")
     assert looks(".caution") == {"700 6px rgb(0, 0, 0)"}
     assert looks(".awaited") == {"400 0px rgb(0, 0, 0)"}
 
 
 def check_print_button(tab):
     tab.evaluate("window.print = () => { window.hasPrinted = true }")
-    tab.click("Print")
+    activate(tab, "Print")
     tab.wait_until("window.hasPrinted")
-
-
-def set_theme(tab, theme):
-    feature = {"name": "prefers-color-scheme", "value": theme}
-    tab.call("Emulation.setEmulatedMedia", features=[feature])
 
 
 with serve_site() as site, open_tab(*site) as tab:
@@ -237,7 +203,7 @@ with serve_site() as site, open_tab(*site) as tab:
         if crew_size:
             load_troubled_plan(tab, crew_size)
         for theme in ["light", "dark"]:
-            set_theme(tab, theme)
+            tab.set_theme(theme)
             for paper, inches in PAPERS.items():
                 print(f"crew: {crew_size or 'sample'}, {theme} theme, {paper}", flush=True)
                 pages = print_and_check(tab, inches)
@@ -250,7 +216,7 @@ with serve_site() as site, open_tab(*site) as tab:
 with serve_site() as site, open_tab(*site) as tab:
     flip_runs(tab, "Skyline", "Prospector", "Keyhole")
     for theme in ["light", "dark"]:
-        set_theme(tab, theme)
+        tab.set_theme(theme)
         for paper, inches in PAPERS.items():
             print(f"trouble above, {theme} theme, {paper}", flush=True)
             check_trouble_above(print_and_check(tab, inches))
@@ -264,9 +230,10 @@ with serve_site() as site, open_tab(*site) as tab:
             print_and_check(tab, inches)
 
 with serve_site() as site, open_tab(*site) as tab:
-    cover_for_two(tab)
+    edit(tab, "Take Anouk off the sweep", "Take Finn off the sweep")
+    edit(tab, "Add an early lap for Bashir", "Add an early lap for Esme")
     for theme in ["light", "dark"]:
-        set_theme(tab, theme)
+        tab.set_theme(theme)
         for paper, inches in PAPERS.items():
             print(f"two on an early lap, {theme} theme, {paper}", flush=True)
             check_early_lap(print_and_check(tab, inches))
@@ -287,7 +254,7 @@ with serve_site() as site, open_tab(*site) as tab:
 
     # The waits alone make these slips too tall for one column, and only the last has the hold.
     load_plan(tab, 14, [LONGEST_ROUTE], [], ("larch_tow", ["larch_glade", "meadow"]), early_from=13)
-    assert len(previewed(tab, ".hold")) == 1
+    assert len(tab.texts(".hold")) == 1
     for paper, inches in PAPERS.items():
         print(f"crew: 14 on one route, and one holds, {paper}", flush=True)
         print_and_check(tab, inches)
