@@ -7,7 +7,7 @@ import time
 sys.dont_write_bytecode = True
 
 from chromium import open_tab, serve_site
-from page import activate, control, edit, rename
+from page import activate, control, edit, open_sample, rename
 
 CONTROLS = "[...document.querySelectorAll('.editor :is(button, input, .lap, .map)')]"
 PLACES = f"{CONTROLS}.map(it => it.getBoundingClientRect()).map(it => [it.x, it.y])"
@@ -21,8 +21,7 @@ WITHIN_REACH = f"""{CONTROLS}.map(it => {{
 
 def start_over(tab, width, height):
     tab.resize(width, height)
-    tab.clear_storage()
-    tab.load()
+    open_sample(tab)
 
 
 def middle_of(tab, element):

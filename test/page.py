@@ -4,6 +4,11 @@ import json
 FORM = "document.querySelector('.form').textContent"
 
 
+def open_sample(tab):
+    tab.clear_storage()
+    tab.load()
+
+
 def control(label):
     """Gives a script that finds the control with this label."""
     controls = "[...document.querySelectorAll('button, [aria-label]')]"

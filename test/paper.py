@@ -8,10 +8,11 @@ from collections import Counter
 sys.dont_write_bytecode = True
 
 from chromium import open_tab, serve_site
-from page import FORM, activate, edit, flip_runs, rope_off_cutoff, without_spaces
+from page import FORM, activate, edit, flip_runs, open_sample, rope_off_cutoff, without_spaces
 from pdf import BLACK, WHITE, read_pages
 
 PAPERS = {"A4": (8.27, 11.69), "Letter": (8.5, 11)}
+BOTH_THEMES = ("light", "dark")
 
 # With nothing but Prospector closed, these leave a gap, a closed run in use and unswept runs.
 ROUTES = [
@@ -83,6 +84,17 @@ def print_and_check(tab, inches):
         assert mark.size >= 6.5, f"too small: {mark}"
 
     return pages
+
+
+def print_each(tab, title, themes=("light",)):
+    """Prints and checks the form in each theme on each paper, and gives each printout's pages."""
+    found = []
+    for theme in themes:
+        tab.set_theme(theme)
+        for paper, inches in PAPERS.items():
+            print(f"{title}, {theme} theme, {paper}", flush=True)
+            found.append(print_and_check(tab, inches))
+    return found
 
 
 def check_sample(pages):
@@ -189,85 +201,92 @@ def check_warnings_stand_out(tab):
     assert looks(".awaited") == {"400 0px rgb(0, 0, 0)"}
 
 
-def check_print_button(tab):
+def the_print_button_prints(tab):
     tab.evaluate("window.print = () => { window.hasPrinted = true }")
     activate(tab, "Print")
     tab.wait_until("window.hasPrinted")
 
 
-with serve_site() as site, open_tab(*site) as tab:
-    check_print_button(tab)
+def the_sample_fits_on_one_sheet(tab):
+    for pages in print_each(tab, "the sample", BOTH_THEMES):
+        check_sample(pages)
 
+
+def faults_are_on_the_first_page(tab):
     # Crews of several sizes bring the foot of a page to different parts of a slip.
-    for crew_size in [None, 6, 10, 14]:
-        if crew_size:
-            load_troubled_plan(tab, crew_size)
-        for theme in ["light", "dark"]:
-            tab.set_theme(theme)
-            for paper, inches in PAPERS.items():
-                print(f"crew: {crew_size or 'sample'}, {theme} theme, {paper}", flush=True)
-                pages = print_and_check(tab, inches)
-                if crew_size:
-                    assert len(pages) > 1, "this plan is meant to need a page break"
-                    check_warnings(pages[0])
-                else:
-                    check_sample(pages)
+    for crew_size in [6, 10, 14]:
+        load_troubled_plan(tab, crew_size)
+        for pages in print_each(tab, f"crew: {crew_size} with faults", BOTH_THEMES):
+            assert len(pages) > 1, "this plan is meant to need a page break"
+            check_warnings(pages[0])
 
-with serve_site() as site, open_tab(*site) as tab:
+
+def slips_warn_of_trouble_above(tab):
     flip_runs(tab, "Skyline", "Prospector", "Keyhole")
-    for theme in ["light", "dark"]:
-        tab.set_theme(theme)
-        for paper, inches in PAPERS.items():
-            print(f"trouble above, {theme} theme, {paper}", flush=True)
-            check_trouble_above(print_and_check(tab, inches))
+    for pages in print_each(tab, "trouble above", BOTH_THEMES):
+        check_trouble_above(pages)
     check_warnings_stand_out(tab)
 
+
+def slips_full_of_warnings_stay_whole(tab):
     # Everyone waits for everyone, and is warned of everyone, at every stop below the first.
     for crew_size in [3, 4, 6, 10, 14]:
         load_plan(tab, crew_size, [LONGEST_ROUTE], closed=["skyline"])
-        for paper, inches in PAPERS.items():
-            print(f"crew: {crew_size} on one route, {paper}", flush=True)
-            print_and_check(tab, inches)
+        print_each(tab, f"crew: {crew_size} on one route")
 
-with serve_site() as site, open_tab(*site) as tab:
+
+def the_early_lap_is_printed(tab):
     edit(tab, "Take Anouk off the sweep", "Take Finn off the sweep")
     edit(tab, "Add an early lap for Bashir", "Add an early lap for Esme")
-    for theme in ["light", "dark"]:
-        tab.set_theme(theme)
-        for paper, inches in PAPERS.items():
-            print(f"two on an early lap, {theme} theme, {paper}", flush=True)
-            check_early_lap(print_and_check(tab, inches))
+    for pages in print_each(tab, "two on an early lap", BOTH_THEMES):
+        check_early_lap(pages)
 
+
+def slips_with_two_laps_stay_whole(tab):
     # Everyone has two of the longest routes, with and without warnings at every stop.
     for crew_size in [2, 3, 4, 6, 10]:
         for closed in [[], ["skyline"]]:
             load_plan(tab, crew_size, [LONGEST_ROUTE], closed, early_lap=WEST_SIDE)
-            for paper, inches in PAPERS.items():
-                print(f"crew: {crew_size} on two laps, closed: {closed}, {paper}", flush=True)
-                print_and_check(tab, inches)
+            print_each(tab, f"crew: {crew_size} on two laps, closed: {closed}", ["dark"])
 
-with serve_site() as site, open_tab(*site) as tab:
+
+def the_hold_is_printed(tab):
     rope_off_cutoff(tab)
-    for paper, inches in PAPERS.items():
-        print(f"three who hold, {paper}", flush=True)
-        check_hold(print_and_check(tab, inches))
+    for pages in print_each(tab, "three who hold"):
+        check_hold(pages)
 
+
+def slips_without_the_hold_stay_whole(tab):
     # The waits alone make these slips too tall for one column, and only the last has the hold.
     load_plan(tab, 14, [LONGEST_ROUTE], [], ("larch_tow", ["larch_glade", "meadow"]), early_from=13)
     assert len(tab.texts(".hold")) == 1
-    for paper, inches in PAPERS.items():
-        print(f"crew: 14 on one route, and one holds, {paper}", flush=True)
-        print_and_check(tab, inches)
+    print_each(tab, "crew: 14 on one route, and one holds")
 
-with serve_site() as site, open_tab(*site) as tab:
+
+def lifts_with_no_way_down_are_on_the_first_page(tab):
     flip_runs(tab, "Main Street", "Meadow", "Home Run")
-    for paper, inches in PAPERS.items():
-        print(f"no way down, {paper}", flush=True)
-        check_keep_off(print_and_check(tab, inches))
+    for pages in print_each(tab, "no way down"):
+        check_keep_off(pages)
 
     # These make the boxes above and below the lifts' lines about as tall as they can be.
     closed = ["main_street", "meadow", "home_run", "last_light"]
     load_plan(tab, 14, [("summit_chair", [])], closed)
-    for paper, inches in PAPERS.items():
-        print(f"no way down, and nothing swept, {paper}", flush=True)
-        check_keep_off(print_and_check(tab, inches))
+    for pages in print_each(tab, "no way down, and nothing swept"):
+        check_keep_off(pages)
+
+
+with serve_site() as site, open_tab(*site) as tab:
+    for test in [
+        the_print_button_prints,
+        the_sample_fits_on_one_sheet,
+        faults_are_on_the_first_page,
+        slips_warn_of_trouble_above,
+        slips_full_of_warnings_stay_whole,
+        the_early_lap_is_printed,
+        slips_with_two_laps_stay_whole,
+        the_hold_is_printed,
+        slips_without_the_hold_stay_whole,
+        lifts_with_no_way_down_are_on_the_first_page,
+    ]:
+        open_sample(tab)
+        test(tab)
