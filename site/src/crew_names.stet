@@ -7,7 +7,7 @@ pub view CrewName(name: Str) { <bdi>{name}</bdi> }
 pub view CrewNames(names: [Text], people: [Size]) {
   for at, who in people key at {
     if at == people.size - 1 and at > 0 { " and " } else if at > 0 { ", " }
-    <CrewName name={names[who]}/>
+    <bdi>{names[who]}</bdi>
   }
 }
 

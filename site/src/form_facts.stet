@@ -26,4 +26,6 @@ pub fn FormFacts.due(self, lap: Lap, junction: Junction) -> Text? {
 
 pub fn FormFacts.early_start(self) -> Text? { clock_time(@plan, try @times?.begins()) }
 
-pub fn FormFacts.shut_by(self, lift: Lift) -> Text? { clock_time(@plan, try @times?.last_ride(lift)) }
+pub fn FormFacts.shut_by(self, lift: Lift) -> Text? {
+  clock_time(@plan, try @times?.last_ride(lift))
+}

@@ -113,14 +113,59 @@ pub fn ways(from: Junction, to: Junction) -> List<List<Run>> {
   found
 }
 
+spec fn is_way_around(barred: [Run], runs: [Run], from: Junction, to: Junction) -> Bool {
+  is_way(runs, from, to) and every run in runs { not barred.has(run) }
+}
+
+spec fn can_ski_around(barred: [Run], from: Junction, to: Junction) -> Bool {
+  any runs: List<Run> { is_way_around(barred, runs, from, to) }
+}
+
 // Whether there's a way down from one junction to the other that uses none of the barred runs. The
 // patrol is barred from closed runs, and guests from roped ones too.
 pub fn has_way_down(from: Junction, to: Junction, barred: [Run]) -> Bool {
-  claim result == any runs: List<Run> {
-    is_way(runs, from, to) and every run in runs { not barred.has(run) }
+  decreases from.height
+  claim result == can_ski_around(barred, from, to)
+
+  proof a_way_is_a_run_and_the_rest(barred, from, to)
+  from == to
+    or Run.all.any(
+      run => run.top == from and not barred.has(run) and has_way_down(run.bottom, to, barred)
+    )
+}
+
+proof fn a_way_is_a_run_and_the_rest(barred: [Run], from: Junction, to: Junction) {
+  claim can_ski_around(barred, from, to)
+    == (from == to or any run: Run {
+      run.top == from and not barred.has(run) and can_ski_around(barred, run.bottom, to)
+    })
+
+  if from == to {
+    one_way_is_enough(barred, [], from, to)
+    return
   }
 
-  ways(from, to).any(way => way.all(run => not barred.has(run)))
+  prove every runs: List<Run> {
+    if is_way_around(barred, runs, from, to) { can_ski_around(barred, runs[0].bottom, to) }
+  } by {
+    one_way_is_enough(barred, runs[1..], runs[0].bottom, to)
+  }
+
+  prove every run: Run {
+    every rest: List<Run> {
+      if run.top == from and not barred.has(run) and is_way_around(barred, rest, run.bottom, to) {
+        can_ski_around(barred, from, to)
+      }
+    }
+  } by {
+    one_way_is_enough(barred, [run] + rest, from, to)
+  }
+}
+
+// This shows the prover which way to try for the `any` in `can_ski_around`.
+proof fn one_way_is_enough(barred: [Run], runs: List<Run>, from: Junction, to: Junction) {
+  require is_way_around(barred, runs, from, to)
+  claim can_ski_around(barred, from, to)
 }
 
 // Whether someone here could get there without a lift.

@@ -51,7 +51,9 @@ pub fn remove_patroller(who: Size) {
   if @chosen == who { @last_lap = :sweep }
   if who < @last_chosen { @last_chosen -= 1 }
   desk.change(it => _ = it.crew.remove(who))
-  if not desk.plan.crew.is_empty() { Window.focus(focus.row_id(min(who, desk.plan.crew.size - 1))) }
+  if not desk.plan.crew.is_empty() {
+    Window.focus(focus.row_id(min(who, desk.plan.crew.size - 1)))
+  }
 }
 
 pub fn add_early_lap(who: Size) {

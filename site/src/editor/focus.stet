@@ -2,8 +2,8 @@
 // people from 1, as the slips and the page's other ids do.
 import ../mountain { Run }
 
-// The `tabindex` of an element that can have the focus, but isn't a control or a stop of Tab. When a
-// control that has the focus goes, the nearest of these round it takes over. Space and Enter do
+// The `tabindex` of an element that can have the focus, but isn't a control or a stop of Tab. When
+// a control that has the focus goes, the nearest of these round it takes over. Space and Enter do
 // nothing there, and Tab goes on from it.
 pub const resting_place = -1
 

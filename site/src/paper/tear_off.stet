@@ -45,9 +45,9 @@ pub view TearOff(facts: FormFacts, who: Size, slip: Slip) {
               </li>
             }
             for at, stop in descent.stops key at {
-              <StopLine names={facts.names} stop={stop} due={facts.due(lap, stop.junction)}/>
+              <StopLine names={facts.names} due={facts.due(lap, stop.junction)} stop={stop}/>
               if descent.legs.get(at) is some(leg) {
-                <LegLines plan={plan} roped={roped} lap={lap} leg={leg}/>
+                <LegLines lap={lap} leg={leg} closed={plan.closed} roped={roped}/>
               }
             }
           </ol>
@@ -86,7 +86,7 @@ fn estimated_lines(stop: Stop) -> Int {
   3 + waits + warnings.sum(names => 2 + names / 3)
 }
 
-view StopLine(names: [Text], stop: Stop, due: Text?) {
+view StopLine(names: [Text], due: Text?, stop: Stop) {
   <li class="stop" class.wait={not stop.waits_for.is_empty()}>
     if due is some(clock) { <time>{clock}</time> }
     <p class="place">
@@ -116,12 +116,12 @@ view StopLine(names: [Text], stop: Stop, due: Text?) {
   </li>
 }
 
-view LegLines(plan: Plan, roped: [Run], lap: Lap, leg: Leg) {
+view LegLines(lap: Lap, leg: Leg, closed: [Run], roped: [Run]) {
   if leg.run is some(run) and roped.has(run) {
     <li class="rope"><p>"Rope off {run.label}"</p><span class="initials"></span></li>
   }
   match leg.run {
-    some(run) if plan.is_open(run) => <li class="leg">
+    some(run) if not closed.has(run) => <li class="leg">
       <span class="grade" role="img" aria-label={run.grade.label}>{run.grade.symbol}</span>
       if lap == :early and not roped.has(run) {
         <p>"{run.label} (stays open)"</p>
