@@ -1,6 +1,6 @@
 import test_tabs { css, open_tab }
-import ./driving { toggle_on_the_map }
-import ./reading { faults, slip_lines, slip_names, unswept }
+import ./driving { flip_run, toggle_on_the_map }
+import ./reading { chain, early_lap_lines, faults, slip_lines, slip_names, unswept, verdict }
 
 with test_tabs
 
@@ -12,6 +12,37 @@ test "the page opens on yesterday's plan, with a slip for each patroller" {
   expect tab.texts(css(".closed-runs dd")) == ["Keyhole, Last Light and Cutoff"]
   expect tab.is_visible("Every open run is on a slip (16 of 19 are open).")
   expect unswept(tab).is_empty() and faults(tab).is_empty()
+}
+
+test "README.md's example runs as it's shown" {
+  tab = open_tab("/")
+  expect verdict(tab) == "Ready to print"
+  flip_run(tab, "Keyhole")
+  expect verdict(tab) == "1 run unswept"
+
+  tab.click("Add a patroller")
+  tab.type("Name of patroller 7", "Greta")
+  expect chain(tab, 7) == ["Gap: Summit to Base"]
+  tab.click("Fill Greta’s gap from Summit")
+  tab.click(css(".offer b", text: "Fill the whole gap"))
+  expect chain(tab, 7) == ["Skyline", "Keyhole", "Lantern", "Main Street"]
+  expect slip_lines(tab, 3)[2..5]
+    == ["Wait Bowl Floor", "for Esme off Wingtip", "for Greta off Keyhole"]
+
+  tab.click("Take Finn off the sweep")
+  expect unswept(tab) == ["Tea Road", "Snowshoe"]
+  tab.click("Add an early lap for Anouk")
+  expect verdict(tab) == "Ready to print"
+  expect early_lap_lines(tab) == [
+    "Early lap: Anouk, 15:31 to 15:48",
+    "Roped: Tea Road 15:31 and Snowshoe 15:37",
+    "Radio Anouk, Bashir, Esme and Greta when the early lap is down.",
+  ]
+
+  tab.click("Rehearse")
+  tab.click("Play")
+  expect tab.is_visible("Pause") and tab.count(css(".patroller")) == 6
+  tab.click("Print")
 }
 
 test "a slip says where to stop and whom to wait for, with a box to initial for each run" {
