@@ -140,10 +140,7 @@ proof fn a_way_is_a_run_and_the_rest(barred: [Run], from: Junction, to: Junction
       run.top == from and not barred.has(run) and can_ski_around(barred, run.bottom, to)
     })
 
-  if from == to {
-    one_way_is_enough(barred, [], from, to)
-    return
-  }
+  if from == to { return }
 
   prove every runs: List<Run> {
     if is_way_around(barred, runs, from, to) { can_ski_around(barred, runs[0].bottom, to) }

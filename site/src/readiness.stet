@@ -96,6 +96,7 @@ proof fn a_fault_is_unsound(plan: Plan, fault: Fault) {
 
   route = plan.crew[fault.who].route_on(fault.lap) else return
   if fault.leg.run is some(run) {
+    // The run is closed, and yet the patrol skis it.
     prove plan.crew[fault.who].skis(fault.lap, run) and plan.is_skied(fault.lap, run)
   } else {
     a_gap_breaks_the_way(route, fault.leg)
